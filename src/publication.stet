@@ -1,0 +1,34 @@
+// What the portal sends when it publishes or withdraws a page.
+import json
+import ./tree { Tree }
+
+pub type Count = Int where it >= 0
+
+pub data Publication {
+  url: Text,
+  edition: Count,
+  visits: Count,
+  settings: Map<Text, Text>,  // what every piece of the page inherits, such as its stylesheet
+  tree: Tree?,                // none if the page is withdrawn
+}
+
+// Trees are walked by recursion, so this keeps one file from overflowing the worker's stack. It's
+// about twice as deep as a browser builds a page.
+const max_element_depth = 1000
+
+pub fn Publication.parse(source: [u8]) -> Publication {
+  // Each element is an object with a list in it, and the publication is one more object.
+  document = json.parse_with(source, json.Options { max_depth: 2 * max_element_depth + 1 })
+  document.deny_unknown_names(["url", "edition", "visits", "settings", "root", "withdrawn"])
+  root = document.at("root")
+  is_withdrawn = document.at("withdrawn").opt_bool() else false
+  if is_withdrawn and root.has_value() { fail root.error("can't be given for a withdrawn page") }
+
+  Publication {
+    url: document.at("url").text(min: 1),
+    edition: document.at("edition").int(min: 0),
+    visits: document.at("visits").opt_int(min: 0) else 0,
+    settings: tree.read_names(document.at("settings")),
+    tree: if is_withdrawn { none } else { Tree.read(root) },
+  }
+}

@@ -1,0 +1,47 @@
+// Lets tests write a page as simple HTML, such as `<p class=note>Hi<br/></p>`. A value has no
+// quotes, and a + in one stands for a space.
+import json
+import ./publication { Publication }
+import ./tree { Tree }
+
+pub fn element_json(html: Str) -> Text {
+  var out = json.Encoder.new()
+  for part in html.trim_prefix("<").split('<') {
+    (tag, some(text)) = part.cut('>') else panic("a tag isn't closed")
+    if not tag.starts_with("/") { open_element(edit out, tag.trim_suffix("/")) }
+    if tag.starts_with("/") or tag.ends_with("/") {
+      out.close_list()
+      out.close_object()
+    }
+
+    if not text.is_empty() { out.add_text(text) }
+  }
+
+  out.finish()
+}
+
+fn open_element(edit out: json.Encoder, tag: Str) {
+  words = tag.words().list()
+  out.open_object()
+  out.add_name("tag")
+  out.add_text(words[0])
+  out.add_name("attrs")
+  out.open_object()
+  for word in words[1..] {
+    (name, value) = word.cut('=')
+    out.add_name(name)
+    out.add_text((value else "").replace("+", " "))
+  }
+
+  out.close_object()
+  out.add_name("children")
+  out.open_list()
+}
+
+pub fn page_json(url: Str, edition: Int, html: Str, visits: Int = 0) -> Text {
+  "\{\"url\":{json.quote(url)},\"edition\":{edition},\"visits\":{visits},\"root\":{element_json(html)}}"
+}
+
+pub fn tree_of(html: Str) -> Tree {
+  Publication.parse(page_json("/", 1, html)).tree else panic("the page isn't withdrawn")
+}
