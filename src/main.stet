@@ -1,23 +1,25 @@
 import cli
 import io
+import ./pieces
 import ./publication { Publication }
 
 // Audits the accessibility of a portal's pages, once for each piece that they share.
 data Arguments { command: Command }
 
 type Command =
-  | split(file: cli.File)  // show how one page is read
+  | split(file: cli.File)  // print one page's pieces
 
 Arguments is cli.Cli { command as "COMMAND" }
 
-fn print_page(file: Path) {
+fn print_pieces(file: Path) {
   page = Publication.parse(io.read(file))
-  Console.print("edition {page.edition}")
+  tree = page.tree else return
+  for piece in pieces.split(tree, page.settings).pieces { Console.print(piece.content) }
 }
 
 fn run(command: Command) -> u8 {
   match command {
-    :split(file) => print_page(file.path())
+    :split(file) => print_pieces(file.path())
   }
 
   0

@@ -16,6 +16,20 @@ pub data Element {
 
 pub type Child = text(Text) | element(ElementId)
 
+pub fn Tree.root(self) -> ElementId { ElementId.at(@elements, 0) }
+
+// Returns the value of an attribute such as `role`, whose case doesn't matter. It's empty if the
+// attribute is missing.
+pub fn Element.keyword(self, name: Str) -> Text { (@attrs.get(name) else "").trim().lower_ascii() }
+
+// Describes the element for people, as in `nav#menu` or `div.banner`.
+pub fn Element.selector(self) -> Text {
+  if @attrs.get("id") is some(id) { return "{@tag}#{id}" }
+  if @attrs.get("name") is some(name) { return "{@tag}[name={name}]" }
+  if @attrs.get("class")?.words().first() is some(class) { return "{@tag}.{class}" }
+  @tag
+}
+
 pub fn Tree.read(root: json.Node) -> Tree {
   var tree = Tree { elements: [] }
   _ = tree.add(root, none, 1)
