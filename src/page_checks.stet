@@ -1,0 +1,164 @@
+// The checks that need a whole page, since a piece can pass them on one page and fail on another.
+import unicode
+import ./tree { Element, ElementId, Tree }
+
+pub data Violation { element: ElementId, rule: Text, message: Text }
+
+pub fn violations(page: Tree) -> List<Violation> {
+  facts = Facts.of(page)
+  facts.skipped_headings()
+    + facts.unlabeled_fields()
+    + facts.duplicate_ids()
+    + facts.broken_references()
+}
+
+type Facts {
+  page: read Tree,
+  by_id: Map<Text, List<ElementId>>,
+  is_hidden: SideTable<ElementId, Bool>,  // by itself or by an ancestor
+  has_text: SideTable<ElementId, Bool>,   // of the kind that could name a field
+}
+
+fn Facts.of(page: Tree) -> Facts {
+  var by_id = Map<Text, List<ElementId>>()
+  var is_hidden = SideTable<ElementId, Bool>.filled(page.elements, false)
+  for id: ElementId, element in page.elements {
+    if element.attrs.get("id") is some(name) and not name.is_empty() {
+      by_id.get_or_insert(name, []).push(id)
+    }
+
+    is_hidden[id] = hides_itself(element) or (element.parent is some(parent) and is_hidden[parent])
+  }
+
+  var has_text = SideTable<ElementId, Bool>.filled(page.elements, false)
+  for id: ElementId, element in reverse page.elements {
+    has_text[id] = says(element, "alt")
+      or says(element, "aria-label")
+      or element.children.any(child => match child {
+        :text(text) => not is_blank(text)
+        // A list's options don't name the list.
+        :element(inner) => has_text[inner]
+          and not hides_itself(page.elements[inner])
+          and not is_field(page.elements[inner])
+      })
+  }
+
+  Facts { page, by_id, is_hidden, has_text }
+}
+
+fn is_blank(text: Str) -> Bool { unicode.trim(text).is_empty() }
+
+fn says(element: Element, attribute: Str) -> Bool {
+  element.attrs.get(attribute) is some(value) and not is_blank(value)
+}
+
+fn hides_itself(element: Element) -> Bool {
+  element.attrs.has("hidden")
+    or element.keyword("aria-hidden") == "true"
+    or element.tag is "template" | "script" | "style"
+}
+
+// As in a browser, an id that's used twice means the first.
+fn Facts.find(self, id: Str) -> ElementId? { try (try @by_id.get(id)).first() }
+
+fn heading_level(element: Element) -> Int? {
+  by_tag = ["h1", "h2", "h3", "h4", "h5", "h6"].find(element.tag).map(at => at + 1)
+  role = element.keyword("role")
+  if role != "heading" and (role != "" or by_tag is none) { return none }
+  if element.keyword("aria-level").to_int() is some(level) and level >= 1 { return level }
+  by_tag else 2  // This is ARIA's default.
+}
+
+fn Facts.skipped_headings(self) -> List<Violation> {
+  // A menu's h2 often comes before the page's h1, so a page may begin at either level.
+  var found = List<Violation>(), previous = 1
+  for id: ElementId, element in @page.elements {
+    if @is_hidden[id] { continue }
+    level = heading_level(element) else continue
+    if level - 1 > previous {
+      message = "a heading of level {level} skips level {previous + 1}"
+      found.push(Violation { element: id, rule: "heading-order", message })
+    }
+
+    previous = level
+  }
+
+  found
+}
+
+fn is_field(element: Element) -> Bool {
+  match element.tag {
+    "select" | "textarea" => true
+    "input" => element.keyword("type") is not "hidden" | "submit" | "reset" | "button" | "image"
+    else => false
+  }
+}
+
+fn Facts.first_field_in(self, id: ElementId) -> ElementId? {
+  if is_field(@page.elements[id]) { return id }
+  for child in @page.elements[id].children {
+    if child is :element(inner) and @first_field_in(inner) is some(field) { return field }
+  }
+
+  none
+}
+
+fn Facts.targets_of_labels(self) -> Set<ElementId> {
+  var targets = Set<ElementId>()
+  for id: ElementId, element in @page.elements {
+    if element.tag != "label" or @is_hidden[id] or not @has_text[id] { continue }
+    target = if element.attrs.get("for") is some(name) { @find(name) } else { @first_field_in(id) }
+    targets.add(target else continue)
+  }
+
+  targets
+}
+
+fn Facts.is_named_by_attribute(self, field: Element) -> Bool {
+  names = field.attrs.get("aria-labelledby") else ""
+  says(field, "aria-label")
+    or says(field, "title")
+    or names.words().any(name => @find(name) is some(id) and @has_text[id])
+}
+
+fn Facts.unlabeled_fields(self) -> List<Violation> {
+  labeled = @targets_of_labels()
+  var found = List<Violation>()
+  for id: ElementId, element in @page.elements {
+    if not is_field(element) or @is_hidden[id] { continue }
+    if labeled.has(id) or @is_named_by_attribute(element) { continue }
+    found.push(Violation { element: id, rule: "missing-label", message: "the field has no label" })
+  }
+
+  found
+}
+
+// Nothing says which use of an id is the wrong one, so each is reported.
+fn Facts.duplicate_ids(self) -> List<Violation> {
+  var found = List<Violation>()
+  for name, users in @by_id {
+    if users.size == 1 { continue }
+    message = "another element has the id {name}"
+    for element in users {
+      found.push(Violation { element, rule: "duplicate-id", message })
+    }
+  }
+
+  found
+}
+
+fn Facts.broken_references(self) -> List<Violation> {
+  var found = List<Violation>()
+  for id: ElementId, element in @page.elements {
+    if @is_hidden[id] { continue }
+    for attribute in ["aria-labelledby", "aria-describedby"] {
+      for name in (element.attrs.get(attribute) else continue).words() {
+        if @by_id.has(name) { continue }
+        message = "{attribute} names {name}, which isn't on the page"
+        found.push(Violation { element: id, rule: "broken-reference", message })
+      }
+    }
+  }
+
+  found
+}
