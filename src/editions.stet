@@ -1,0 +1,44 @@
+// Turns a publication into its pieces, and traces each whole-page fault to the piece that has it.
+import json { Json }
+import ./page_checks
+import ./pieces { Piece, PieceId, Split }
+import ./publication { Count, Publication }
+import ./tree { ElementId, Tree }
+
+// `at` says where in the piece it is.
+pub data Fault is Json { rule: Text, message: Text = "", at: Text = "" }
+
+// What's kept of one edition of a page.
+pub data Page {
+  edition: Count,
+  visits: Count,
+  // Each piece, with the faults that the whole-page checks found in it. A withdrawn page has none.
+  pieces: Map<PieceId, List<Fault>>,
+}
+
+pub data Edition { url: Text, page: Page, pieces: List<Piece> }
+
+pub fn Edition.of(publication: Publication) -> Edition {
+  var page = Page { edition: publication.edition, visits: publication.visits, pieces: Map() }
+  elements = publication.tree else return Edition { url: publication.url, page, pieces: [] }
+
+  split = pieces.split(elements, publication.settings)
+  for piece in split.pieces { page.pieces[piece.id] = [] }
+  for violation in page_checks.violations(elements) {
+    owner = split.pieces[split.owners[violation.element]]
+    at = path_in_piece(elements, split, violation.element)
+    page.pieces[owner.id].push(Fault { rule: violation.rule, message: violation.message, at })
+  }
+
+  Edition { url: publication.url, page, pieces: split.pieces }
+}
+
+// Returns a CSS selector that starts at the piece's root, so it's the same on every page.
+fn path_in_piece(page: Tree, split: Split, id: ElementId) -> Text {
+  element = page.elements[id]
+  if element.parent is some(parent) and split.owners[parent] == split.owners[id] {
+    path_in_piece(page, split, parent) + " > {element.tag}:nth-child({element.position})"
+  } else {
+    element.tag
+  }
+}
