@@ -1,6 +1,8 @@
 // Lets tests write a page as simple HTML, such as `<p class=note>Hi<br/></p>`. A value has no
 // quotes, and a + in one stands for a space.
 import json
+import ./audit { Audit }
+import ./editions { Fault, Page }
 import ./publication { Publication }
 import ./tree { Tree }
 
@@ -44,4 +46,23 @@ pub fn page_json(url: Str, edition: Int, html: Str, visits: Int = 0) -> Text {
 
 pub fn tree_of(html: Str) -> Tree {
   Publication.parse(page_json("/", 1, html)).tree else panic("the page isn't withdrawn")
+}
+
+pub const low_contrast = Fault { rule: "contrast" }
+pub const no_label = Fault { rule: "missing-label" }
+
+// `pieces` is a list of ids, such as "menu form!", where ! marks a whole-page fault.
+pub fn page_with(edition: Size, pieces: Str, visits: Size = 0) -> Page {
+  var page = Page { edition, visits, pieces: Map() }
+  for word in pieces.words() {
+    page.pieces[word.trim_suffix("!")] = if word.ends_with("!") { [no_label] } else { [] }
+  }
+
+  page
+}
+
+pub fn audit_by(checkers: Str) -> Audit {
+  var made = Audit.new()
+  made.use_checkers(checkers.words().map(word => copy word))
+  made
 }

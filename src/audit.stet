@@ -1,0 +1,88 @@
+// What's known about the portal: the newest edition of each page, and each checker's results.
+//
+// A result belongs to a piece, and never to a page or an edition. Verdicts are worked out from the
+// newest editions when they're asked for, so the order in which things arrived can't affect them.
+import ./editions { Fault, Page }
+import ./pieces { PieceId }
+
+pub data Check { checker: Text, piece: PieceId }
+
+pub type Verdict = passed | failed | pending | withdrawn
+
+pub type Audit {
+  pub readonly checkers: List<Text> = [],
+  pub readonly pages: Map<Text, Page> = Map(),  // by URL
+  pub readonly results: Map<Check, List<Fault>> = Map(),
+}
+  // No page ever goes back to an older edition, or is forgotten so that one could take its place.
+  claim every method {
+    every url, before in old @pages {
+      @pages.get(url) is some(now) and now.edition >= before.edition
+    }
+  }
+
+pub fn Audit.new() -> Audit { Audit {} }
+
+pub fn Audit.use_checkers(edit self, take checkers: List<Text>) { @checkers = checkers }
+
+pub fn Audit.is_newer(self, url: Str, edition: Int) -> Bool {
+  known = @pages.get(url) else return true
+  edition > known.edition
+}
+
+pub fn Audit.publish(edit self, url: Str, take page: Page) {
+  // A newer edition replaces the page, and any other changes nothing.
+  claim if (old @pages).get(url) is some(known) and known.edition >= (old page).edition {
+    identical(self, old self)
+  } else {
+    @pages.get(url) is some(now) and identical(now, old page)
+  }
+
+  claim every other: Text {
+    other == url or identical(@pages.get(other), (old @pages).get(other))
+  }
+
+  claim identical(@results, old @results)
+
+  if @is_newer(url, page.edition) { @pages[url] = page }
+}
+
+pub fn Audit.record(edit self, check: Check, take faults: List<Fault>) {
+  // A result counts for the checker that gave it and the piece that it's about, and for no other.
+  claim @results.get(check) == old faults
+  claim every other: Check {
+    other == check or @results.get(other) == (old @results).get(other)
+  }
+
+  claim identical(@pages, old @pages)
+
+  @results[check] = faults
+}
+
+pub fn Audit.is_checked(self, piece: PieceId) -> Bool {
+  @checkers.all(checker => @results.has(Check { checker, piece }))
+}
+
+fn Audit.failed_a_checker(self, piece: PieceId) -> Bool {
+  @checkers.any(
+    checker => @results.get(Check { checker, piece }) is some(faults) and not faults.is_empty()
+  )
+}
+
+pub fn Audit.verdict(self, page: Page) -> Verdict {
+  // A page passes exactly when it has no fault of its own, and every checker has answered for
+  // every piece of it and found nothing.
+  claim (result is :passed)
+    == (page.pieces.size > 0 and every piece, faults in page.pieces {
+      faults.is_empty() and every checker in @checkers {
+        @results.get(Check { checker, piece }) is some(found) and found.is_empty()
+      }
+    })
+
+  if page.pieces.is_empty() { return :withdrawn }
+  if page.pieces.any((piece, faults) => not faults.is_empty() or @failed_a_checker(piece)) {
+    return :failed
+  }
+
+  if page.pieces.all((piece, _) => @is_checked(piece)) { :passed } else { :pending }
+}
