@@ -86,3 +86,15 @@ pub fn Audit.verdict(self, page: Page) -> Verdict {
 
   if page.pieces.all((piece, _) => @is_checked(piece)) { :passed } else { :pending }
 }
+
+// A checker's fault affects every page that has the piece, and a whole-page fault only its own.
+pub fn Audit.is_affected(self, page: Page, piece: PieceId) -> Bool {
+  claim result
+    == (page.pieces.get(piece) is some(own)
+      and (own.size > 0 or any checker in @checkers {
+        @results.get(Check { checker, piece }) is some(found) and found.size > 0
+      }))
+
+  faults = page.pieces.get(piece) else return false
+  not faults.is_empty() or @failed_a_checker(piece)
+}
