@@ -1,6 +1,4 @@
-import ./samples { page_json }
-
-fn edition_of(html: Str) -> Edition { Edition.of(Publication.parse(page_json("/", 1, html))) }
+import ./samples { edition_of }
 
 test "a whole-page fault is traced to its piece, and to its place there" {
   edition = edition_of("<body><form><p/><div>Name<input/></div></form><footer/></body>")

@@ -20,7 +20,7 @@ pub fn Review.of(state: Audit, open: Set<PieceId>) -> Review {
   }
 
   // A finding is gone when no page has its piece, or when that's been checked and is faulty on
-  // none. So the team isn't told that all is well just because a new checker hasn't answered yet.
+  // none. If it went any sooner, a result that was still on its way could reopen it.
   claim every piece: PieceId {
     result.gone.has(piece)
       == (open.has(piece)
@@ -35,7 +35,7 @@ pub fn Review.of(state: Audit, open: Set<PieceId>) -> Review {
   Review { opened: faulty.difference(open), gone }
 }
 
-fn published_pieces(state: Audit) -> Set<PieceId> {
+pub fn published_pieces(state: Audit) -> Set<PieceId> {
   claim every piece: PieceId { result.has(piece) == is_published(state, piece) }
 
   var found = Set<PieceId>()
@@ -46,7 +46,7 @@ fn published_pieces(state: Audit) -> Set<PieceId> {
   found
 }
 
-fn faulty_pieces(state: Audit) -> Set<PieceId> {
+pub fn faulty_pieces(state: Audit) -> Set<PieceId> {
   claim every piece: PieceId { result.has(piece) == is_faulty(state, piece) }
 
   var found = Set<PieceId>()

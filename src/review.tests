@@ -44,3 +44,12 @@ test "a whole-page fault doesn't wait for the checkers" {
   state.publish("/", page_with(1, "form! body"))
   expect outcome(state, []) == "+form"
 }
+
+test "a piece that's still published isn't called gone while a result could reopen it" {
+  var state = audit_by("axe")
+  state.publish("/", page_with(1, "footer!"))
+  state.publish("/", page_with(2, "footer"))
+  expect outcome(state, ["footer"]) == ""
+  state.record(Check { checker: "axe", piece: "footer" }, [])
+  expect outcome(state, ["footer"]) == "-footer"
+}

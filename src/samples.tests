@@ -2,7 +2,7 @@
 // quotes, and a + in one stands for a space.
 import json
 import ./audit { Audit }
-import ./editions { Fault, Page }
+import ./editions { Edition, Fault, Page }
 import ./publication { Publication }
 import ./tree { Tree }
 
@@ -46,6 +46,10 @@ pub fn page_json(url: Str, edition: Int, html: Str, visits: Int = 0) -> Text {
 
 pub fn tree_of(html: Str) -> Tree {
   Publication.parse(page_json("/", 1, html)).tree else panic("the page isn't withdrawn")
+}
+
+pub fn edition_of(html: Str, url: Str = "/", edition: Int = 1, visits: Int = 0) -> Edition {
+  Edition.of(Publication.parse(page_json(url, edition, html, visits)))
 }
 
 pub const low_contrast = Fault { rule: "contrast" }
