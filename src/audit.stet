@@ -47,16 +47,17 @@ pub fn Audit.publish(edit self, url: Str, take page: Page) {
   if @is_newer(url, page.edition) { @pages[url] = page }
 }
 
+// A checker's first answer about a piece stands.
 pub fn Audit.record(edit self, check: Check, take faults: List<Fault>) {
   // A result counts for the checker that gave it and the piece that it's about, and for no other.
-  claim @results.get(check) == old faults
+  claim @results.get(check) == ((old @results).get(check) else old faults)
   claim every other: Check {
     other == check or @results.get(other) == (old @results).get(other)
   }
 
   claim identical(@pages, old @pages)
 
-  @results[check] = faults
+  if not @results.has(check) { @results[check] = faults }
 }
 
 pub fn Audit.is_checked(self, piece: PieceId) -> Bool {

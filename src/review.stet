@@ -1,5 +1,6 @@
 // Decides which findings to open, and which to call gone.
 import ./audit { Audit, Check }
+import ./editions { Fault, Page }
 import ./pieces { PieceId }
 
 pub data Review { opened: Set<PieceId>, gone: Set<PieceId> }
@@ -67,3 +68,27 @@ pub proof fn old_editions_open_nothing(state: Audit, open: Set<PieceId>, piece: 
   claim not Review.of(state, open).opened.has(piece)
   claim if open.has(piece) { Review.of(state, open).gone.has(piece) }
 }
+
+// Once a finding has been called gone, no result and no copy of an old edition opens it again, or
+// even stops it from counting as gone, so the same holds for the next. Only the prover uses this.
+pub fn late_arrivals_reopen_nothing(
+  take state: Audit,
+  open: Set<PieceId>,
+  piece: PieceId,
+  late: LateArrival,
+) -> Bool {
+  claim result
+
+  if not Review.of(state, open).gone.has(piece) { return true }
+  match late {
+    :result(check, faults) => state.record(check, faults)
+    :edition(url, page) => if state.pages.get(url) is some(known)
+        and page.edition <= known.edition {
+      state.publish(url, page)
+    }
+  }
+
+  Review.of(state, open).gone.has(piece) and not Review.of(state, Set()).opened.has(piece)
+}
+
+pub type LateArrival = result(Check, List<Fault>) | edition(url: Text, Page)
