@@ -1,0 +1,73 @@
+import ./samples { audit_by, page_with }
+
+fn portal() -> Audit {
+  var state = audit_by("axe wave")
+  state.publish("/quiet", page_with(1, "quiet menu archive", visits: 6))
+  state.publish("/busy", page_with(1, "menu busy", visits: 9))
+  state.publish("/old", page_with(1, "archive", visits: 5))
+  state
+}
+
+fn planned(
+  state: Audit,
+  runs: Positive = 9,
+  batch: Positive = 1,
+  tries: Positive? = none,
+) -> Schedule {
+  var schedule = Schedule.new("axe", Limits { runs, batch, tries })
+  schedule.plan_after(0s, state)
+  schedule
+}
+
+fn Schedule.plan_after(edit self, delay: Duration, state: Audit) {
+  @plan(state, demands(state), Clock.monotonic() + delay)
+}
+
+fn Schedule.start_all(edit self) -> List<Text> {
+  var runs = List<Text>()
+  while @start_run() is some(batch) { runs.push(batch.reversed().join(" ")) }
+  runs
+}
+
+test "the busiest page's pieces go first, and among those the most shared" {
+  var schedule = planned(portal())
+  expect schedule.start_all() == ["menu", "busy", "archive", "quiet"]
+}
+
+test "runs are limited in number and in size" {
+  var schedule = planned(portal(), runs: 1, batch: 3)
+  expect schedule.start_all() == ["menu busy archive"]
+  schedule.finish_run(["menu", "busy", "archive"])
+  expect schedule.start_all() == ["quiet"] and not schedule.is_done()
+  schedule.finish_run(["quiet"])
+  expect schedule.is_done()
+}
+
+test "a new plan leaves out what's answered, running or no longer published" {
+  var state = portal(), schedule = planned(state)
+  expect schedule.start_run() == ["menu"]
+  state.record(Check { checker: "axe", piece: "busy" }, [])
+  state.record(Check { checker: "wave", piece: "archive" }, [])
+  state.publish("/quiet", page_with(2, ""))
+  schedule.plan_after(0s, state)
+  expect schedule.start_all() == ["archive"]
+}
+
+test "a failed run's pieces rest, and are then tried one at a time" {
+  var schedule = planned(portal(), batch: 2)
+  schedule.fail_run(schedule.start_run() else panic("there's work"), Clock.monotonic())
+  schedule.plan_after(0s, portal())
+  expect schedule.start_all() == ["archive quiet"]
+  expect not schedule.is_retry_due(Clock.monotonic())
+    and schedule.is_retry_due(Clock.monotonic() + 2s)
+  schedule.plan_after(2s, portal())
+  expect schedule.start_all() == ["menu", "busy"]
+}
+
+test "a schedule with a limit on tries gives up" {
+  var schedule = planned(portal(), batch: 4, tries: 1)
+  schedule.fail_run(schedule.start_run() else panic("there's work"), Clock.monotonic())
+  expect schedule.is_done()
+  schedule.plan_after(1h, portal())
+  expect schedule.is_done()
+}
