@@ -1,5 +1,6 @@
 import cli
 import io
+import ./checker
 import ./pieces
 import ./publication { Publication }
 
@@ -7,14 +8,14 @@ import ./publication { Publication }
 data Arguments { command: Command }
 
 type Command =
-  | split(file: cli.File)  // print one page's pieces
+  | split(file: cli.File)  // print one page's pieces, as a checker would get them
 
 Arguments is cli.Cli { command as "COMMAND" }
 
 fn print_pieces(file: Path) {
   page = Publication.parse(io.read(file))
   tree = page.tree else return
-  for piece in pieces.split(tree, page.settings).pieces { Console.print(piece.content) }
+  for piece in pieces.split(tree, page.settings).pieces { Console.print(checker.question(piece)) }
 }
 
 fn run(command: Command) -> u8 {

@@ -1,0 +1,28 @@
+fn outcome_of(output: Str) -> Outcome { accept(["a", "b"], read_answers(output)) }
+
+const clean_a = `{"id":"a","faults":[]}` + "\n"
+const faulty_b = `{"id":"b","faults":[{"rule":"contrast","impact":"high"}]}` + "\r\n"
+
+test "answers may come in any order, with fields of the checker's own" {
+  expect outcome_of(faulty_b + clean_a) == :answered([
+    Answer { id: "b", faults: [Fault { rule: "contrast" }] },
+    Answer { id: "a", faults: [] },
+  ])
+}
+
+test "a run counts for nothing unless it answers once for each piece" {
+  output = each(
+    "",
+    clean_a,
+    clean_a + clean_a,
+    clean_a + faulty_b + faulty_b,
+    clean_a + faulty_b.replace(`"b"`, `"c"`),
+  )
+  expect outcome_of(output) is :failed(_)
+}
+
+test "an answer with no list of faults isn't a pass" {
+  expect read_answers(
+    each(`{"id":"a"}`, `{"id":"a","faults":null}`, `{"id":"a","faults":[`, "ok")
+  ) fails json.Error { .. }
+}
