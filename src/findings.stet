@@ -1,4 +1,5 @@
 // What the team is told.
+import bytes { Bytes }
 import json { Json }
 import ./audit { Audit, Check }
 import ./editions { Fault }
@@ -46,6 +47,8 @@ pub type Ledger {
   last_number: Int = 0,
   pub readonly unsent: List<Notice> = [],
 }
+
+pub Ledger is Bytes
 
 pub fn Ledger.new() -> Ledger { Ledger {} }
 

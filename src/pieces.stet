@@ -1,5 +1,6 @@
 // Breaks a page into pieces. Each element is in exactly one piece, and a piece that's inside
 // another leaves a hole there. So a new footer doesn't make the page around it unfamiliar.
+import bytes { Bytes }
 import codec
 import json
 import sha256
@@ -17,6 +18,8 @@ pub type Piece {
   pub readonly name: Text,     // for people
   pub readonly content: Text,  // JSON, with the page's settings, what's inherited and the elements
 }
+
+pub Piece is Bytes
 
 pub data Split {
   pieces: List<Piece>,                 // a piece that's repeated in the page is here each time

@@ -3,6 +3,7 @@ import ./audit { Audit, Check }
 import ./editions { Edition, Fault, Page }
 import ./findings { Ledger, Notice }
 import ./pieces { Piece, PieceId }
+import ./review
 
 pub type State {
   pub readonly audit: Audit,
@@ -17,6 +18,7 @@ pub type Change =
   | result(Check, List<Fault>)
   | notice(Notice)
   | notices_sent
+  | ledger(Ledger)  // stands for all the notices so far
 
 pub fn State.new() -> State {
   State { audit: Audit.new(), catalog: Map(), ledger: Ledger.new() }
@@ -30,6 +32,7 @@ pub fn State.apply(edit self, take change: Change) {
     :result(check, faults) => @audit.record(check, faults)
     :notice(notice) => @ledger.add(notice)
     :notices_sent => @ledger.mark_sent()
+    :ledger(ledger) => @ledger = ledger
   }
 }
 
@@ -47,3 +50,17 @@ pub fn State.changes_to_publish(self, take edition: Edition) -> List<Change>? {
 }
 
 pub fn State.due_notices(self) -> List<Notice> { @ledger.due(@audit, @catalog) }
+
+// Their results are kept, so a piece that comes back is still familiar.
+pub fn State.forget_unpublished_pieces(edit self) {
+  published = review.published_pieces(@audit)
+  @catalog.retain((id, _) => published.has(id))
+}
+
+pub fn State.each_change_to_rebuild(self, visit: fn(take Change)) {
+  visit(:checkers(@audit.checkers))
+  for _, piece in @catalog { visit(:piece(piece)) }
+  for url, page in @audit.pages { visit(:page(url, page)) }
+  for check, faults in @audit.results { visit(:result(check, faults)) }
+  visit(:ledger(@ledger))
+}

@@ -1,0 +1,57 @@
+// Keeps the state on disk, as a log of its changes. Each record is one save, so a crash keeps all
+// of that save's changes or none.
+import backoff
+import bytes { Bytes }
+import server/wal
+import ./state { Change, State }
+
+data Record { changes: List<Change> }
+Record is Bytes { is_saved = true }
+
+// `state` includes the changes that are unsaved, so save before telling anyone about it.
+pub unique type Journal {
+  pub readonly state: State,
+  log: wal.BlockingLog,
+  unsaved: List<Change> = [],
+}
+
+const log_name = "journal"
+
+pub fn Journal.open(folder: Path) -> Journal {
+  var restored = State.new()
+  log = wal.open_blocking(folder, log_name, record => replay(edit restored, record))
+  Journal { state: restored, log }
+}
+
+// Reads the state without changing it, even while a worker is running.
+pub fn read(folder: Path) -> State {
+  // The read has to start again if the worker compacts the log meanwhile.
+  backoff.retry(() => {
+    var restored = State.new()
+    wal.read(folder, log_name, record => replay(edit restored, record))
+    restored
+  })
+}
+
+fn replay(edit restored: State, saved: [u8]) -> Bool {
+  record = bytes.try_decode<Record>(saved) else return false
+  for change in take record.changes { restored.apply(change) }
+  true
+}
+
+pub fn Journal.apply(edit self, change: Change) {
+  @unsaved.push(change)
+  @state.apply(change)
+}
+
+// After a failure the state is ahead of the disk, so the caller has to stop using it.
+pub fn Journal.save(edit self) {
+  if @unsaved.is_empty() { return }
+  @log.append(bytes.encode(Record { changes: replace(edit @unsaved, []) }))
+
+  edit current = @state
+  @log.checkpoint_if_due(put => {
+    current.forget_unpublished_pieces()
+    current.each_change_to_rebuild(change => put(bytes.encode(Record { changes: [change] })))
+  })
+}
