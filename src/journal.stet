@@ -17,9 +17,11 @@ pub unique type Journal {
 
 const log_name = "journal"
 
+fn log_folder(folder: Path) -> Path { "{folder}/state" }
+
 pub fn Journal.open(folder: Path) -> Journal {
   var restored = State.new()
-  log = wal.open_blocking(folder, log_name, record => replay(edit restored, record))
+  log = wal.open_blocking(log_folder(folder), log_name, record => replay(edit restored, record))
   Journal { state: restored, log }
 }
 
@@ -28,7 +30,7 @@ pub fn read(folder: Path) -> State {
   // The read has to start again if the worker compacts the log meanwhile.
   backoff.retry(() => {
     var restored = State.new()
-    wal.read(folder, log_name, record => replay(edit restored, record))
+    wal.read(log_folder(folder), log_name, record => replay(edit restored, record))
     restored
   })
 }

@@ -18,20 +18,20 @@ fn Journal.republish(edit self, number: Int) {
 }
 
 test "a reader sees what was saved, and nothing more" {
-  var journal = Journal.open("state")
+  var journal = Journal.open("site")
   journal.republish(1)
-  expect read("state") == State.new()
+  expect read("site") == State.new()
   journal.save()
-  expect read("state") == journal.state
+  expect read("site") == journal.state
 }
 
 test "compacting the log drops old pieces' content, and keeps the rest" {
-  var journal = Journal.open("state")
+  var journal = Journal.open("site")
   journal.log.set_checkpoint_size(1000)
   for number in 1..=30 {
     journal.republish(number)
     journal.save()
-    expect read("state") == journal.state
+    expect read("site") == journal.state
   }
 
   expect journal.state.catalog.size < 15 and journal.state.audit.results.size == 30

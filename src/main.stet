@@ -1,16 +1,79 @@
 import cli
 import io
+import sockets
+import tasks
 import ./checker
 import ./pieces
 import ./publication { Publication }
+import ./schedule { Limits, Positive }
+import ./worker
 
 // Audits the accessibility of a portal's pages, once for each piece that they share.
 data Arguments { command: Command }
 
 type Command =
-  | split(file: cli.File)  // print one page's pieces, as a checker would get them
+  | run(folder: cli.File, Run)  // audit the pages that arrive in FOLDER/inbox
+  | split(file: cli.File)       // print one page's pieces, as a checker would get them
+
+data Run {
+  checkers: Checkers,     // a program that checks pieces; may be repeated
+  jobs: Positive = 4,     // how many copies of each checker to run at once
+  batch: Positive = 1,    // the most pieces to give one run of a checker
+  timeout: Timeout = 5m,  // the time limit for one run of a checker
+  once: Bool,             // exit when there's nothing left to do
+}
+
+type Checkers = List<cli.Setting> where it.size > 0
+type Timeout = Duration where it > 0s
 
 Arguments is cli.Cli { command as "COMMAND" }
+
+Run is cli.Cli {
+  checkers as "--checker PROGRAM", timeout as "--timeout DURATION"
+}
+
+const tries_before_exit = 3
+const time_to_stop = 30s
+
+fn run_worker(folder: Path, run: Run) -> u8 {
+  if Set.of(run.checkers.map(program => copy program.text())).size < run.checkers.size {
+    return cli.report(cli.invalid("fragment-audit", "--checker names the same program twice"))
+  }
+
+  io.make_folders(folder)
+  _lock = io.lock("{folder}/", 0s) catch io.Error { reason: :busy, .. } {
+    return io.report(1, "fragment-audit: another worker is using {folder.display()}")
+  }
+
+  left = worker.run(folder, worker.Options {
+    checkers: run.checkers,
+    limits: Limits {
+      runs: run.jobs,
+      batch: run.batch,
+      tries: if run.once { tries_before_exit } else { none },
+    },
+    timeout: run.timeout,
+    stops_when_done: run.once,
+  })
+
+  if tasks.is_canceled() or (left.rejected_files == 0 and left.unchecked_pieces == 0) { return 0 }
+  io.report(
+    1,
+    "fragment-audit: files rejected: {left.rejected_files}, pieces unchecked: {left.unchecked_pieces}",
+  )
+}
+
+fn run_until_signal(folder: Path, run: Run) -> u8 {
+  (exit_code, received) = sockets.until_signal([:int, :term, :hup], time_to_stop, () => {
+    // A signal also makes file calls fail. The next worker recovers from that as from a crash.
+    run_worker(folder, run) catch e {
+      if tasks.is_canceled() { 1 } else { fail e }
+    }
+  })
+
+  if received is some(signal) { Signals.exit_with_signal(signal) }
+  exit_code
+}
 
 fn print_pieces(file: Path) {
   page = Publication.parse(io.read(file))
@@ -18,8 +81,9 @@ fn print_pieces(file: Path) {
   for piece in pieces.split(tree, page.settings).pieces { Console.print(checker.question(piece)) }
 }
 
-fn run(command: Command) -> u8 {
+fn perform(command: Command) -> u8 {
   match command {
+    :run(folder, run) => return run_until_signal(folder.path(), run)
     :split(file) => print_pieces(file.path())
   }
 
@@ -28,5 +92,5 @@ fn run(command: Command) -> u8 {
 
 fn main() -> u8 {
   arguments = cli.read<Arguments>("fragment-audit") catch e { return cli.report(e) }
-  run(arguments.command) catch e { io.report(1, "fragment-audit: {e}") }
+  perform(arguments.command) catch e { io.report(1, "fragment-audit: {e}") }
 }

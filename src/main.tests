@@ -1,8 +1,132 @@
-// These tests run the real main on a simulated machine.
-import server/scenarios { CommandResult, run_command, write_file }
+// These tests run the real main on a simulated machine, with simulated checkers.
+import json
+import server/scenarios { CommandResult, read_file, run_command, start_command, wait, write_file }
+import ./samples { page_json }
 
-test "split says what's wrong with a page" with scenarios {
-  scenarios.run(main, autostart: false, () => {
+// What the simulated checkers have seen. They know a piece by its root's id attribute.
+type Lab { asked: List<Text> = [], running: Int = 0, most_running: Int = 0, is_down: Bool = false }
+
+fn Lab.begin(edit self, names: [Text]) -> Bool {
+  @asked.extend(names)
+  @running += 1
+  @most_running = max(@most_running, @running)
+  not @is_down
+}
+
+fn Lab.end(edit self) { @running -= 1 }
+fn Lab.set_down(edit self, is_down: Bool) { @is_down = is_down }
+fn Lab.seen(self) -> Lab { self }
+
+shared port Bench = Lab { begin, end, set_down, seen }
+
+// Takes 10 s, or 2 minutes if it's called "slow". It finds a fault in a piece that says "pale",
+// crashes on "poison", and hangs on "hang".
+fn fake_checker(program: Str) -> u8 {
+  input = io.read_stdin() catch _ { return 1 }
+  text = input.utf8_lossy()
+  questions = text.lines().map(line => json.parse(line)) catch _ { return 1 }
+  is_up = Bench.begin(
+    questions.filter_map(one => copy one.at("piece").at("root").at("attrs").at("id").as_text())
+  )
+  _ = tasks.sleep(if text.contains("hang") { 24h } else if program == "slow" { 2m } else { 10s })
+  Bench.end()
+
+  for question in questions {
+    faults = if question.json().contains("pale") { `[{"rule":"contrast"}]` } else { "[]" }
+    Console.print("\{\"id\":{question.at("id").json()},\"faults\":{faults}}")
+  }
+
+  if is_up and not text.contains("poison") { 0 } else { 3 }
+}
+
+with scenarios, Bench = Lab {}
+
+fn with_tool(scene: fn()) {
+  scenarios.run(main, autostart: false, other_programs: program => fake_checker(program), () => {
+    // The first run sets up the folder.
+    expect run_once() == CommandResult {
+      stderr: "journal: journal wasn't in site/state, so a new empty one was created there\n",
+    }
+
+    scene()
+  })
+}
+
+fn publish(name: Str, edition: Int = 1, text: Str = "", footer: Str = "", visits: Int = 0) {
+  html = "<main id={name}>{text}<footer id=footer>{footer}</footer></main>"
+  write_file("site/inbox/{name}.json", page_json("/{name}", edition, html, visits))
+}
+
+fn run_once(options: Str = "") -> CommandResult {
+  run_command("run site --checker axe --once {options}")
+}
+
+fn asked() -> Text { Bench.seen().asked.join(" ") }
+
+test "each piece is checked once, busiest first, even across a restart" {
+  with_tool(() => {
+    publish("quiet", visits: 1)
+    publish("busy", visits: 9)
+    expect run_once("--jobs 1") == CommandResult {}
+    expect asked() == "footer busy quiet"
+
+    publish("busy", edition: 2)
+    publish("new")
+    expect run_once() == CommandResult {}
+    expect asked() == "footer busy quiet new"
+  })
+}
+
+test "checks run side by side, up to the limit for each checker" {
+  with_tool(() => {
+    for number in 0..7 { publish("p{number}") }
+    expect run_once("--checker slow --jobs 3") == CommandResult {}
+    expect Bench.seen().most_running == 6 and Bench.seen().asked.size == 16
+  })
+}
+
+test "a busy page that arrives during a check goes next, and shares that check" {
+  with_tool(() => {
+    for name in ["a", "b"] { publish(name) }
+    _ = start_command("run site --checker axe --jobs 1")
+    wait(5s)
+    publish("busy", visits: 9)
+    wait(40s)
+    expect asked() == "footer busy b a"
+  })
+}
+
+test "a bad file is set aside, and the others are audited" {
+  with_tool(() => {
+    write_file("site/inbox/bad.json", `{"url":"/"}`)
+    publish("good")
+    expect run_once() == CommandResult {
+      exit_code: 1,
+      stderr: "\"bad.json\": rejected: \"edition\": is needed\nfragment-audit: files rejected: 1, pieces unchecked: 0\n",
+    }
+
+    expect read_file("site/rejected/bad.json") == `{"url":"/"}` and Bench.seen().asked.size == 2
+  })
+}
+
+test "a second worker refuses to share the folder" {
+  with_tool(() => {
+    _ = start_command("run site --checker axe")
+    wait(1s)
+    expect run_once()
+      == CommandResult { exit_code: 1, stderr: "fragment-audit: another worker is using site\n" }
+  })
+}
+
+test "a worker needs a checker, and each only once" {
+  with_tool(() => {
+    expect run_command("run site").exit_code == 2
+    expect run_once("--checker axe").exit_code == 2
+  })
+}
+
+test "split says what's wrong with a page" {
+  with_tool(() => {
     write_file("page.json", `{"url":"/"}`)
     expect run_command("split page.json")
       == CommandResult { exit_code: 1, stderr: "fragment-audit: \"edition\": is needed\n" }

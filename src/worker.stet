@@ -1,0 +1,183 @@
+// The worker. One task owns the state and takes in pages, while a task for each run waits for its
+// checker. They only talk through two queues.
+import cli
+import error
+import io
+import json
+import queue
+import system
+import tasks
+import ./audit { Check }
+import ./checker { Outcome }
+import ./editions { Edition }
+import ./inbox { Inbox }
+import ./journal { Journal }
+import ./pieces { Piece, PieceId }
+import ./publication { Publication }
+import ./schedule { Limits, Schedule }
+
+pub data Options {
+  checkers: List<cli.Setting>,
+  limits: Limits,
+  timeout: Duration,
+  stops_when_done: Bool,
+}
+
+// `checker` is a position among the options' checkers, and among the worker's schedules.
+data Run { checker: Size, batch: List<Piece> }
+data EndedRun { checker: Size, batch: List<PieceId>, outcome: Outcome }
+
+shared port Runs = queue.Queue<Run> { handle }
+shared port EndedRuns = queue.Queue<EndedRun> { handle }
+
+fn runs(take request: queue.Request<Run>) -> queue.Response<Run> { Runs.handle(request) }
+
+fn ended_runs(take request: queue.Request<EndedRun>) -> queue.Response<EndedRun> {
+  EndedRuns.handle(request)
+}
+
+const inbox_interval = 250ms
+const files_per_round = 500
+
+type Worker {
+  options: Options,
+  inbox: Inbox,
+  journal: Journal,
+  schedules: List<Schedule>,
+  rejected_count: Int = 0,
+}
+
+// What a worker couldn't do.
+pub data Leftovers { rejected_files: Int, unchecked_pieces: Int }
+
+// Works until the task is canceled, or until there's nothing left to do if the options say so.
+pub fn run(folder: Path, options: Options) -> Leftovers {
+  var worker = Worker {
+    options,
+    journal: Journal.open(folder),
+    inbox: Inbox.open(folder),
+    schedules: options.checkers.map(program => Schedule.new(program.text(), options.limits)),
+  }
+
+  // The schedules limit how many runs there are, so the queues don't have to.
+  with Runs = queue.Queue<Run>.new(system.no_limit),
+      EndedRuns = queue.Queue<EndedRun>.new(system.no_limit) {
+    tasks.cancel_when(() => worker.serve(), () => run_checkers(options))
+  }
+
+  Leftovers {
+    rejected_files: worker.rejected_count,
+    unchecked_pieces: schedule.demands(worker.journal.state.audit).size,
+  }
+}
+
+fn run_checkers(options: Options) {
+  tasks.workers(
+    max_tasks: tasks.unlimited,
+    () => queue.pop(runs),
+    next => {
+      outcome = checker.run(options.checkers[next.checker], next.batch, options.timeout)
+
+      // This only fails when the worker is stopping, and the next one asks again.
+      _ = queue.put(ended_runs, EndedRun {
+        checker: next.checker,
+        batch: next.batch.map(piece => piece.id),
+        outcome,
+      })
+    },
+  )
+}
+
+fn Worker.serve(edit self) {
+  @journal.apply(:checkers(@schedules.map(lane => lane.checker)))
+  @plan()
+
+  while not tasks.is_canceled() {
+    for ended in queue.drain(ended_runs) { @finish_run(ended) }
+    @journal.save()
+
+    took_files = @take_in_pages()
+    if took_files or @schedules.any(lane => lane.is_retry_due(Clock.monotonic())) { @plan() }
+    @start_runs()
+
+    if took_files {
+      _ = tasks.yield_now()
+    } else if @options.stops_when_done and @schedules.all(lane => lane.is_done()) {
+      return
+    } else {
+      _ = tasks.limit_waits(inbox_interval, () => queue.wait_for_item(ended_runs))
+    }
+  }
+}
+
+// Returns false if the inbox was empty.
+fn Worker.take_in_pages(edit self) -> Bool {
+  // Files are only removed after a save has succeeded.
+  claim before Inbox.discard(_, _) { Journal.save returned _ }
+
+  names = @inbox.take_batch(files_per_round)
+  if names.is_empty() { return false }
+
+  for name in names {
+    @publish(name) catch e {
+      match e {
+        inbox.Unreadable(problem) => @reject(name, problem.reason)
+        json.Error(problem) => @reject(name, "{problem}")
+        io.Error(problem) => fail problem
+      }
+    }
+  }
+
+  @journal.save()
+  @inbox.discard(names)
+  true
+}
+
+fn Worker.publish(edit self, name: Str) {
+  edition = Edition.of(Publication.parse(@inbox.read(name)))
+  changes = @journal.state.changes_to_publish(edition) else {
+    Log.line("{name}: ignored, since its page has this edition or a newer one")
+    return
+  }
+
+  for change in changes { @journal.apply(change) }
+}
+
+fn Worker.reject(edit self, name: Str, reason: Str) {
+  Log.line("{name}: rejected: {system.unquoted_line(reason)}")
+  @inbox.reject(name)
+  @rejected_count += 1
+}
+
+fn Worker.plan(edit self) {
+  wanted = schedule.demands(@journal.state.audit)
+  for edit lane in @schedules { lane.plan(@journal.state.audit, wanted, Clock.monotonic()) }
+}
+
+fn Worker.start_runs(edit self) {
+  for at, edit lane in @schedules {
+    while lane.start_run() is some(ids) {
+      batch = ids.map(id => @journal.state.catalog[id])
+      if not queue.try_put(runs, Run { checker: at, batch }) { panic("the queue has no limit") }
+    }
+  }
+}
+
+fn Worker.finish_run(edit self, ended: EndedRun) {
+  edit lane = @schedules[ended.checker]
+  match ended.outcome {
+    :answered(answers) => {
+      lane.finish_run(ended.batch)
+      for answer in answers {
+        @journal.apply(:result(Check { checker: lane.checker, piece: answer.id }, answer.faults))
+      }
+    }
+    :failed(reason) => {
+      lane.fail_run(ended.batch, Clock.monotonic())
+      for piece in ended.batch {
+        Log.line("{lane.checker}: couldn't check {piece}: {system.unquoted_line(reason)}")
+      }
+    }
+    :cannot_start(reason) => fail error.other("can't run a checker: {system.unquoted_line(reason)}")
+  }
+}
