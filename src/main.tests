@@ -1,6 +1,7 @@
 // These tests run the real main on a simulated machine, with simulated checkers.
 import json
 import server/scenarios { CommandResult, read_file, run_command, start_command, wait, write_file }
+import ./findings { Notice }
 import ./samples { page_json }
 
 // What the simulated checkers have seen. They know a piece by its root's id attribute.
@@ -93,6 +94,45 @@ test "a busy page that arrives during a check goes next, and shares that check" 
     publish("busy", visits: 9)
     wait(40s)
     expect asked() == "footer busy b a"
+  })
+}
+
+// Returns the delivered notices, each as its event and its pages.
+fn notices() -> List<Text> {
+  var found = List<Text>()
+  while read_file("site/notices/{(found.size + 1).zero_pad(8)}.json") is some(text) {
+    notice = json.try_decode<Notice>(text) else panic("a notice is damaged")
+    found.push("{notice.event} {notice.finding.pages.join(" ")}".trim())
+  }
+
+  found
+}
+
+test "a shared fault gets one notice when it's found, and one when it's gone" {
+  with_tool(() => {
+    for name in ["a", "b"] { publish(name, footer: "pale") }
+    expect run_once()
+      == CommandResult { stdout: "1 opened: footer#footer (pale): contrast on 2 pages\n" }
+    publish("a", edition: 2)
+    expect run_once() == CommandResult {}
+    write_file("site/inbox/b.json", `{"url":"/b","edition":2,"withdrawn":true}`)
+    expect run_once() == CommandResult { stdout: "2 gone: footer#footer (pale)\n" }
+    expect notices() == ["opened /a /b", "gone"]
+  })
+}
+
+test "neither a late result nor a late edition reopens a fixed finding" {
+  with_tool(() => {
+    publish("a", footer: "pale")
+    _ = start_command("run site --checker axe --checker slow")
+    wait(20s)
+    publish("a", edition: 2)
+    wait(20s)
+    expect notices() == ["opened /a", "gone"] and Bench.seen().running == 3
+
+    publish("a", edition: 1, footer: "pale")
+    wait(3m)
+    expect notices() == ["opened /a", "gone"] and Bench.seen().running == 0
   })
 }
 

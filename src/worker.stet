@@ -12,6 +12,7 @@ import ./checker { Outcome }
 import ./editions { Edition }
 import ./inbox { Inbox }
 import ./journal { Journal }
+import ./outbox
 import ./pieces { Piece, PieceId }
 import ./publication { Publication }
 import ./schedule { Limits, Schedule }
@@ -37,13 +38,17 @@ fn ended_runs(take request: queue.Request<EndedRun>) -> queue.Response<EndedRun>
 }
 
 const inbox_interval = 250ms
+const review_interval = 1s
 const files_per_round = 500
 
 type Worker {
+  folder: Path,
   options: Options,
   inbox: Inbox,
   journal: Journal,
   schedules: List<Schedule>,
+  has_news: Bool = true,  // since the last review
+  next_review: MonotonicTime,
   rejected_count: Int = 0,
 }
 
@@ -53,10 +58,12 @@ pub data Leftovers { rejected_files: Int, unchecked_pieces: Int }
 // Works until the task is canceled, or until there's nothing left to do if the options say so.
 pub fn run(folder: Path, options: Options) -> Leftovers {
   var worker = Worker {
+    folder,
     options,
     journal: Journal.open(folder),
     inbox: Inbox.open(folder),
     schedules: options.checkers.map(program => Schedule.new(program.text(), options.limits)),
+    next_review: Clock.monotonic() + review_interval,
   }
 
   // The schedules limit how many runs there are, so the queues don't have to.
@@ -99,11 +106,12 @@ fn Worker.serve(edit self) {
     took_files = @take_in_pages()
     if took_files or @schedules.any(lane => lane.is_retry_due(Clock.monotonic())) { @plan() }
     @start_runs()
+    if @is_review_due(Clock.monotonic()) { @tell_team() }
 
     if took_files {
       _ = tasks.yield_now()
     } else if @options.stops_when_done and @schedules.all(lane => lane.is_done()) {
-      return
+      return @tell_team()
     } else {
       _ = tasks.limit_waits(inbox_interval, () => queue.wait_for_item(ended_runs))
     }
@@ -130,6 +138,7 @@ fn Worker.take_in_pages(edit self) -> Bool {
 
   @journal.save()
   @inbox.discard(names)
+  @has_news = true
   true
 }
 
@@ -168,6 +177,7 @@ fn Worker.finish_run(edit self, ended: EndedRun) {
   match ended.outcome {
     :answered(answers) => {
       lane.finish_run(ended.batch)
+      @has_news = true
       for answer in answers {
         @journal.apply(:result(Check { checker: lane.checker, piece: answer.id }, answer.faults))
       }
@@ -180,4 +190,28 @@ fn Worker.finish_run(edit self, ended: EndedRun) {
     }
     :cannot_start(reason) => fail error.other("can't run a checker: {system.unquoted_line(reason)}")
   }
+}
+
+// A review looks at every page, so news that comes close together shares one. It also waits for the
+// files that have already arrived, so that a notice lists their pages too.
+fn Worker.is_review_due(self, now: MonotonicTime) -> Bool {
+  @has_news and now >= @next_review and not @inbox.has_backlog()
+}
+
+fn Worker.tell_team(edit self) {
+  // A notice is saved before it's delivered, so a crash can't give its number to another.
+  claim before outbox.deliver(_, _) { Journal.save returned _ }
+
+  notices = @journal.state.due_notices()
+  for notice in take notices { @journal.apply(:notice(notice)) }
+  @journal.save()
+
+  if not @journal.state.ledger.unsent.is_empty() {
+    outbox.deliver(@folder, @journal.state.ledger.unsent)
+    @journal.apply(:notices_sent)
+    @journal.save()
+  }
+
+  @has_news = false
+  @next_review = Clock.monotonic() + review_interval
 }
