@@ -5,6 +5,7 @@ import tasks
 import ./checker
 import ./pieces
 import ./publication { Publication }
+import ./reports
 import ./schedule { Limits, Positive }
 import ./worker
 
@@ -13,6 +14,8 @@ data Arguments { command: Command }
 
 type Command =
   | run(folder: cli.File, Run)  // audit the pages that arrive in FOLDER/inbox
+  | status(folder: cli.File)    // print each page's verdict
+  | findings(folder: cli.File)  // print each faulty piece, with the pages that it affects
   | split(file: cli.File)       // print one page's pieces, as a checker would get them
 
 data Run {
@@ -84,6 +87,8 @@ fn print_pieces(file: Path) {
 fn perform(command: Command) -> u8 {
   match command {
     :run(folder, run) => return run_until_signal(folder.path(), run)
+    :status(folder) => reports.print_status(folder.path())
+    :findings(folder) => reports.print_findings(folder.path())
     :split(file) => print_pieces(file.path())
   }
 

@@ -1,7 +1,7 @@
 // These tests run the real main on a simulated machine, with simulated checkers.
 import json
 import server/scenarios { CommandResult, read_file, run_command, start_command, wait, write_file }
-import ./findings { Notice }
+import ./findings { Finding, Notice }
 import ./samples { page_json }
 
 // What the simulated checkers have seen. They know a piece by its root's id attribute.
@@ -133,6 +133,49 @@ test "neither a late result nor a late edition reopens a fixed finding" {
     publish("a", edition: 1, footer: "pale")
     wait(3m)
     expect notices() == ["opened /a", "gone"] and Bench.seen().running == 0
+  })
+}
+
+fn verdicts() -> Text {
+  lines = run_command("status site").stdout
+  lines.lines().map(line => json.parse(line).at("verdict").text()).join(" ") catch e {
+    panic("bad status: {e}")
+  }
+}
+
+test "a running worker's pages are pending until the slowest checker has answered" {
+  with_tool(() => {
+    publish("a")
+    publish("b", text: "pale")
+    _ = start_command("run site --checker axe --checker slow")
+    wait(5s)
+    expect verdicts() == "pending pending"
+    wait(1m)
+    expect verdicts() == "pending failed"
+    wait(1m)
+    expect verdicts() == "passed failed"
+    publish("a", edition: 2, text: "news")
+    wait(1s)
+    expect verdicts() == "pending failed"
+  })
+}
+
+test "a finding lists the pages that it affects now" {
+  with_tool(() => {
+    for name in ["a", "b"] { publish(name, footer: "pale") }
+    _ = run_once()
+    publish("a", edition: 2)
+    publish("c", footer: "pale", visits: 9)
+    expect run_once() == CommandResult {}
+    expect json.try_decode<Finding>(run_command("findings site").stdout)?.pages == ["/c", "/b"]
+    expect run_command("status site").stdout.lines()[0]
+      == `{"url":"/a","edition":2,"verdict":"passed","unchecked":[],"faulty":[]}`
+  })
+}
+
+test "a folder that no worker has used isn't reported as clean" {
+  with_tool(() => {
+    expect run_command("{each("status", "findings")} typo").exit_code == 1
   })
 }
 
