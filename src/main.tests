@@ -1,6 +1,9 @@
 // These tests run the real main on a simulated machine, with simulated checkers.
+import exec
 import json
-import server/scenarios { CommandResult, read_file, run_command, start_command, wait, write_file }
+import server/scenarios {
+  CommandResult, main_host, read_file, run_command, start_command, wait, write_file,
+}
 import ./findings { Finding, Notice }
 import ./samples { page_json }
 
@@ -176,6 +179,70 @@ test "a finding lists the pages that it affects now" {
 test "a folder that no worker has used isn't reported as clean" {
   with_tool(() => {
     expect run_command("{each("status", "findings")} typo").exit_code == 1
+  })
+}
+
+test "a piece that crashes or hangs its checker never passes, and doesn't hold up its batch" {
+  with_tool(() => {
+    publish("a", text: each("poison", "hang"))
+    publish("b")
+    ran = run_once("--batch 5 --timeout 20s")
+    expect ran.exit_code == 1 and ran.stderr.ends_with("pieces unchecked: 1\n")
+    expect verdicts() == "pending passed"
+    expect Bench.seen().asked.count(name => name == "a") == 3
+  })
+}
+
+test "a worker keeps trying until its checker is back" {
+  with_tool(() => {
+    Bench.set_down(true)
+    publish("a")
+    _ = start_command("run site --checker axe")
+    wait(2m)
+    expect verdicts() == "pending" and Bench.seen().asked.size == 8
+    Bench.set_down(false)
+    wait(2m)
+    expect verdicts() == "passed"
+  })
+}
+
+test "a checker that's missing stops the worker, and loses no page" {
+  with_tool(() => {
+    Exec.only_scripts = true
+    publish("a")
+    expect run_once() == CommandResult {
+      exit_code: 1,
+      stderr: "fragment-audit: can't run a checker: \"axe\": no such file or folder\n",
+    }
+
+    expect verdicts() == "pending"
+  })
+}
+
+test "after SIGTERM, the next worker repeats only the check that was cut short" {
+  with_tool(() => {
+    publish("a", visits: 9)
+    publish("b")
+    process = start_command("run site --checker axe --jobs 1")
+    wait(15s)
+    process.signal(:term)
+    expect process.wait_for_exit(5s) == 143 and process.stderr() == ""
+    expect run_once("--jobs 1") == CommandResult {} and asked() == "footer a a b"
+  })
+}
+
+test "whatever fails, no page is lost and each notice comes once" {
+  with_tool(() => {
+    publish("a", footer: "pale")
+    _ = run_once()
+    publish("a", edition: 2)
+    publish("b", text: "pale")
+    _ = simulate(() => run_once("--batch 5"))
+
+    expect run_once("--batch 5").exit_code == 0
+    main_host().power_loss()
+    expect verdicts() == "passed failed"
+    expect notices() == ["opened /a", "gone", "opened /b"]
   })
 }
 
