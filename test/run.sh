@@ -1,5 +1,50 @@
 #!/bin/sh
-# Tries the built program, $PROGRAM, in an empty folder.
+# Runs the built program, $PROGRAM, as a worker with a real checker, on the example's pages.
 set -e
 
-"$PROGRAM" --help | grep -q usage
+example=$(dirname "$0")/../example
+
+publish() {
+  cp "$example/$1"/*.json staging/
+  mv staging/*.json site/inbox/
+}
+
+# Waits until both pages have this verdict, and this notice has come.
+wait_for() {
+  for _ in $(seq 300); do
+    if [ -f "site/notices/$2" ] && [ "$("$PROGRAM" status site | grep -c "$1")" = 2 ]; then return; fi
+    sleep 0.1
+  done
+  echo "the pages never became $1"
+  exit 1
+}
+
+mkdir -p staging site/inbox
+publish pages
+"$PROGRAM" run site --checker "$example/checker" > told &
+worker=$!
+trap 'kill $worker 2> /dev/null || true' EXIT
+wait_for failed 00000001.json
+"$PROGRAM" findings site | grep -qF '"pages":["/tax","/permits"]'
+
+publish fixed
+wait_for passed 00000002.json
+
+kill $worker
+code=0
+wait $worker || code=$?
+[ $code = 143 ]
+
+diff - told <<END
+1 opened: footer (Contact us): image-alt on 2 pages
+2 gone: footer (Contact us)
+END
+
+# Neither a pipe nor a link in the inbox can hang the worker or lead it elsewhere.
+mkfifo site/inbox/pipe.json
+ln -s ../../told site/inbox/link.json
+code=0
+"$PROGRAM" run site --checker "$example/checker" --once || code=$?
+[ $code = 1 ]
+[ -p site/rejected/pipe.json ]
+[ -L site/rejected/link.json ]
