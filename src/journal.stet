@@ -2,6 +2,8 @@
 // of that save's changes or none.
 import backoff
 import bytes { Bytes }
+import error
+import io
 import server/wal
 import ./state { Change, State }
 
@@ -27,6 +29,8 @@ pub fn Journal.open(folder: Path) -> Journal {
 
 // Reads the state without changing it, even while a worker is running.
 pub fn read(folder: Path) -> State {
+  if not io.exists(log_folder(folder)) { fail error.other("no worker has used {folder.display()}") }
+
   // The read has to start again if the worker compacts the log meanwhile.
   backoff.retry(() => {
     var restored = State.new()

@@ -19,7 +19,7 @@ type Command =
   | split(file: cli.File)       // print one page's pieces, as a checker would get them
 
 data Run {
-  checkers: Checkers,     // a program that checks pieces; may be repeated
+  checkers: Checkers,     // a program that checks pieces
   jobs: Positive = 4,     // how many copies of each checker to run at once
   batch: Positive = 1,    // the most pieces to give one run of a checker
   timeout: Timeout = 5m,  // the time limit for one run of a checker

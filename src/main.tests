@@ -178,7 +178,8 @@ test "a finding lists the pages that it affects now" {
 
 test "a folder that no worker has used isn't reported as clean" {
   with_tool(() => {
-    expect run_command("{each("status", "findings")} typo").exit_code == 1
+    expect run_command("{each("status", "findings")} typo")
+      == CommandResult { exit_code: 1, stderr: "fragment-audit: no worker has used typo\n" }
   })
 }
 
