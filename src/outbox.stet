@@ -11,7 +11,12 @@ pub fn deliver(top: Path, notices: [Notice]) {
   file_changes.save_many(
     (edit batch) => for notice in notices {
       name = "{notice.number.zero_pad(8)}.json"
-      batch.stage(folder, name, file_changes.SaveOptions {}, add => add(json.encode(notice) + "\n"))
+      batch.stage(
+        folder,
+        name,
+        file_changes.SaveOptions { mode: 0o666 },
+        add => add(json.encode(notice) + "\n"),
+      )
     }
   )
 

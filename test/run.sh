@@ -19,6 +19,7 @@ wait_for() {
   exit 1
 }
 
+umask 022
 mkdir -p staging site/inbox
 publish pages
 "$PROGRAM" run site --checker "$example/checker" > told &
@@ -39,6 +40,9 @@ diff - told <<END
 1 opened: footer (Contact us): image-alt on 2 pages
 2 gone: footer (Contact us)
 END
+
+# The team's mailer may run as another user.
+ls -l site/notices/00000001.json | grep -q '^-rw-r--r--'
 
 # Neither a pipe nor a link in the inbox can hang the worker or lead it elsewhere.
 mkfifo site/inbox/pipe.json
