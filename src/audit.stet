@@ -80,6 +80,9 @@ pub fn Audit.verdict(self, page: Page) -> Verdict {
       }
     })
 
+  // The verdicts and the findings never disagree about a page.
+  claim (result is :failed) == any piece, _ in page.pieces { @is_affected(page, piece) }
+
   if page.pieces.is_empty() { return :withdrawn }
   if page.pieces.any((piece, faults) => not faults.is_empty() or @failed_a_checker(piece)) {
     return :failed
