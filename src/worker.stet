@@ -57,6 +57,10 @@ pub data Leftovers { rejected_files: Int, unchecked_pieces: Int }
 
 // Works until the task is canceled, or until there's nothing left to do if the options say so.
 pub fn run(folder: Path, options: Options) -> Leftovers {
+  // Those two functions prove that they save first.
+  claim never uses Inbox.discard except [Worker.take_in_pages]
+  claim never uses outbox.deliver except [Worker.tell_team]
+
   var worker = Worker {
     folder,
     options,
