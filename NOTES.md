@@ -3,6 +3,7 @@
 ## Open questions
 - **Where may a page be cut?** The spec says "repeated branches". Cuts are made at landmarks and blocks, by the page alone, and equal branches are then found by their content. So a finding doesn't depend on which page came first. But a repeated paragraph inside a block that differs on each page is only shared if it's marked `data-fragment`.
 - **Is an ancestor's `class` an inherited setting?** It's taken to be, since it can change a piece's colors, and a wrong pass is worse than a second check. A portal that puts a class of each page's own on `<body>` has to leave it out, or its pages share nothing.
+- **Is an edited piece with the same fault the same finding?** It's taken to be a new piece. The old finding is called gone when its piece has left the last page, which may be before the new piece has been checked and has got its own.
 
 ## Rules that must always hold
 1. A result is reused only for a piece with the same content and inherited settings.
@@ -11,3 +12,20 @@
 4. The team gets one finding for each faulty piece, with the pages that it affects, and one notice when it's gone.
 5. A checker isn't asked about a piece that it has answered or is working on, and the busiest pages go first.
 6. A crash or a power cut loses no published page and no notice.
+
+## Other rules
+- A piece inherits its ancestors' `lang`, `xml:lang`, `dir` and `contenteditable` (the nearest of each), and all their `class`, `style`, `data-theme`, `hidden`, `aria-hidden`, `inert`, `disabled` and `aria-disabled`.
+- The order of attributes, and the case of tags and names, don't make another piece. Any other difference does, even in spaces.
+- A page may begin with a heading of level 1 or 2, and then go down one level at a time.
+- A field is labeled by a `label`, `aria-label`, `aria-labelledby` or `title` that has text. A placeholder isn't a label.
+- Apart from repeated ids, the whole-page checks skip what's under `hidden`, `aria-hidden="true"` or a `template`. They don't read CSS.
+- A whole-page fault only affects the pages where it shows. A checker's fault affects every page with the piece.
+- A page fails as soon as one fault is known. Its status is for the newest edition that was taken in, and not one that's in inbox/ or rejected/.
+- Of two files with the same URL and edition, the first counts. URLs are compared as they're written.
+- A piece is as urgent as the busiest page that it's on. In a tie, the piece on more pages goes first.
+- There's no notice when an open finding's pages or faults change. `findings` lists what's known to be faulty now.
+- A finding on a piece that's still published isn't called gone until every checker has answered for it.
+- A newer edition that brings a faulty piece back reopens its finding with no new check, since results are kept for good.
+- A failed run's pieces are tried again one at a time, after 1 s, 5 s, 30 s, 2 min and then every 10 min. `--once` gives up after three tries.
+- `run` exits with 1 if a checker can't be started or the disk fails. With `--once` it also does if it rejected a file or left a piece unchecked. Findings don't change the exit code.
+- A tree more than 1,000 elements deep is rejected, so that it can't overflow the worker's stack.
