@@ -1,3 +1,5 @@
+import ./checker
+import ./drawings { Node, Palette }
 import ./samples { tree_of }
 
 fn pieces_of(html: Str) -> List<Piece> { split(tree_of(html), Map()).pieces }
@@ -108,5 +110,113 @@ test "two branches are one piece exactly when their content and inherited settin
         }
       }
     }
+  }
+}
+
+// Has every kind of element that the cuts tell apart, and every setting that's inherited.
+const layouts = Palette {
+  tags: ["main", "footer", "nav", "form", "div", "div", "ul", "figure", "a", "h1", "p", "gov-tag"],
+  attrs: [
+    "data-fragment",
+    "role=banner",
+    "role=dialog",
+    "role=search",
+    "role=tab",
+    "role=list",
+    "role=none",
+    "lang=en",
+    "lang=cy",
+    "xml:lang=cy",
+    "dir=rtl",
+    "dir=ltr",
+    "contenteditable",
+    "data-theme=dark",
+    "hidden",
+    "aria-hidden=true",
+    "inert",
+    "disabled",
+    "aria-disabled=true",
+    "class=a",
+    "class=b",
+    "style=red",
+    "id=x",
+    "name=q",
+    "hole=true",
+    `title="},\`,
+  ],
+  texts: ["", " ", "Tax", "Pay your tax by the end of May", "Dŵr\n\t", `"],"hole":true}`],
+}
+
+// A piece as a checker reads it, with its holes filled. `settings` has, for it and then for each
+// piece inside it, the piece's path from here and what it said that it inherits.
+data Rebuilt { root: Node, settings: List<(List<Size>, Map<Text, List<Text>>)> }
+
+// A piece comes after those that were cut out of it, so its holes take the latest that are left.
+fn rebuild(questions: [Text]) -> Rebuilt {
+  var done = List<Rebuilt>()
+  for question in questions {
+    document = json.parse(question)
+    piece = document.at("piece")
+    var settings = List<(List<Size>, Map<Text, List<Text>>)>()
+    settings.push(([], piece.at("inherited").decode<Map<Text, List<Text>>>()))
+    root = fill_holes(piece.at("root"), [], edit done, edit settings)
+    done.push(Rebuilt { root, settings })
+  }
+
+  expect done.size == 1
+  done[0]
+}
+
+fn fill_holes(
+  element: json.Node,
+  path: [Size],
+  edit done: List<Rebuilt>,
+  edit settings: List<(List<Size>, Map<Text, List<Text>>)>,
+) -> Node {
+  tag = element.at("tag").text()
+  if element.at("hole").has_value() {
+    inner = done.pop() else panic("a hole has no piece")
+    expect element.json() == "\{\"tag\":\"{inner.root.tag}\",\"hole\":true}"
+    for (below, said) in inner.settings { settings.push((path + below, said)) }
+    return inner.root
+  }
+
+  var node = Node { tag, attrs: element.at("attrs").decode<Map<Text, Text>>(), children: [] }
+  for at, child in reverse element.at("children").items().list() {
+    node.children.insert(0, match child.as_text() {
+      some(text) => :text(text)
+      none => :node(fill_holes(child, path + [at], edit done, edit settings))
+    })
+  }
+
+  node
+}
+
+// Follows NOTES.md, and not the table in inherited.stet.
+fn model_inherited(page: Node, path: [Size]) -> Map<Text, List<Text>> {
+  var ancestors: List<Node> = [page]
+  for at in path {
+    :node(inner) = ancestors[ancestors.size - 1].children[at] else panic("it's an element's path")
+    ancestors.push(inner)
+  }
+
+  _ = ancestors.pop()
+  nearest = "lang xml:lang dir contenteditable"
+  all = "class style data-theme hidden aria-hidden inert disabled aria-disabled"
+  var found = Map<Text, List<Text>>()
+  for name in "{nearest} {all}".words() {
+    values = ancestors.filter_map(ancestor => copy ancestor.attrs.get(name))
+    if values.is_empty() { continue }
+    found[name] = if nearest.words().has(name) { copy values.last_items(1) } else { values }
+  }
+
+  found
+}
+
+test "a drawn page can be put back together from what the checkers are sent" (seed: Int) {
+  for page in layouts.draw_pages(seed) {
+    rebuilt = rebuild(split(page.tree(), Map()).pieces.map(piece => checker.question(piece)))
+    expect rebuilt.root == page
+    for (path, said) in rebuilt.settings { expect said == model_inherited(page, path) }
   }
 }
