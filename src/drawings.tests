@@ -47,6 +47,7 @@ pub fn Node.json(self) -> Text {
     :text(text) => json.quote(text)
     :node(inner) => inner.json()
   })
+
   if not children.is_empty() { members.push("\"children\":[{children.join(",")}]") }
   "\{{members.join(",")}}"
 }

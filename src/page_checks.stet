@@ -15,35 +15,39 @@ pub fn violations(page: Tree) -> List<Violation> {
 type Facts {
   page: read Tree,
   by_id: Map<Text, List<ElementId>>,
+  referents: Map<Text, ElementId>,        // as in a browser, an id's first use outside a template
   is_hidden: SideTable<ElementId, Bool>,  // by itself or by an ancestor
   has_text: SideTable<ElementId, Bool>,   // of the kind that could name a field
 }
 
 fn Facts.of(page: Tree) -> Facts {
-  var by_id = Map<Text, List<ElementId>>()
+  var by_id = Map<Text, List<ElementId>>(), referents = Map<Text, ElementId>()
   var is_hidden = SideTable<ElementId, Bool>.filled(page.elements, false)
+  var in_template = SideTable<ElementId, Bool>.filled(page.elements, false)
   for id: ElementId, element in page.elements {
+    is_hidden[id] = hides_itself(element) or (element.parent is some(parent) and is_hidden[parent])
+    in_template[id] = element.parent is some(parent)
+      and (in_template[parent] or page.elements[parent].tag == "template")
     if element.attrs.get("id") is some(name) and not name.is_empty() {
       by_id.get_or_insert(name, []).push(id)
+      if not in_template[id] and not referents.has(name) { referents[name] = id }
     }
-
-    is_hidden[id] = hides_itself(element) or (element.parent is some(parent) and is_hidden[parent])
   }
 
   var has_text = SideTable<ElementId, Bool>.filled(page.elements, false)
   for id: ElementId, element in reverse page.elements {
     has_text[id] = says(element, "alt")
       or says(element, "aria-label")
-      or element.children.any(child => match child {
+      or (element.tag != "template" and element.children.any(child => match child {
         :text(text) => not is_blank(text)
         // A list's options don't name the list.
         :element(inner) => has_text[inner]
           and not hides_itself(page.elements[inner])
           and not is_field(page.elements[inner])
-      })
+      }))
   }
 
-  Facts { page, by_id, is_hidden, has_text }
+  Facts { page, by_id, referents, is_hidden, has_text }
 }
 
 fn is_blank(text: Str) -> Bool { unicode.trim(text).is_empty() }
@@ -58,8 +62,7 @@ fn hides_itself(element: Element) -> Bool {
     or element.tag is "template" | "script" | "style"
 }
 
-// As in a browser, an id that's used twice means the first.
-fn Facts.find(self, id: Str) -> ElementId? { try (try @by_id.get(id)).first() }
+fn Facts.find(self, id: Str) -> ElementId? { @referents.get(id) }
 
 fn heading_level(element: Element) -> Int? {
   by_tag = ["h1", "h2", "h3", "h4", "h5", "h6"].find(element.tag).map(at => at + 1)
@@ -94,10 +97,21 @@ fn is_field(element: Element) -> Bool {
   }
 }
 
-fn Facts.first_field_in(self, id: ElementId) -> ElementId? {
-  if is_field(@page.elements[id]) { return id }
-  for child in @page.elements[id].children {
-    if child is :element(inner) and @first_field_in(inner) is some(field) { return field }
+// A button needs no label, but it takes the one around it from any field that comes later.
+fn takes_label(element: Element) -> Bool {
+  match element.tag {
+    "button" | "meter" | "output" | "progress" | "select" | "textarea" => true
+    "input" => element.keyword("type") != "hidden"
+    else => false
+  }
+}
+
+fn Facts.first_control_in(self, id: ElementId) -> ElementId? {
+  element = @page.elements[id]
+  if takes_label(element) { return id }
+  if element.tag == "template" { return none }
+  for child in element.children {
+    if child is :element(inner) and @first_control_in(inner) is some(control) { return control }
   }
 
   none
@@ -107,7 +121,12 @@ fn Facts.targets_of_labels(self) -> Set<ElementId> {
   var targets = Set<ElementId>()
   for id: ElementId, element in @page.elements {
     if element.tag != "label" or @is_hidden[id] or not @has_text[id] { continue }
-    target = if element.attrs.get("for") is some(name) { @find(name) } else { @first_field_in(id) }
+    target = if element.attrs.get("for") is some(name) {
+      @find(name)
+    } else {
+      @first_control_in(id)
+    }
+
     targets.add(target else continue)
   }
 
@@ -153,7 +172,7 @@ fn Facts.broken_references(self) -> List<Violation> {
     if @is_hidden[id] { continue }
     for attribute in ["aria-labelledby", "aria-describedby"] {
       for name in (element.attrs.get(attribute) else continue).words() {
-        if @by_id.has(name) { continue }
+        if @referents.has(name) { continue }
         message = "{attribute} names {name}, which isn't on the page"
         found.push(Violation { element: id, rule: "broken-reference", message })
       }

@@ -1,3 +1,4 @@
+import ./drawings { Node, Palette }
 import ./samples { tree_of }
 
 fn found(html: Str) -> List<Text> {
@@ -51,6 +52,21 @@ test "a label that a reader wouldn't hear doesn't count" {
   ) == ["missing-label select#q"]
 }
 
+test "a label around several controls only labels the first, even if that needs no label" {
+  first = each("<button/>", "<input type=submit/>", "<meter/>", "<output/>", "<progress/>")
+  expect found("<label>Search{first}<input id=q/></label>") == ["missing-label input#q"]
+}
+
+test "a template's content neither labels a field nor stands in for one" {
+  expect found("<template><p id=a>Name</p></template><input aria-labelledby=a/>")
+    == ["missing-label input", "broken-reference input"]
+  expect found("<template id=a>Name</template><input aria-labelledby=a/>")
+    == ["missing-label input"]
+  expect found("<label>Name<template><input/></template><input/></label>") == []
+  expect found("<template><input id=q/></template><label for=q>Name</label><input id=q/>")
+    == ["duplicate-id input#q", "duplicate-id input#q"]
+}
+
 test "each use of a repeated id is reported" {
   expect found("<nav id=a/><p id=b/><footer id=a/>")
     == ["duplicate-id nav#a", "duplicate-id footer#a"]
@@ -59,4 +75,166 @@ test "each use of a repeated id is reported" {
 test "a reference has to lead somewhere on the page" {
   expect found("<nav aria-describedby=tip/><footer id=tip/>") == []
   expect found("<input aria-labelledby=tip/>") == ["missing-label input", "broken-reference input"]
+}
+
+// A slow model of the checks, from NOTES.md and HTML's rules. It reads the page as it was drawn,
+// and shares nothing with the real checks, not even the Tree.
+data Spot { number: Int, node: Node, above: List<Int> }  // `above` has the ancestors' numbers
+data Model { spots: List<Spot> = [] }                    // in document order
+
+fn Model.add(edit self, node: Node, above: [Int]) {
+  number = @spots.size
+  @spots.push(Spot { number, node, above })
+  for child in node.children {
+    if child is :node(inner) { @add(inner, above + [number]) }
+  }
+}
+
+fn Spot.attribute(self, name: Str) -> Text { @node.attrs.get(name) else "" }
+fn Spot.setting(self, name: Str) -> Text { @attribute(name).replace(" ", "").lower_ascii() }
+
+fn Spot.hides(self) -> Bool {
+  @node.attrs.has("hidden")
+    or @setting("aria-hidden") == "true"
+    or @node.tag is "template" | "script" | "style"
+}
+
+fn Spot.needs_label(self) -> Bool {
+  needs_none: [Str] = ["hidden", "submit", "reset", "button", "image"]
+  @node.tag is "select" | "textarea"
+    or (@node.tag == "input" and not needs_none.has(@setting("type")))
+}
+
+fn Spot.can_have_label(self) -> Bool {
+  @node.tag is "button" | "meter" | "output" | "progress" | "select" | "textarea"
+    or (@node.tag == "input" and @setting("type") != "hidden")
+}
+
+fn Spot.level(self) -> Int? {
+  is_h = @node.tag.size == 2 and @node.tag[0] == 'h' and '1' <= @node.tag[1] <= '6'
+  if @setting("role") != "heading" and not (is_h and @setting("role") == "") { return none }
+  stated = @setting("aria-level").to_int() else 0
+  if stated > 0 { stated } else if is_h { Int(@node.tag[1] - '0') } else { 2 }
+}
+
+fn is_audible(text: Str) -> Bool { text.chars.any(c => c is not ' ' | '\u{a0}') }
+
+fn Model.is_shown(self, spot: Spot) -> Bool {
+  (spot.above + [spot.number]).all(at => not @spots[at].hides())
+}
+
+// A browser keeps a template's content out of the page.
+fn Model.in_page(self) -> List<Spot> {
+  @spots.filter(spot => spot.above.all(at => @spots[at].node.tag != "template"))
+}
+
+fn Model.with_id(self, id: Str) -> Spot? {
+  if id == "" { none } else { @in_page().first_where(spot => spot.attribute("id") == id) }
+}
+
+fn Model.has_words(self, top: Spot) -> Bool {
+  @in_page().any(spot => {
+    path = spot.above + [spot.number]
+    start = path.find(top.number) else return false
+    is_heard = path[start + 1..].all(at => not @spots[at].hides() and not @spots[at].needs_label())
+    has_own_text = spot.node.tag != "template"
+      and spot.node.children.any(child => child is :text(text) and is_audible(text))
+    is_heard and (has_own_text or is_audible(spot.attribute("alt") + spot.attribute("aria-label")))
+  })
+}
+
+fn Model.control_of(self, label: Spot) -> Spot? {
+  if label.node.attrs.has("for") { return @with_id(label.attribute("for")) }
+  @in_page().first_where(spot => spot.above.has(label.number) and spot.can_have_label())
+}
+
+fn Model.is_labeled(self, field: Spot) -> Bool {
+  labels = @spots.filter(spot => spot.node.tag == "label" and @is_shown(spot))
+  is_audible(field.attribute("aria-label") + field.attribute("title"))
+    or labels.any(label => @control_of(label)?.number == field.number and @has_words(label))
+    or field.attribute("aria-labelledby")
+      .words()
+      .any(id => @with_id(id) is some(named) and @has_words(named))
+}
+
+fn Model.broken_rules(self, spot: Spot) -> List<Text> {
+  var rules = List<Text>()
+  id = spot.attribute("id")
+  if id != "" and @spots.count(other => other.attribute("id") == id) > 1 {
+    rules.push("duplicate-id")
+  }
+
+  if not @is_shown(spot) { return rules }
+  earlier = @spots[..spot.number].filter(other => @is_shown(other)).filter_map(one => one.level())
+  if spot.level() is some(level) and level > (earlier.last() else 1) + 1 {
+    rules.push("heading-order")
+  }
+
+  if spot.needs_label() and not @is_labeled(spot) { rules.push("missing-label") }
+  for name in "{spot.attribute("aria-labelledby")} {spot.attribute("aria-describedby")}".words() {
+    if @with_id(name) is none { rules.push("broken-reference") }
+  }
+
+  rules
+}
+
+fn expect_same_as_model(page: Node) {
+  var model = Model {}
+  model.add(page, [])
+  expected = model.spots.flat_map(spot => model.broken_rules(spot).map(rule => (spot.number, rule)))
+  expect violations(page.tree()).map(one => (Int(one.element), one.rule)).sorted()
+    == expected.sorted()
+}
+
+const outlines = Palette {
+  tags: ["h1", "h2", "h3", "h4", "h5", "h6", "hr", "div", "div", "p", "template", "script"],
+  attrs: [
+    "role=heading", "role= Heading", "role=none", "role=", "aria-level=1", "aria-level= 3",
+    "aria-level=7", "aria-level=0", "aria-level=x", "hidden", "aria-hidden=True",
+    "aria-hidden=false", "id=a", "id=A", "id=", "aria-describedby=a",
+  ],
+  texts: ["Tax"],
+}
+
+const forms = Palette {
+  tags: [
+    "label", "label", "label", "label", "input", "input", "input", "select", "textarea", "button",
+    "meter", "output", "progress", "div", "div", "img", "template", "style",
+  ],
+  attrs: [
+    "id=a",
+    "id=a",
+    "id=b",
+    "id=",
+    "for=a",
+    "for=a",
+    "for=b",
+    "for=",
+    "aria-labelledby=a",
+    "aria-labelledby=b  a",
+    "aria-describedby=b",
+    "aria-label=Name",
+    "aria-label= ",
+    "title=Name",
+    "title=",
+    "alt=Name",
+    "placeholder=Name",
+    "type=text",
+    "type=Hidden",
+    "type=submit",
+    "type=reset",
+    "type=button",
+    "type=image",
+    "hidden",
+    "aria-hidden=true",
+  ],
+  texts: ["Name", "Name", " \u{a0}"],
+}
+
+test "the checks agree with a model on drawn headings" (seed: Int) {
+  for page in outlines.draw_pages(seed) { expect_same_as_model(page) }
+}
+
+test "the checks agree with a model on drawn forms" (seed: Int) {
+  for page in forms.draw_pages(seed) { expect_same_as_model(page) }
 }
