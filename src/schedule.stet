@@ -1,28 +1,134 @@
 // Decides which pieces one checker gets next. Each checker has a schedule of its own, so one that's
 // slow or broken doesn't hold up the others.
 import ./audit { Audit, Check }
+import ./editions { Page }
 import ./pieces { PieceId }
 import ./publication { Count }
 
 // `visits` are those of the busiest page that has the piece.
 pub data Demand { piece: PieceId, visits: Count, page_count: Int }
 
-// Returns the published pieces that still need a result, with the most urgent last.
+// A piece is as urgent as its busiest page, and in a tie, the one on more pages is more urgent.
+spec fn is_measured(state: Audit, demand: Demand) -> Bool {
+  (any _, page in state.pages {
+    page.pieces.has(demand.piece) and page.visits == demand.visits
+  })
+    and (every _, page in state.pages {
+      if page.pieces.has(demand.piece) { page.visits <= demand.visits }
+    })
+    and demand.page_count
+      == state.pages.entry_list().count(one => one.value.pieces.has(demand.piece))
+}
+
+spec fn is_no_more_urgent(a: Demand, b: Demand) -> Bool {
+  a.visits < b.visits or (a.visits == b.visits and a.page_count <= b.page_count)
+}
+
+// `wanted` has each published piece that still needs a result, once, with the most urgent last.
+spec fn lists_the_work(state: Audit, wanted: [Demand]) -> Bool {
+  (every _, page in state.pages {
+    every piece, _ in page.pieces {
+      state.is_checked(piece) or any demand in wanted { demand.piece == piece }
+    }
+  })
+    and (every demand in wanted {
+      is_measured(state, demand) and not state.is_checked(demand.piece)
+    })
+    and every j in 0..wanted.size {
+      every i in 0..j {
+        wanted[i].piece != wanted[j].piece and is_no_more_urgent(wanted[i], wanted[j])
+      }
+    }
+}
+
 pub fn demands(state: Audit) -> List<Demand> {
+  claim lists_the_work(state, result)
+
+  by_piece = measure(state)
+  var unchecked = by_piece.values()
+  prove every j in 0..unchecked.size {
+    every i in 0..j { unchecked[i].piece != unchecked[j].piece }
+  }
+
+  prove every piece, _ in by_piece {
+    any demand in unchecked { demand.piece == piece }
+  }
+
+  unchecked.retain(demand => not state.is_checked(demand.piece))
+  prove every j in 0..unchecked.size {
+    every i in 0..j { unchecked[i].piece != unchecked[j].piece }
+  }
+
+  prove every piece, _ in by_piece {
+    state.is_checked(piece) or any demand in unchecked { demand.piece == piece }
+  }
+
+  unchecked.sort_by(demand => (demand.visits, demand.page_count))
+  prove every j in 0..unchecked.size {
+    every i in 0..j { unchecked[i].piece != unchecked[j].piece }
+  }
+
+  prove every j in 0..unchecked.size {
+    every i in 0..j { is_no_more_urgent(unchecked[i], unchecked[j]) }
+  }
+
+  prove every piece, _ in by_piece {
+    state.is_checked(piece) or any demand in unchecked { demand.piece == piece }
+  }
+
+  unchecked
+}
+
+fn measure(state: Audit) -> Map<PieceId, Demand> {
+  claim every _, page in state.pages {
+    every piece, _ in page.pieces { result.has(piece) }
+  }
+
+  claim every piece, demand in result { demand.piece == piece and is_measured(state, demand) }
+
   var by_piece = Map<PieceId, Demand>()
   for _, page in state.pages {
-    for piece, _ in page.pieces {
-      edit demand =
-        by_piece.get_or_insert_by(piece, () => Demand { piece, visits: 0, page_count: 0 })
-      demand.visits = max(demand.visits, page.visits)
-      demand.page_count += 1
+    invariant every url, done in state.pages {
+      _rest.has(url) or every piece, _ in done.pieces {
+        by_piece.get(piece) is some(demand) and demand.visits >= done.visits
+      }
+    }
+
+    invariant every piece, demand in by_piece {
+      demand.piece == piece
+        and any _, one in state.pages { one.pieces.has(piece) and one.visits == demand.visits }
+    }
+
+    invariant every piece: PieceId {
+      (by_piece.get(piece)?.page_count else 0)
+          + _rest.entry_list().count(one => one.value.pieces.has(piece))
+        == state.pages.entry_list().count(one => one.value.pieces.has(piece))
+    }
+
+    add_demands(edit by_piece, page)
+  }
+
+  by_piece
+}
+
+fn add_demands(edit by_piece: Map<PieceId, Demand>, page: Page) {
+  claim every piece: PieceId {
+    if page.pieces.has(piece) {
+      before = (old by_piece).get(piece) else Demand { piece, visits: 0, page_count: 0 }
+      by_piece.get(piece) is some(now)
+        and now.piece == before.piece
+        and now.visits == max(before.visits, page.visits)
+        and now.page_count == before.page_count + 1
+    } else {
+      by_piece.get(piece) == (old by_piece).get(piece)
     }
   }
 
-  var unchecked = by_piece.values()
-  unchecked.retain(demand => not state.is_checked(demand.piece))
-  unchecked.sort_by(demand => (demand.visits, demand.page_count))
-  unchecked
+  for piece, _ in page.pieces {
+    edit demand = by_piece.get_or_insert_by(piece, () => Demand { piece, visits: 0, page_count: 0 })
+    demand.visits = max(demand.visits, page.visits)
+    demand.page_count += 1
+  }
 }
 
 pub type Positive = Int where it >= 1
