@@ -152,19 +152,90 @@ pub type Schedule {
 }
   claim @run_count <= @limits.runs
 
+  // No piece is in line twice, or while this checker is working on it.
+  claim every j, piece in @waiting {
+    not @running.has(piece) and every i in 0..j { @waiting[i] != piece }
+  }
+
 pub fn Schedule.new(checker: Str, limits: Limits) -> Schedule { Schedule { checker, limits } }
+
+// A piece that has failed rests until its retry is due, or for good if it has used up its tries.
+spec fn Schedule.is_resting(self, piece: PieceId, now: MonotonicTime) -> Bool {
+  @retries.get(piece) is some(retry) and (retry.due > now or @is_out_of_tries(piece))
+}
+
+spec fn Schedule.is_out_of_tries(self, piece: PieceId) -> Bool {
+  @retries.get(piece) is some(retry) and @limits.tries is some(most) and retry.failures >= most
+}
+
+spec fn Schedule.is_owed(self, state: Audit, piece: PieceId) -> Bool {
+  not state.results.has(Check { checker: @checker, piece }) and not @running.has(piece)
+}
 
 // Replaces what's waiting. Call it when a page has changed or a retry is due.
 pub fn Schedule.plan(edit self, state: Audit, wanted: [Demand], now: MonotonicTime) {
+  proved require lists_the_work(state, wanted)
+
   // Nothing waits that this checker has answered or is working on.
   claim every piece in @waiting {
     not state.results.has(Check { checker: @checker, piece }) and not @running.has(piece)
   }
 
+  // No other piece of a published page is forgotten. It's in line, or has a time for another plan,
+  // unless it has used up its tries.
+  claim if state.checkers.has(@checker) {
+    every _, page in state.pages {
+      every piece, _ in page.pieces {
+        if @is_owed(state, piece) and not @is_out_of_tries(piece) {
+          if @is_resting(piece, now) {
+            @next_retry is some(time) and time <= max(@retries[piece].due, now + 1s)
+          } else {
+            @waiting.has(piece)
+          }
+        }
+      }
+    }
+  }
+
+  // What's in line is still published, and isn't resting.
+  claim every piece in @waiting {
+    not @is_resting(piece, now) and any _, page in state.pages { page.pieces.has(piece) }
+  }
+
+  // The busiest pages go first.
+  claim every j in 0..@waiting.size {
+    every i in 0..j { may_follow(state, @waiting[i], @waiting[j]) }
+  }
+
+  claim identical(self, Schedule { ..old self, waiting: @waiting, next_retry: @next_retry })
+
   var waiting = List<PieceId>()
   @next_retry = none
-  for demand in wanted {
+  for at, demand in wanted {
+    invariant every piece in waiting {
+      any k in 0..at { wanted[k].piece == piece }
+    }
+
+    invariant every piece in waiting { @is_owed(state, piece) and not @is_resting(piece, now) }
+    invariant every j in 0..waiting.size {
+      every i in 0..j {
+        waiting[i] != waiting[j] and may_follow(state, waiting[i], waiting[j])
+      }
+    }
+
+    invariant every k in 0..at {
+      id = wanted[k].piece
+      if @is_owed(state, id) and not @is_out_of_tries(id) {
+        if @is_resting(id, now) {
+          @next_retry is some(time) and time <= max(@retries[id].due, now + 1s)
+        } else {
+          waiting.has(id)
+        }
+      }
+    }
+
     piece = demand.piece
+    prove every earlier in waiting { earlier != piece and may_follow(state, earlier, piece) }
     if state.results.has(Check { checker: @checker, piece }) or @running.has(piece) { continue }
     match @retries.get(piece) {
       some(retry) if @has_given_up(retry) => {}
@@ -175,6 +246,15 @@ pub fn Schedule.plan(edit self, state: Audit, wanted: [Demand], now: MonotonicTi
   }
 
   @waiting = waiting
+}
+
+// No page with the `later` piece is busier than all those with the `sooner` one.
+spec fn may_follow(state: Audit, later: PieceId, sooner: PieceId) -> Bool {
+  any _, busy in state.pages {
+    busy.pieces.has(sooner) and every _, page in state.pages {
+      if page.pieces.has(later) { page.visits <= busy.visits }
+    }
+  }
 }
 
 fn Schedule.has_given_up(self, retry: Retry) -> Bool {
@@ -202,8 +282,10 @@ pub fn Schedule.start_run(edit self) -> List<PieceId>? {
   claim if result is some(taken) {
     1 <= taken.size <= @limits.batch
       and old @waiting == @waiting + taken
-      and every piece in taken { @running.has(piece) }
+      and every piece in taken { @running.has(piece) and not (old @running).has(piece) }
   }
+
+  claim every piece in old @running { @running.has(piece) }
 
   if @run_count >= @limits.runs or @waiting.is_empty() { return none }
   candidates = @waiting.last_items(@limits.batch)
@@ -224,6 +306,14 @@ pub fn Schedule.finish_run(edit self, batch: [PieceId]) {
 }
 
 pub fn Schedule.fail_run(edit self, batch: [PieceId], now: MonotonicTime) {
+  // Each piece gets a time for another plan, unless it has used up its tries.
+  claim every piece in batch {
+    not @running.has(piece)
+      and @retries.get(piece) is some(retry)
+      and retry.due <= now + 10m
+      and (@is_out_of_tries(piece) or (@next_retry is some(time) and time <= retry.due))
+  }
+
   @end_run(batch)
   for piece in batch {
     failures = (@retries.get(piece)?.failures else 0) + 1
@@ -234,6 +324,12 @@ pub fn Schedule.fail_run(edit self, batch: [PieceId], now: MonotonicTime) {
 }
 
 fn Schedule.end_run(edit self, batch: [PieceId]) {
+  claim every piece: PieceId {
+    @running.has(piece) == ((old @running).has(piece) and not batch.has(piece))
+  }
+
+  claim identical(self, Schedule { ..old self, running: @running, run_count: old @run_count - 1 })
+
   @run_count -= 1
   for piece in batch { @running.swap_remove(piece) }
 }

@@ -71,3 +71,15 @@ test "a schedule with a limit on tries gives up" {
   schedule.plan_after(1h, portal())
   expect schedule.is_done()
 }
+
+test "a piece that keeps failing rests for longer each time, up to ten minutes" {
+  var state = audit_by("axe")
+  state.publish("/", page_with(1, "menu"))
+  var schedule = planned(state), now = Clock.monotonic()
+  for rest in [1s, 5s, 30s, 2m, 10m, 10m] {
+    schedule.fail_run(schedule.start_run() else panic("the piece is due"), now)
+    now += rest
+    expect not schedule.is_retry_due(now - 1ms) and schedule.is_retry_due(now)
+    schedule.plan(state, demands(state), now)
+  }
+}
