@@ -5,11 +5,11 @@ import ./pieces { PieceId }
 
 pub data Review { opened: Set<PieceId>, gone: Set<PieceId> }
 
-spec fn is_published(state: Audit, piece: PieceId) -> Bool {
+pub spec fn is_published(state: Audit, piece: PieceId) -> Bool {
   any _, page in state.pages { page.pieces.has(piece) }
 }
 
-spec fn is_faulty(state: Audit, piece: PieceId) -> Bool {
+pub spec fn is_faulty(state: Audit, piece: PieceId) -> Bool {
   any _, page in state.pages { page.pieces.has(piece) and state.is_affected(page, piece) }
 }
 
