@@ -4,7 +4,7 @@ import json { Json }
 import ./audit { Audit, Check }
 import ./editions { Fault }
 import ./pieces { Piece, PieceId }
-import ./review { Review, is_faulty }
+import ./review { Review, is_faulty, is_published }
 
 // `pages` has the affected pages' URLs, with the busiest first.
 pub data Finding is Json {
@@ -191,8 +191,9 @@ fn all_faults(state: Audit, piece: PieceId, page_faults: Set<Fault>) -> List<Fau
 
 // The findings that are open, and the notices that haven't been delivered yet.
 pub type Ledger {
-  open: Map<PieceId, Text> = Map(),  // with each piece's name, which outlasts the piece
-  last_number: Int = 0,
+  // with each piece's name, which outlasts the piece
+  pub readonly open: Map<PieceId, Text> = Map(),
+  pub readonly last_number: Int = 0,
   pub readonly unsent: List<Notice> = [],
 }
 
@@ -200,21 +201,82 @@ pub Ledger is Bytes
 
 pub fn Ledger.new() -> Ledger { Ledger {} }
 
+// No page has the piece, or every checker has answered for it and it's faulty on no page.
+pub spec fn is_fixed(state: Audit, piece: PieceId) -> Bool {
+  not is_published(state, piece) or (state.is_checked(piece) and not is_faulty(state, piece))
+}
+
+pub spec fn tells(notices: [Notice], event: Event, piece: PieceId) -> Bool {
+  any notice in notices { notice.event == event and notice.finding.piece == piece }
+}
+
 // Returns the notices that would bring the team up to date.
 pub fn Ledger.due(self, state: Audit, catalog: Map<PieceId, Piece>) -> List<Notice> {
+  // The team hears once of each faulty piece that has no finding, and of each finding that's fixed.
+  claim every piece: PieceId {
+    tells(result, :opened, piece) == (is_faulty(state, piece) and not @open.has(piece))
+      and tells(result, :gone, piece) == (is_fixed(state, piece) and @open.has(piece))
+  }
+
+  claim result.all_distinct(notice => notice.finding.piece)
+
+  claim every notice in result {
+    match notice.event {
+      :opened => is_accurate(state, notice.finding)
+      :gone => @open.get(notice.finding.piece) == notice.finding.name
+    }
+  }
+
+  // The numbers go on from the last, so no notice's file replaces another's.
+  claim every at, notice in result { notice.number == @last_number + at + 1 }
+
   changes = Review.of(state, Set.of(@open.keys()))
-  gone = changes.gone.map(piece => (Event.gone, Finding { piece, name: @open[piece] }))
-  opened = describe(state, catalog, changes.opened).map(finding => (Event.opened, finding))
+  gone = changes.gone.map(piece => Finding { piece, name: @open[piece] })
+  opened = describe(state, catalog, changes.opened)
+  first = announce(:gone, gone, @last_number)
+  second = announce(:opened, opened, @last_number + gone.size)
+  prove every piece: PieceId { tells(first, :gone, piece) == changes.gone.has(piece) }
+  prove every piece: PieceId { tells(second, :opened, piece) == changes.opened.has(piece) }
+  prove first.all_distinct(notice => notice.finding.piece)
+  prove second.all_distinct(notice => notice.finding.piece)
+  prove every a in first {
+    every b in second { a.finding.piece != b.finding.piece }
+  }
+
+  first + second
+}
+
+fn announce(event: Event, take findings: List<Finding>, last_number: Int) -> List<Notice> {
+  claim result.size == (old findings).size
+  claim every at, notice in result {
+    notice.number == last_number + at + 1
+      and notice.event == event
+      and notice.finding == (old findings)[at]
+  }
 
   var notices = List<Notice>()
-  for (event, finding) in gone + opened {
-    notices.push(Notice { number: @last_number + notices.size + 1, event, finding })
+  for finding in take findings {
+    notices.push(Notice { number: last_number + notices.size + 1, event, finding })
   }
 
   notices
 }
 
 pub fn Ledger.add(edit self, take notice: Notice) {
+  // A notice opens or closes its own finding and no other, and waits its turn to be delivered.
+  claim every piece: PieceId {
+    @open.get(piece)
+      == if piece != (old notice).finding.piece {
+        (old @open).get(piece)
+      } else if (old notice).event is :opened {
+        (old notice).finding.name
+      } else {
+        none
+      }
+  }
+
+  claim @last_number == (old notice).number and @unsent == old @unsent + [old notice]
+
   match notice.event {
     :opened => @open[notice.finding.piece] = notice.finding.name
     :gone => @open.swap_remove(notice.finding.piece)
@@ -224,4 +286,8 @@ pub fn Ledger.add(edit self, take notice: Notice) {
   @unsent.push(notice)
 }
 
-pub fn Ledger.mark_sent(edit self) { @unsent.clear() }
+pub fn Ledger.mark_sent(edit self) {
+  claim identical(self, Ledger { ..old self, unsent: [] })
+
+  @unsent.clear()
+}
