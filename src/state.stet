@@ -1,9 +1,9 @@
 // All that outlasts a restart, and the changes that can be made to it.
 import ./audit { Audit, Check }
 import ./editions { Edition, Fault, Page }
-import ./findings { Ledger, Notice }
+import ./findings { Ledger, Notice, is_fixed }
 import ./pieces { Piece, PieceId }
-import ./review
+import ./review { LateArrival }
 
 pub type State {
   pub readonly audit: Audit,
@@ -63,4 +63,24 @@ pub fn State.each_change_to_rebuild(self, visit: fn(take Change)) {
   for url, page in @audit.pages { visit(:page(url, page)) }
   for check, faults in @audit.results { visit(:result(check, faults)) }
   visit(:ledger(@ledger))
+}
+
+// Once the team has been told that a finding is gone, no result and no copy of an old edition leads
+// to another notice about it. It stays fixed, so the same holds for the next. Only the prover uses
+// this.
+pub fn late_arrivals_send_no_notice(take state: State, piece: PieceId, late: LateArrival) -> Bool {
+  proved require is_fixed(state.audit, piece) and not state.ledger.open.has(piece)
+
+  claim result
+
+  match late {
+    :result(check, faults) => state.apply(:result(check, faults))
+    :edition(url, page) => if state.audit.pages.get(url) is some(known)
+        and page.edition <= known.edition {
+      state.apply(:page(url, page))
+    }
+  }
+
+  prove is_fixed(state.audit, piece) and not state.ledger.open.has(piece)
+  state.due_notices().all(notice => notice.finding.piece != piece)
 }

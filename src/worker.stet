@@ -10,11 +10,13 @@ import tasks
 import ./audit { Check }
 import ./checker { Outcome }
 import ./editions { Edition }
+import ./findings { is_fixed, tells }
 import ./inbox { Inbox }
 import ./journal { Journal }
 import ./outbox
 import ./pieces { Piece, PieceId }
 import ./publication { Publication }
+import ./review { is_faulty }
 import ./schedule { Limits, Schedule }
 
 pub data Options {
@@ -206,8 +208,17 @@ fn Worker.tell_team(edit self) {
   // A notice is saved before it's delivered, so a crash can't give its number to another.
   claim before outbox.deliver(_, _) { Journal.save returned _ }
 
-  notices = @journal.state.due_notices()
-  for notice in take notices { @journal.apply(:notice(notice)) }
+  // The team gets what an earlier run didn't deliver, and then exactly what's due.
+  claim before outbox.deliver(_, notices) {
+    notices == (old @journal.state).ledger.unsent + (old @journal.state).due_notices()
+  }
+
+  claim if succeeds
+      and (old @journal.state).ledger.unsent.size + (old @journal.state).due_notices().size > 0 {
+    outbox.deliver returned _
+  }
+
+  add_due_notices(edit @journal)
   @journal.save()
 
   if not @journal.state.ledger.unsent.is_empty() {
@@ -218,4 +229,35 @@ fn Worker.tell_team(edit self) {
 
   @has_news = false
   @next_review = Clock.monotonic() + review_interval
+}
+
+fn add_due_notices(edit journal: Journal) {
+  claim journal.state.ledger.unsent
+    == (old journal.state).ledger.unsent + (old journal.state).due_notices()
+  claim journal.state.ledger.last_number
+    == (old journal.state).ledger.last_number + (old journal.state).due_notices().size
+  claim identical(journal.state.audit, old journal.state.audit)
+
+  // Afterward every faulty piece has an open finding, and no fixed piece has one.
+  claim every piece: PieceId {
+    journal.state.ledger.open.has(piece)
+      == (is_faulty(journal.state.audit, piece)
+        or ((old journal.state).ledger.open.has(piece)
+          and not is_fixed(journal.state.audit, piece)))
+  }
+
+  spec before = journal.state
+  notices = journal.state.due_notices()
+  for at, notice in notices {
+    invariant identical(journal.state.audit, before.audit)
+    invariant journal.state.ledger.unsent == before.ledger.unsent + notices[..at]
+    invariant journal.state.ledger.last_number == before.ledger.last_number + at
+    invariant every piece: PieceId {
+      journal.state.ledger.open.has(piece)
+        == (tells(notices[..at], :opened, piece)
+          or (before.ledger.open.has(piece) and not tells(notices[..at], :gone, piece)))
+    }
+
+    journal.apply(:notice(notice))
+  }
 }
