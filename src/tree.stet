@@ -5,6 +5,30 @@ pub type ElementId = index of Tree.elements
 
 // The elements are in document order, so the root is first, and a parent is before its children.
 pub type Tree { pub readonly elements: List<Element> }
+  claim @elements.size > 0
+
+  // Each element but the root is among its parent's children, once.
+  claim every at, element in @elements {
+    match element.parent {
+      none => at == 0
+      some(parent) => Int(parent) < at and times_listed(@elements[parent].children, at) == 1
+    }
+  }
+
+  // No other element has it as a child.
+  claim every at, element in @elements {
+    every child in element.children {
+      if child is :element(inner) { is_child_of(@elements, Int(inner), at) }
+    }
+  }
+
+pub spec fn times_listed(children: [Child], at: Int) -> Int {
+  children.count(child => child is :element(inner) and Int(inner) == at)
+}
+
+pub spec fn is_child_of(elements: [Element], inner: Int, outer: Int) -> Bool {
+  elements.get(inner)?.parent is some(parent) and Int(parent) == outer
+}
 
 pub data Element {
   tag: Text,               // in lower case
@@ -31,30 +55,44 @@ pub fn Element.selector(self) -> Text {
 }
 
 pub fn Tree.read(root: json.Node) -> Tree {
-  var tree = Tree { elements: [] }
-  _ = tree.add(root, none, 1)
+  var tree = Tree { elements: [read_element(root, none, 1)] }
+  tree.read_children(tree.root(), root)
   tree
 }
 
-fn Tree.add(edit self, node: json.Node, parent: ElementId?, position: Size) -> ElementId {
+// Leaves out the element's children.
+fn read_element(node: json.Node, parent: ElementId?, position: Size) -> Element {
   // A misspelled "children" would otherwise hide a whole branch from the checks.
   node.deny_unknown_names(["tag", "attrs", "children"])
   tag = node.at("tag").text(min: 1).lower_ascii()
-  @elements.push(Element { tag, attrs: read_names(node.at("attrs")), parent, position })
-  id = ElementId.at(@elements, @elements.size - 1)
-  if not node.at("children").has_value() { return id }
+  Element { tag, attrs: read_names(node.at("attrs")), parent, position }
+}
 
-  var children = List<Child>(), element_count = 0
+fn Tree.read_children(edit self, parent: ElementId, node: json.Node) {
+  if not node.at("children").has_value() { return }
+
+  var element_count = 0
   for child in node.at("children").items() {
     if child.as_text() is some(text) {
-      children.push(:text(text))
+      @add_text(parent, text)
     } else {
       element_count += 1
-      children.push(:element(@add(child, id, element_count)))
+      @read_children(@add_element(parent, child, element_count), child)
     }
   }
+}
 
-  @elements[id].children = children
+fn Tree.add_text(edit self, parent: ElementId, text: Str) {
+  @elements[parent].children.push(:text(text))
+}
+
+fn Tree.add_element(edit self, parent: ElementId, node: json.Node, position: Size) -> ElementId {
+  require Int(parent) < @elements.size
+
+  prove times_listed(@elements[parent].children, @elements.size) == 0
+  @elements.push(read_element(node, parent, position))
+  id = ElementId.at(@elements, @elements.size - 1)
+  @elements[parent].children.push(:element(id))
   id
 }
 
