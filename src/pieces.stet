@@ -4,8 +4,7 @@ import bytes { Bytes }
 import codec
 import json
 import sha256
-import ./cuts { Scope }
-import ./inherited { Inherited }
+import ./outlines { Outline }
 import ./tree { Element, ElementId, Tree }
 
 // The SHA-256 of a piece's content, in hex.
@@ -27,71 +26,49 @@ pub data Split {
 }
 
 pub fn split(page: Tree, settings: Map<Text, Text>) -> Split {
-  var splitter = Splitter {
-    page,
-    settings,
-    done: Split { pieces: [], owners: SideTable<ElementId, Size>.filled(page.elements, 0) },
-  }
-
-  splitter.add_piece(page.root(), Map())
-  take splitter.done
-}
-
-type Splitter { page: read Tree, settings: read Map<Text, Text>, done: Split }
-
-// A piece that's being written.
-type Draft { out: json.Encoder, members: List<ElementId> = [], words: List<Text> = [] }
-
-const words_in_name = 6
-
-fn Splitter.add_piece(edit self, root: ElementId, context: Inherited) {
-  var draft = Draft { out: json.Encoder.new() }
-
-  // The scope starts afresh, so that a piece is cut alike wherever it stands.
-  @write_element(edit draft, root, :blocks, context)
-
-  var in_order = context.map((name, values) => (name, values))
-  in_order.sort()
-  settings = json.encode(@settings)
-  from_ancestors = json.encode(Map.of_pairs(in_order))
-  content = "\{\"settings\":{settings},\"inherited\":{from_ancestors},\"root\":{draft.out.text}}"
-
-  var name = @page.elements[root].selector()
-  if not draft.words.is_empty() { name += " ({draft.words.join(" ")})" }
-
-  for member in draft.members { @done.owners[member] = @done.pieces.size }
-  @done.pieces.push(Piece { id: codec.hex(sha256.sha256(content)), name, content })
-}
-
-fn Splitter.write_element(
-  edit self,
-  edit draft: Draft,
-  id: ElementId,
-  scope: Scope,
-  context: Inherited,
-) {
-  page = @page
-  element = page.elements[id]
-  inner_scope = scope.inside(element)
-  inner_context = inherited.below(element, context)
-
-  draft.open_element(id, element)
-  for child in element.children {
-    match child {
-      :text(text) => draft.add_text(text)
-      :element(inner) if inner_scope.starts_piece(page.elements[inner]) => {
-        draft.add_hole(page.elements[inner].tag)
-        @add_piece(inner, inner_context)
-      }
-      :element(inner) => @write_element(edit draft, inner, inner_scope, inner_context)
+  parts = outlines.of_page(page)
+  var owners = SideTable<ElementId, Size>.filled(page.elements, 0)
+  for at, outline in parts {
+    for mark in outline.marks {
+      if mark is :open(id) { owners[id] = at }
     }
   }
 
-  draft.close_element()
+  Split { pieces: parts.map(outline => write_piece(page, settings, outline)), owners }
 }
 
-fn Draft.open_element(edit self, id: ElementId, element: Element) {
-  @members.push(id)
+fn write_piece(page: Tree, page_settings: Map<Text, Text>, outline: Outline) -> Piece {
+  var draft = Draft { out: json.Encoder.new() }
+  for mark in outline.marks {
+    match mark {
+      :open(id) => draft.open_element(page.elements[id])
+      :text(id, at) => {
+        :text(text) = page.elements[id].children[at] else panic("the mark is for a text")
+        draft.add_text(text)
+      }
+      :hole(id) => draft.add_hole(page.elements[id].tag)
+      :close => draft.close_element()
+    }
+  }
+
+  var in_order = outline.context.map((name, values) => (name, values))
+  in_order.sort()
+  settings = json.encode(page_settings)
+  from_ancestors = json.encode(Map.of_pairs(in_order))
+  content = "\{\"settings\":{settings},\"inherited\":{from_ancestors},\"root\":{draft.out.text}}"
+
+  var name = page.elements[outline.root].selector()
+  if not draft.words.is_empty() { name += " ({draft.words.join(" ")})" }
+
+  Piece { id: codec.hex(sha256.sha256(content)), name, content }
+}
+
+// A piece that's being written.
+type Draft { out: json.Encoder, words: List<Text> = [] }
+
+const words_in_name = 6
+
+fn Draft.open_element(edit self, element: Element) {
   @open_tag(element.tag)
   @out.add_name("attrs")
   @out.add_value(element.attrs, json.encode_to<Map<Text, Text>>)
