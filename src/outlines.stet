@@ -1,7 +1,9 @@
 // Shares out a page's elements and texts among its pieces.
+part proofs/outlines
+
 import ./cuts { Scope }
 import ./inherited { Inherited }
-import ./tree { ElementId, Tree }
+import ./tree { ElementId, Tree, is_child_of, times_listed }
 
 // One step in writing a piece out.
 pub type Mark =
@@ -12,14 +14,45 @@ pub type Mark =
 
 pub data Outline { root: ElementId, context: Inherited, marks: List<Mark> }
 
+// Whether the mark stands for an element or a text that the page has.
+spec fn is_content(page: Tree, mark: Mark) -> Bool {
+  match mark {
+    :open(id) => 0 <= Int(id) < page.elements.size
+    :text(id, at) => page.elements.get(Int(id))?.children.get(at) is some(:text(_))
+    :hole(_) | :close => false
+  }
+}
+
+spec fn copies(outlines: [Outline], mark: Mark) -> Int {
+  outlines.sum(outline => outline.marks.count_of(mark))
+}
+
 // A piece comes after those that were cut out of it.
 pub fn of_page(page: Tree) -> List<Outline> {
+  // Each of the page's elements and texts is in exactly one piece, once.
+  claim every mark: Mark {
+    if is_content(page, mark) { copies(result, mark) == 1 }
+  }
+
+  prove every mark: Mark {
+    if is_content(page, mark) { is_within(page, holder(mark), 0) }
+  } by {
+    all_are_within_root(page, holder(mark))
+  }
+
   var done = List<Outline>()
   add_piece(edit done, page, page.root(), Map())
   done
 }
 
 fn add_piece(edit done: List<Outline>, page: Tree, root: ElementId, context: Inherited) {
+  claim every mark: Mark {
+    if is_content(page, mark) {
+      copies(done, mark)
+        == copies(old done, mark) + one_if(is_within(page, holder(mark), Int(root)))
+    }
+  }
+
   var marks = List<Mark>()
 
   // The scope starts afresh, so that a piece is cut alike wherever it stands.
@@ -35,12 +68,45 @@ fn add_element(
   scope: Scope,
   context: Inherited,
 ) {
+  claim every mark: Mark {
+    if is_content(page, mark) {
+      copies(done, mark) + marks.count_of(mark)
+        == copies(old done, mark)
+          + (old marks).count_of(mark)
+          + one_if(is_within(page, holder(mark), Int(id)))
+    }
+  }
+
   element = page.elements[id]
   inner_scope = scope.inside(element)
   inner_context = inherited.below(element, context)
 
   marks.push(:open(id))
   for at, child in element.children {
+    invariant every mark: Mark {
+      if is_content(page, mark) {
+        copies(done, mark) + marks.count_of(mark)
+          == copies(old done, mark)
+            + (old marks).count_of(mark)
+            + one_if(
+              mark == :open(id)
+                or (mark is :text(parent, position) and parent == id and position < at)
+            )
+            + times_listed(element.children[..at], branch_to(page, holder(mark), Int(id)))
+      }
+    }
+
+    prove every mark: Mark {
+      if child is :element(inner) {
+        is_within(page, holder(mark), Int(inner))
+          == (branch_to(page, holder(mark), Int(id)) == Int(inner))
+      }
+    } by {
+      if child is :element(inner) {
+        is_within_its_branch(page, holder(mark), Int(id), Int(inner))
+      }
+    }
+
     match child {
       :text(_) => marks.push(:text(id, at))
       :element(inner) if inner_scope.starts_piece(page.elements[inner]) => {
@@ -49,6 +115,13 @@ fn add_element(
       }
       :element(inner) => add_element(edit done, edit marks, page, inner, inner_scope, inner_context)
     }
+  }
+
+  prove every mark: Mark {
+    times_listed(element.children, branch_to(page, holder(mark), Int(id)))
+      == one_if(holder(mark) != Int(id) and is_within(page, holder(mark), Int(id)))
+  } by {
+    is_in_one_branch(page, holder(mark), Int(id))
   }
 
   marks.push(:close)
