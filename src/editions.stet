@@ -18,13 +18,46 @@ pub data Page {
 
 pub data Edition { url: Text, page: Page, pieces: List<Piece> }
 
+spec fn has_fault(page: Page, rule: Text) -> Bool {
+  any _, faults in page.pieces {
+    any fault in faults { fault.rule == rule }
+  }
+}
+
 pub fn Edition.of(publication: Publication) -> Edition {
+  claim result.url == publication.url
+    and result.page.edition == publication.edition
+    and result.page.visits == publication.visits
+
+  // The page's verdict depends on all the pieces that it was cut into, and on no others.
+  claim if publication.tree is some(tree) {
+    result.pieces == pieces.split(tree, publication.settings).pieces
+  } else {
+    result.pieces.is_empty()
+  }
+
+  claim every id: PieceId {
+    result.page.pieces.has(id) == any piece in result.pieces { piece.id == id }
+  }
+
+  // No fault that the whole-page checks find is dropped.
+  claim if publication.tree is some(tree) {
+    every violation in page_checks.violations(tree) { has_fault(result.page, violation.rule) }
+  }
+
   var page = Page { edition: publication.edition, visits: publication.visits, pieces: Map() }
   elements = publication.tree else return Edition { url: publication.url, page, pieces: [] }
 
   split = pieces.split(elements, publication.settings)
   for piece in split.pieces { page.pieces[piece.id] = [] }
-  for violation in page_checks.violations(elements) {
+  violations = page_checks.violations(elements)
+  for number, violation in violations {
+    invariant every id: PieceId {
+      page.pieces.has(id) == any piece in split.pieces { piece.id == id }
+    }
+
+    invariant every done in violations[..number] { has_fault(page, done.rule) }
+
     owner = split.pieces[split.owners[violation.element]]
     at = path_in_piece(elements, split, violation.element)
     page.pieces[owner.id].push(Fault { rule: violation.rule, message: violation.message, at })

@@ -26,6 +26,12 @@ pub data Split {
 }
 
 pub fn split(page: Tree, settings: Map<Text, Text>) -> Split {
+  // Every outline becomes a piece.
+  claim result.pieces.size == outlines.of_page(page).size
+  claim every at, outline in outlines.of_page(page) {
+    result.pieces[at] == write_piece(page, settings, outline)
+  }
+
   parts = outlines.of_page(page)
   var owners = SideTable<ElementId, Size>.filled(page.elements, 0)
   for at, outline in parts {
@@ -38,6 +44,8 @@ pub fn split(page: Tree, settings: Map<Text, Text>) -> Split {
 }
 
 fn write_piece(page: Tree, page_settings: Map<Text, Text>, outline: Outline) -> Piece {
+  claim result.id == codec.hex(sha256.sha256(result.content))
+
   var draft = Draft { out: json.Encoder.new() }
   for mark in outline.marks {
     match mark {
