@@ -46,12 +46,20 @@ fn replay(edit restored: State, saved: [u8]) -> Bool {
 }
 
 pub fn Journal.apply(edit self, change: Change) {
+  claim @unsaved == old @unsaved + [change]
+
   @unsaved.push(change)
   @state.apply(change)
 }
 
 // After a failure the state is ahead of the disk, so the caller has to stop using it.
 pub fn Journal.save(edit self) {
+  // A save only succeeds once the log has accepted a record with every unsaved change.
+  claim if succeeds and (old @unsaved).size > 0 { wal.BlockingLog.append returned _ }
+  claim before wal.BlockingLog.append(_, record) {
+    record == bytes.encode(Record { changes: old @unsaved })
+  }
+
   if @unsaved.is_empty() { return }
   @log.append(bytes.encode(Record { changes: replace(edit @unsaved, []) }))
 

@@ -53,6 +53,13 @@ pub fn State.due_notices(self) -> List<Notice> { @ledger.due(@audit, @catalog) }
 
 // Their results are kept, so a piece that comes back is still familiar.
 pub fn State.forget_unpublished_pieces(edit self) {
+  // A checker can still be sent any piece that's on a page.
+  claim every id, piece in old @catalog {
+    if review.is_published(@audit, id) { @catalog.get(id) == piece }
+  }
+
+  claim identical(@audit, old @audit) and identical(@ledger, old @ledger)
+
   published = review.published_pieces(@audit)
   @catalog.retain((id, _) => published.has(id))
 }

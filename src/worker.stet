@@ -129,6 +129,11 @@ fn Worker.take_in_pages(edit self) -> Bool {
   // Files are only removed after a save has succeeded.
   claim before Inbox.discard(_, _) { Journal.save returned _ }
 
+  // That save comes after every change that the files made.
+  claim before Inbox.discard(_, _) {
+    after Journal.apply(_, _) returned _ { Journal.save returned _ }
+  }
+
   names = @inbox.take_batch(files_per_round)
   if names.is_empty() { return false }
 
@@ -207,6 +212,14 @@ fn Worker.is_review_due(self, now: MonotonicTime) -> Bool {
 fn Worker.tell_team(edit self) {
   // A notice is saved before it's delivered, so a crash can't give its number to another.
   claim before outbox.deliver(_, _) { Journal.save returned _ }
+  claim before outbox.deliver(_, _) {
+    after Journal.apply(_, _) returned _ { Journal.save returned _ }
+  }
+
+  // It only counts as sent once it has been delivered.
+  claim before Journal.apply(_, change) {
+    if change is :notices_sent { outbox.deliver returned _ }
+  }
 
   // The team gets what an earlier run didn't deliver, and then exactly what's due.
   claim before outbox.deliver(_, notices) {
