@@ -27,6 +27,9 @@ pub fn Journal.open(folder: Path) -> Journal {
   Journal { state: restored, log }
 }
 
+// The log is compacted once it has grown by this much, and has at least doubled.
+pub fn Journal.compact_after(edit self, bytes: Int) { @log.set_checkpoint_size(bytes) }
+
 // Reads the state without changing it, even while a worker is running.
 pub fn read(folder: Path) -> State {
   if not io.exists(log_folder(folder)) { fail error.other("no worker has used {folder.display()}") }

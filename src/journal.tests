@@ -27,7 +27,7 @@ test "a reader sees what was saved, and nothing more" {
 
 test "compacting the log drops old pieces' content, and keeps the rest" {
   var journal = Journal.open("site")
-  journal.log.set_checkpoint_size(1000)
+  journal.compact_after(1000)
   for number in 1..=30 {
     journal.republish(number)
     journal.save()

@@ -7,7 +7,7 @@ import ./pieces
 import ./publication { Publication }
 import ./reports
 import ./schedule { Limits, Positive }
-import ./worker
+import ./worker { Sizes }
 
 // Audits the accessibility of a portal's pages, once for each piece that they share.
 data Arguments { command: Command }
@@ -38,7 +38,7 @@ Run is cli.Cli {
 const tries_before_exit = 3
 const time_to_stop = 30s
 
-fn run_worker(folder: Path, run: Run) -> u8 {
+fn run_worker(folder: Path, run: Run, sizes: Sizes) -> u8 {
   if Set.of(run.checkers.map(program => copy program.text())).size < run.checkers.size {
     return cli.report(cli.invalid("fragment-audit", "--checker names the same program twice"))
   }
@@ -57,6 +57,7 @@ fn run_worker(folder: Path, run: Run) -> u8 {
     },
     timeout: run.timeout,
     stops_when_done: run.once,
+    sizes,
   })
 
   if tasks.is_canceled() or (left.rejected_files == 0 and left.unchecked_pieces == 0) { return 0 }
@@ -66,10 +67,10 @@ fn run_worker(folder: Path, run: Run) -> u8 {
   )
 }
 
-fn run_until_signal(folder: Path, run: Run) -> u8 {
+fn run_until_signal(folder: Path, run: Run, sizes: Sizes) -> u8 {
   (exit_code, received) = sockets.until_signal([:int, :term, :hup], time_to_stop, () => {
     // A signal also makes file calls fail. The next worker recovers from that as from a crash.
-    run_worker(folder, run) catch e {
+    run_worker(folder, run, sizes) catch e {
       if tasks.is_canceled() { 1 } else { fail e }
     }
   })
@@ -84,9 +85,9 @@ fn print_pieces(file: Path) {
   for piece in pieces.split(tree, page.settings).pieces { Console.print(checker.question(piece)) }
 }
 
-fn perform(command: Command) -> u8 {
+fn perform(command: Command, sizes: Sizes) -> u8 {
   match command {
-    :run(folder, run) => return run_until_signal(folder.path(), run)
+    :run(folder, run) => return run_until_signal(folder.path(), run, sizes)
     :status(folder) => reports.print_status(folder.path())
     :findings(folder) => reports.print_findings(folder.path())
     :split(file) => print_pieces(file.path())
@@ -95,7 +96,9 @@ fn perform(command: Command) -> u8 {
   0
 }
 
-fn main() -> u8 {
+fn run_tool(sizes: Sizes) -> u8 {
   arguments = cli.read<Arguments>("fragment-audit") catch e { return cli.report(e) }
-  perform(arguments.command) catch e { io.report(1, "fragment-audit: {e}") }
+  perform(arguments.command, sizes) catch e { io.report(1, "fragment-audit: {e}") }
 }
+
+fn main() -> u8 { run_tool(Sizes {}) }

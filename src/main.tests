@@ -2,7 +2,8 @@
 import exec
 import json
 import server/scenarios {
-  CommandResult, main_host, read_file, run_command, start_command, wait, write_file,
+  CommandResult, count_files_containing, main_host, read_file, run_command, start_command, wait,
+  write_file,
 }
 import ./findings { Finding, Notice }
 import ./samples { page_json }
@@ -19,9 +20,10 @@ fn Lab.begin(edit self, names: [Text]) -> Bool {
 
 fn Lab.end(edit self) { @running -= 1 }
 fn Lab.set_down(edit self, is_down: Bool) { @is_down = is_down }
+fn Lab.forget(edit self) { @asked.clear() }
 fn Lab.seen(self) -> Lab { self }
 
-shared port Bench = Lab { begin, end, set_down, seen }
+shared port Bench = Lab { begin, end, forget, set_down, seen }
 
 // Takes 10 s, or 2 minutes if it's called "slow". It finds a fault in a piece that says "pale",
 // crashes on "poison", and hangs on "hang".
@@ -54,6 +56,19 @@ fn with_tool(scene: fn()) {
 
     scene()
   })
+}
+
+// The same program, but it takes in two files at a time, and compacts its log whenever it can.
+fn with_small_sizes(scene: fn()) {
+  scenarios.run(
+    () => run_tool(Sizes { files_per_round: 2, compact_after_bytes: 1 }),
+    autostart: false,
+    other_programs: program => fake_checker(program),
+    () => {
+      expect run_once().exit_code == 0
+      scene()
+    },
+  )
 }
 
 fn publish(name: Str, edition: Int = 1, text: Str = "", footer: Str = "", visits: Int = 0) {
@@ -244,6 +259,47 @@ test "whatever fails, no page is lost and each notice comes once" {
     main_host().power_loss()
     expect verdicts() == "passed failed"
     expect notices() == ["opened /a", "gone", "opened /b"]
+  })
+}
+
+// Leaves a finding open, and enough new pages in the inbox to have the log compacted.
+fn prepare_to_compact() {
+  publish("a", footer: "pale and outdated")
+  _ = run_once()
+  publish("a", edition: 2)
+  publish("b", text: "pale", footer: "long ".repeat(200))
+  publish("c", text: "longer ".repeat(500))
+}
+
+fn expect_all_was_kept() {
+  expect run_once("--batch 5").exit_code == 0
+  main_host().power_loss()
+  expect verdicts() == "passed failed passed"
+  expect notices() == ["opened /a", "gone", "opened /b"]
+
+  // The results outlast their pieces, and an old edition is still known to be old.
+  Bench.forget()
+  publish("a", edition: 1, text: "pale")
+  publish("d", footer: "pale and outdated")
+  expect run_once().exit_code == 0 and asked() == "d"
+  expect notices()[3..] == ["opened /d"]
+}
+
+test "a run with small sizes compacts the log, and keeps all that matters" {
+  with_small_sizes(() => {
+    prepare_to_compact()
+    expect count_files_containing(`["pale and outdated"]`) == 1
+    _ = run_once("--batch 5")
+    expect count_files_containing(`["pale and outdated"]`) == 0
+    expect_all_was_kept()
+  })
+}
+
+test "whatever fails as the log is compacted, no page, result or notice is lost" {
+  with_small_sizes(() => {
+    prepare_to_compact()
+    _ = simulate(() => run_once("--batch 5"))
+    expect_all_was_kept()
   })
 }
 

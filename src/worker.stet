@@ -24,7 +24,11 @@ pub data Options {
   limits: Limits,
   timeout: Duration,
   stops_when_done: Bool,
+  sizes: Sizes,
 }
+
+// Tests make these small, so that a few pages make a backlog and have the log compacted.
+pub data Sizes { files_per_round: Size = 500, compact_after_bytes: Int = 4 << 20 }
 
 // `checker` is a position among the options' checkers, and among the worker's schedules.
 data Run { checker: Size, batch: List<Piece> }
@@ -41,7 +45,6 @@ fn ended_runs(take request: queue.Request<EndedRun>) -> queue.Response<EndedRun>
 
 const inbox_interval = 250ms
 const review_interval = 1s
-const files_per_round = 500
 
 type Worker {
   folder: Path,
@@ -71,6 +74,8 @@ pub fn run(folder: Path, options: Options) -> Leftovers {
     schedules: options.checkers.map(program => Schedule.new(program.text(), options.limits)),
     next_review: Clock.monotonic() + review_interval,
   }
+
+  worker.journal.compact_after(options.sizes.compact_after_bytes)
 
   // The schedules limit how many runs there are, so the queues don't have to.
   with Runs = queue.Queue<Run>.new(system.no_limit),
@@ -134,7 +139,7 @@ fn Worker.take_in_pages(edit self) -> Bool {
     after Journal.apply(_, _) returned _ { Journal.save returned _ }
   }
 
-  names = @inbox.take_batch(files_per_round)
+  names = @inbox.take_batch(@options.sizes.files_per_round)
   if names.is_empty() { return false }
 
   for name in names {
