@@ -13,6 +13,10 @@ type Stage = inbox | taken | rejected
 pub fn Inbox.open(top: Path) -> Inbox {
   inbox = Inbox { top }
   for stage in Stage.all { io.make_folders(inbox.folder(stage)) }
+
+  // An earlier run may have ended before it synced a move. Where a file went is synced before
+  // where it came from, so that a power cut can't leave it in neither.
+  for stage in Stage.all.reversed() { io.sync(inbox.folder(stage)) }
   inbox
 }
 

@@ -36,3 +36,13 @@ test "new files wait for the backlog, and one that has vanished is skipped" {
   io.remove("site/inbox/y.json")
   expect inbox.has_backlog() and inbox.take_batch(1) == ["z.json"]
 }
+
+test "a move that an earlier run didn't sync isn't undone by a later power cut" {
+  (from, to) = each(("inbox", "taken"), ("taken", "rejected"))
+  _ = Inbox.open("site")
+  io.save("site/{from}/a.json", "")
+  io.rename("site/{from}/a.json", "site/{to}/a.json", durable: false)
+  _ = Inbox.open("site")
+  Disk.restart(each(0..9))
+  expect Fs.files.keys() == ["site/{to}/a.json"]
+}

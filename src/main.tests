@@ -316,6 +316,65 @@ test "a bad file is set aside, and the others are audited" {
   })
 }
 
+fn files_in(stage: Str) -> List<Text> {
+  main_host().run_function(() => io.list_names("site/{stage}") catch e { panic("can't list: {e}") })
+}
+
+test "whatever fails, a bad file ends up in rejected/, and the pages around it are audited" {
+  with_small_sizes(() => {
+    publish("a", text: "pale")
+    write_file("site/inbox/b.json", "broken")
+    publish("c")
+    _ = simulate(() => run_once("--batch 5"))
+
+    // This exits with 1 if the file was left for it to reject.
+    was_left = (files_in("inbox") + files_in("taken")).has("b.json")
+    expect run_once("--batch 5").exit_code == if was_left { 1 } else { 0 }
+    main_host().power_loss()
+    expect read_file("site/rejected/b.json") == "broken"
+    expect (files_in("inbox"), files_in("taken"), files_in("rejected")) == ([], [], ["b.json"])
+    expect verdicts() == "failed passed" and notices() == ["opened /a"]
+  })
+}
+
+test "whatever fails, a page that replaces a bad file of its name is audited" {
+  with_small_sizes(() => {
+    write_file("site/inbox/a.json", "broken")
+    _ = simulate(() => run_once())
+    publish("a")
+    _ = run_once()
+    main_host().power_loss()
+    expect verdicts() == "passed"
+  })
+}
+
+test "whatever fails, pages that arrive while checkers are running aren't lost" {
+  with_small_sizes(() => {
+    publish("a", footer: "pale")
+    _ = run_once()
+    publish("a", edition: 2, text: "pale")
+    simulate(() => {
+      process = start_command("run site --checker axe --batch 5")
+      wait(5s)
+
+      // A check of the second edition is under way, and its result will be late.
+      publish("a", edition: 3)
+      publish("b", text: "pale")
+      publish("c")
+      wait(13s)
+      process.signal(:term)
+      _ = process.wait_for_exit(1m)
+    })
+
+    delivered = notices()
+    expect run_once("--batch 5").exit_code == 0
+    main_host().power_loss()
+    expect verdicts() == "passed failed passed"
+    expect notices() == ["opened /a", "gone", "opened /b"]
+    expect notices().first_items(delivered.size) == delivered
+  })
+}
+
 test "a second worker refuses to share the folder" {
   with_tool(() => {
     _ = start_command("run site --checker axe")
