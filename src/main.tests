@@ -1,6 +1,7 @@
 // These tests run the real main on a simulated machine, with simulated checkers.
 import exec
 import json
+import sim
 import server/scenarios {
   CommandResult, count_files_containing, main_host, read_file, run_command, start_command, wait,
   write_file,
@@ -316,8 +317,10 @@ test "a bad file is set aside, and the others are audited" {
   })
 }
 
-fn files_in(stage: Str) -> List<Text> {
-  main_host().run_function(() => io.list_names("site/{stage}") catch e { panic("can't list: {e}") })
+fn files_in(folder: Str) -> List<Text> {
+  main_host().run_function(() => io.list_names("site/{folder}") catch e {
+    if e.reason is :missing { [] } else { panic("can't list: {e}") }
+  })
 }
 
 test "whatever fails, a bad file ends up in rejected/, and the pages around it are audited" {
@@ -375,6 +378,18 @@ test "whatever fails, pages that arrive while checkers are running aren't lost" 
   })
 }
 
+test "status is right even if the log is compacted while it's being read" {
+  with_small_sizes(() => {
+    prepare_to_compact()
+    operation = each(1..=20)
+    (shown, compacted) =
+      sim.pause_at_file_operation(operation, 1m, () => verdicts(), _ => run_once("--batch 5"))
+
+    if operation == 20 { expect compacted is none }  // So no operation was left out.
+    expect shown is "failed" | "passed failed passed"
+  })
+}
+
 test "a second worker refuses to share the folder" {
   with_tool(() => {
     _ = start_command("run site --checker axe")
@@ -396,5 +411,86 @@ test "split says what's wrong with a page" {
     write_file("page.json", `{"url":"/"}`)
     expect run_command("split page.json")
       == CommandResult { exit_code: 1, stderr: "fragment-audit: \"edition\": is needed\n" }
+  })
+}
+
+// A small portal for a model of the whole program. The checker finds a fault in what's pale.
+type Address = a | b | c
+type Shade = dark | pale
+
+// A page with no footer is withdrawn.
+data Release { address: Address, edition: Int where 0 <= it <= 3, body: Shade, footer: Shade? }
+type Happening = publish(Release) | moment | whole_check | kill | power_cut
+type History = List<Happening> where it.size <= 14
+
+// Returns its pieces' id attributes, each of which stands for all of that piece's content.
+fn Release.pieces(self) -> List<Text> {
+  if @footer is some(shade) { ["{@address}-{@body}", "{shade}"] } else { [] }
+}
+
+fn Release.json(self) -> Text {
+  [main_id, footer_id] =
+    @pieces() else return "\{\"url\":\"/{@address}\",\"edition\":{@edition},\"withdrawn\":true}"
+
+  page_json("/{@address}", @edition, "<main id={main_id}><footer id={footer_id}/></main>")
+}
+
+// Of two with the same edition, the first counts.
+fn newest(releases: [Release]) -> List<Release> {
+  Address.all.filter_map(
+    address => copy releases.filter(one => one.address == address).min_by(one => -one.edition)
+  )
+}
+
+fn Release.final_verdict(self) -> Str {
+  if @footer is none { return "withdrawn" }
+  if @pieces().any(id => id.contains("pale")) { "failed" } else { "passed" }
+}
+
+// Returns the pieces whose findings are open, to a team that has read every notice.
+fn open_by_notices() -> Set<Text> {
+  var open = Set<Text>()
+  for at, file in files_in("notices").filter(name => not name.starts_with(".")) {
+    notice = json.decode<Notice>(read_file("site/notices/{file}") else "")
+    id = notice.finding.name.cut('#').1 else panic("each piece has an id")
+    expect notice.number == at + 1 and open.has(id) == (notice.event is :gone)
+    if notice.event is :gone { open.swap_remove(id) } else { open.add(id) }
+  }
+
+  open
+}
+
+test "a running worker ends up agreeing with a model, whatever happens" (history: History) {
+  with_small_sizes(() => {
+    command = "run site --checker axe --jobs 2 --batch 2"
+    var process = start_command(command), releases = List<Release>(), restarts = 0
+    for number, happening in history {
+      match happening {
+        :publish(release) => {
+          write_file("site/inbox/{number.zero_pad(2)}.json", release.json())
+          releases.push(release)
+        }
+        :moment => wait(2s)
+        :whole_check => wait(12s)
+        :kill | :power_cut => {
+          if happening is :kill { main_host().kill() } else { main_host().power_loss() }
+          process = start_command(command)
+          restarts += 1
+        }
+      }
+    }
+
+    wait(1m)
+    expect process.exit_code() is none
+    pages = newest(releases)
+    expect verdicts() == pages.map(page => page.final_verdict()).join(" ")
+
+    published = pages.flat_map(page => page.pieces())
+    expect open_by_notices() == Set.of(published.filter(id => id.contains("pale")))
+
+    // Only a check that a restart cut short may be repeated.
+    seen = Bench.seen()
+    expect published.all(id => seen.asked.has(id))
+    expect seen.asked.all(id => seen.asked.count(other => other == id) <= 1 + restarts)
   })
 }
