@@ -27,7 +27,7 @@ fn Lab.seen(self) -> Lab { self }
 shared port Bench = Lab { begin, end, forget, set_down, seen }
 
 // Takes 10 s, or 2 minutes if it's called "slow". It finds a fault in a piece that says "pale",
-// crashes on "poison", and hangs on "hang".
+// crashes on "poison", hangs on "hang", and prints nonsense for "garble".
 fn fake_checker(program: Str) -> u8 {
   input = io.read_stdin() catch _ { return 1 }
   text = input.utf8_lossy()
@@ -43,6 +43,7 @@ fn fake_checker(program: Str) -> u8 {
     Console.print("\{\"id\":{question.at("id").json()},\"faults\":{faults}}")
   }
 
+  if text.contains("garble") { Console.print("all done") }
   if is_up and not text.contains("poison") { 0 } else { 3 }
 }
 
@@ -199,9 +200,9 @@ test "a folder that no worker has used isn't reported as clean" {
   })
 }
 
-test "a piece that crashes or hangs its checker never passes, and doesn't hold up its batch" {
+test "a piece that its checker can't answer for never passes, and doesn't hold up its batch" {
   with_tool(() => {
-    publish("a", text: each("poison", "hang"))
+    publish("a", text: each("poison", "hang", "garble"))
     publish("b")
     ran = run_once("--batch 5 --timeout 20s")
     expect ran.exit_code == 1 and ran.stderr.ends_with("pieces unchecked: 1\n")
