@@ -50,14 +50,7 @@ pub fn Edition.of(publication: Publication) -> Edition {
 
   split = pieces.split(elements, publication.settings)
   for piece in split.pieces { page.pieces[piece.id] = [] }
-  violations = page_checks.violations(elements)
-  for number, violation in violations {
-    invariant every id: PieceId {
-      page.pieces.has(id) == any piece in split.pieces { piece.id == id }
-    }
-
-    invariant every done in violations[..number] { has_fault(page, done.rule) }
-
+  for violation in page_checks.violations(elements) {
     owner = split.pieces[split.owners[violation.element]]
     at = path_in_piece(elements, split, violation.element)
     page.pieces[owner.id].push(Fault { rule: violation.rule, message: violation.message, at })

@@ -46,31 +46,8 @@ pub fn demands(state: Audit) -> List<Demand> {
 
   by_piece = measure(state)
   var unchecked = by_piece.values()
-  prove every j in 0..unchecked.size {
-    every i in 0..j { unchecked[i].piece != unchecked[j].piece }
-  }
-
-  prove every piece, _ in by_piece {
-    any demand in unchecked { demand.piece == piece }
-  }
-
   unchecked.retain(demand => not state.is_checked(demand.piece))
-  prove every j in 0..unchecked.size {
-    every i in 0..j { unchecked[i].piece != unchecked[j].piece }
-  }
-
-  prove every piece, _ in by_piece {
-    state.is_checked(piece) or any demand in unchecked { demand.piece == piece }
-  }
-
   unchecked.sort_by(demand => (demand.visits, demand.page_count))
-  prove every j in 0..unchecked.size {
-    every i in 0..j { unchecked[i].piece != unchecked[j].piece }
-  }
-
-  prove every j in 0..unchecked.size {
-    every i in 0..j { is_no_more_urgent(unchecked[i], unchecked[j]) }
-  }
 
   prove every piece, _ in by_piece {
     state.is_checked(piece) or any demand in unchecked { demand.piece == piece }

@@ -75,7 +75,11 @@ pub fn State.each_change_to_rebuild(self, visit: fn(take Change)) {
 // Once the team has been told that a finding is gone, no result and no copy of an old edition leads
 // to another notice about it. It stays fixed, so the same holds for the next. Only the prover uses
 // this.
-pub fn late_arrivals_send_no_notice(take state: State, piece: PieceId, late: LateArrival) -> Bool {
+pub fn late_arrivals_send_no_notice(
+  take state: State,
+  piece: PieceId,
+  late: LateArrival,
+) -> ProofOnly<Bool> {
   proved require is_fixed(state.audit, piece) and not state.ledger.open.has(piece)
 
   claim result
@@ -88,6 +92,6 @@ pub fn late_arrivals_send_no_notice(take state: State, piece: PieceId, late: Lat
     }
   }
 
-  prove is_fixed(state.audit, piece) and not state.ledger.open.has(piece)
-  state.due_notices().all(notice => notice.finding.piece != piece)
+  is_quiet = state.due_notices().all(notice => notice.finding.piece != piece)
+  proof_only(is_quiet and is_fixed(state.audit, piece) and not state.ledger.open.has(piece))
 }

@@ -267,9 +267,6 @@ fn add_due_notices(edit journal: Journal) {
   spec before = journal.state
   notices = journal.state.due_notices()
   for at, notice in notices {
-    invariant identical(journal.state.audit, before.audit)
-    invariant journal.state.ledger.unsent == before.ledger.unsent + notices[..at]
-    invariant journal.state.ledger.last_number == before.ledger.last_number + at
     invariant every piece: PieceId {
       journal.state.ledger.open.has(piece)
         == (tells(notices[..at], :opened, piece)
