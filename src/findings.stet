@@ -191,7 +191,7 @@ fn all_faults(state: Audit, piece: PieceId, page_faults: Set<Fault>) -> List<Fau
 
 // The findings that are open, and the notices that haven't been delivered yet.
 pub type Ledger {
-  // with each piece's name, which outlasts the piece
+  // Each is kept with its piece's name, which outlasts the piece.
   pub readonly open: Map<PieceId, Text> = Map(),
   pub readonly last_number: Int = 0,
   pub readonly unsent: List<Notice> = [],
