@@ -211,6 +211,16 @@ test "a piece that its checker can't answer for never passes, and doesn't hold u
   })
 }
 
+test "busy pages that hang the checker don't keep a quiet page unchecked" {
+  with_tool(() => {
+    for number in 0..4 { publish("busy{number}", text: "hang", visits: 9) }
+    publish("quiet")
+    _ = start_command("run site --checker axe --jobs 1")
+    wait(2h)
+    expect verdicts() == "pending pending pending pending passed"
+  })
+}
+
 test "a worker keeps trying until its checker is back" {
   with_tool(() => {
     Bench.set_down(true)
