@@ -184,6 +184,12 @@ pub fn Schedule.plan(edit self, state: Audit, wanted: [Demand], now: MonotonicTi
     every i in 0..j { may_follow(state, @waiting[i], @waiting[j]) }
   }
 
+  // A piece that has failed three times never goes before one that has failed less often, so it
+  // can't keep that one waiting for ever.
+  claim every j in 0..@waiting.size {
+    every i in 0..j { @failures(@waiting[j]) <= max(@failures(@waiting[i]), 2) }
+  }
+
   claim identical(self, Schedule { ..old self, waiting: @waiting, next_retry: @next_retry })
 
   var waiting = List<PieceId>()
@@ -233,6 +239,8 @@ spec fn may_follow(state: Audit, later: PieceId, sooner: PieceId) -> Bool {
     }
   }
 }
+
+fn Schedule.failures(self, piece: PieceId) -> Int { @retries.get(piece)?.failures else 0 }
 
 fn Schedule.has_given_up(self, retry: Retry) -> Bool {
   @limits.tries is some(most) and retry.failures >= most
@@ -293,7 +301,7 @@ pub fn Schedule.fail_run(edit self, batch: [PieceId], now: MonotonicTime) {
 
   @end_run(batch)
   for piece in batch {
-    failures = (@retries.get(piece)?.failures else 0) + 1
+    failures = @failures(piece) + 1
     due = now + retry_delay(failures)
     @retries[piece] = Retry { failures, due }
     if not @has_given_up(@retries[piece]) { @wake_by(due) }
