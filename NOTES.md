@@ -10,7 +10,7 @@
 2. A page never passes while one of its pieces is unchecked.
 3. A late result, or a late copy of an old edition, never reopens a fixed finding.
 4. The team gets one finding for each faulty piece, with the pages that it affects, and one notice when it's gone.
-5. A checker isn't asked about a piece that it has answered or is working on, and the busiest pages go first.
+5. A checker isn't asked about a piece that it has answered or is working on, and the busiest pages go first. But pieces that keep failing never keep the others unchecked.
 6. A crash or a power cut loses no published page and no notice.
 
 ## Other rules
@@ -27,6 +27,6 @@
 - There's no notice when an open finding's pages or faults change. `findings` lists what's known to be faulty now.
 - A finding on a piece that's still published isn't called gone until every checker has answered for it.
 - A newer edition that brings a faulty piece back reopens its finding with no new check, since results are kept for good.
-- A failed run's pieces are tried again one at a time, after 1 s, 5 s, 30 s, 2 min and then every 10 min. `--once` gives up after three tries.
+- A failed run's pieces are tried again one at a time, after 1 s, 5 s, 30 s, 2 min and then every 10 min. After three failures a piece waits behind all those that have failed less often, however busy its pages are, and `--once` gives up on it.
 - `run` exits with 1 if a checker can't be started or the disk fails. With `--once` it also does if it rejected a file or left a piece unchecked. Findings don't change the exit code.
 - A tree more than 1,000 elements deep is rejected, so that it can't overflow the worker's stack.

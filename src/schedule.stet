@@ -179,9 +179,13 @@ pub fn Schedule.plan(edit self, state: Audit, wanted: [Demand], now: MonotonicTi
     not @is_resting(piece, now) and any _, page in state.pages { page.pieces.has(piece) }
   }
 
-  // The busiest pages go first.
+  // The busiest pages go first, among pieces that have failed equally often or at most twice.
   claim every j in 0..@waiting.size {
-    every i in 0..j { may_follow(state, @waiting[i], @waiting[j]) }
+    every i in 0..j {
+      if max(@failures(@waiting[i]), 2) == max(@failures(@waiting[j]), 2) {
+        may_follow(state, @waiting[i], @waiting[j])
+      }
+    }
   }
 
   // A piece that has failed three times never goes before one that has failed less often, so it
@@ -192,22 +196,23 @@ pub fn Schedule.plan(edit self, state: Audit, wanted: [Demand], now: MonotonicTi
 
   claim identical(self, Schedule { ..old self, waiting: @waiting, next_retry: @next_retry })
 
+  line = wanted.sorted_by(demand => (-@setbacks(demand.piece), demand.visits, demand.page_count))
   var waiting = List<PieceId>()
   @next_retry = none
-  for at, demand in wanted {
+  for at, demand in line {
     invariant every piece in waiting {
-      any k in 0..at { wanted[k].piece == piece }
+      any k in 0..at { line[k].piece == piece }
     }
 
     invariant every piece in waiting { @is_owed(state, piece) and not @is_resting(piece, now) }
     invariant every j in 0..waiting.size {
       every i in 0..j {
-        waiting[i] != waiting[j] and may_follow(state, waiting[i], waiting[j])
+        waiting[i] != waiting[j] and @is_in_order(state, waiting[i], waiting[j])
       }
     }
 
     invariant every k in 0..at {
-      id = wanted[k].piece
+      id = line[k].piece
       if @is_owed(state, id) and not @is_out_of_tries(id) {
         if @is_resting(id, now) {
           @next_retry is some(time) and time <= max(@retries[id].due, now + 1s)
@@ -218,7 +223,7 @@ pub fn Schedule.plan(edit self, state: Audit, wanted: [Demand], now: MonotonicTi
     }
 
     piece = demand.piece
-    prove every earlier in waiting { earlier != piece and may_follow(state, earlier, piece) }
+    prove every earlier in waiting { earlier != piece and @is_in_order(state, earlier, piece) }
     if state.results.has(Check { checker: @checker, piece }) or @running.has(piece) { continue }
     match @retries.get(piece) {
       some(retry) if @has_given_up(retry) => {}
@@ -231,6 +236,11 @@ pub fn Schedule.plan(edit self, state: Audit, wanted: [Demand], now: MonotonicTi
   @waiting = waiting
 }
 
+spec fn Schedule.is_in_order(self, state: Audit, later: PieceId, sooner: PieceId) -> Bool {
+  @setbacks(later) > @setbacks(sooner)
+    or (@setbacks(later) == @setbacks(sooner) and may_follow(state, later, sooner))
+}
+
 // No page with the `later` piece is busier than all those with the `sooner` one.
 spec fn may_follow(state: Audit, later: PieceId, sooner: PieceId) -> Bool {
   any _, busy in state.pages {
@@ -241,6 +251,10 @@ spec fn may_follow(state: Audit, later: PieceId, sooner: PieceId) -> Bool {
 }
 
 fn Schedule.failures(self, piece: PieceId) -> Int { @retries.get(piece)?.failures else 0 }
+
+// Two failures may be bad luck, such as a batch that another piece crashed. Each further one sends
+// the piece back in line, or a few that hang the checker could take up all its time.
+fn Schedule.setbacks(self, piece: PieceId) -> Int { max(@failures(piece) - 2, 0) }
 
 fn Schedule.has_given_up(self, retry: Retry) -> Bool {
   @limits.tries is some(most) and retry.failures >= most

@@ -83,3 +83,18 @@ test "a piece that keeps failing rests for longer each time, up to ten minutes" 
     schedule.plan(state, demands(state), now)
   }
 }
+
+test "a piece keeps its place after two failures, and then goes behind those that failed less" {
+  var state = audit_by("axe")
+  state.publish("/busy", page_with(1, "busy", visits: 9))
+  state.publish("/quiet", page_with(1, "quiet"))
+  var schedule = planned(state), order = List<Text>()
+  for _ in 0..9 {
+    batch = schedule.start_run() else panic("both pieces are due")
+    order.extend(batch)
+    schedule.fail_run(batch, Clock.monotonic())
+    schedule.plan_after(1h, state)
+  }
+
+  expect order.join(" ") == "busy busy busy quiet quiet quiet busy quiet busy"
+}
