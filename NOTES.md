@@ -27,6 +27,7 @@
 - There's no notice when an open finding's pages or faults change. `findings` lists what's known to be faulty now.
 - A finding on a piece that's still published isn't called gone until every checker has answered for it.
 - A newer edition that brings a faulty piece back reopens its finding with no new check, since results are kept for good.
+- What a checker leaves running is killed 1 s after it exits, and its answers still count.
 - A failed run's pieces are tried again one at a time, after 1 s, 5 s, 30 s, 2 min and then every 10 min. After three failures a piece waits behind all those that have failed less often, however busy its pages are, and `--once` gives up on it.
 - `run` exits with 1 if a checker can't be started or the disk fails. With `--once` it also does if it rejected a file or left a piece unchecked. Findings don't change the exit code.
 - A tree more than 1,000 elements deep is rejected, so that it can't overflow the worker's stack.

@@ -15,24 +15,34 @@ pub type Outcome =
 
 pub fn question(piece: Piece) -> Text { "\{\"id\":\"{piece.id}\",\"piece\":{piece.content}}" }
 
+// A checker may start a browser, which has to end with it, or print through a filter, which needs a
+// moment to finish.
+const time_for_helpers = 1s
+
 pub fn run(program: cli.Setting, batch: [Piece], timeout: Duration) -> Outcome {
   options = exec.Start {
-    group: :tree(0s),  // A checker may start a browser, which has to end with it.
+    group: :tree(time_for_helpers),
     input_permit: exec.any_input(),
     has_side_effects: false,
   }
 
   input = batch.map(piece => question(piece) + "\n").join("")
   ended = exec.run("{program.setting()}", options, timeout, input: input.bytes) catch e {
-    return match e.result.status {
-      :not_runnable | :failed(:missing) | :failed(:denied) => :cannot_start("{e}")
-      :timed_out => :failed("it took too long")
-      else => :failed("{e}")
+    match e.result.status {
+      :exited(_) | :killed(_) => e.result  // It left a helper running.
+      :not_runnable | :failed(:missing) | :failed(:denied) => return :cannot_start("{e}")
+      :timed_out => return :failed("it took too long")
+      else => return :failed("{e}")
     }
   }
 
-  output = ended.output_if_ok() else return :failed(describe_exit(ended))
-  answers = read_answers(output) catch e { return :failed("its answer can't be read: {e}") }
+  if ended.status is not :exited(0) { return :failed(describe_exit(ended)) }
+
+  // If a helper was killed as it printed, an answer is missing or can't be read.
+  answers = read_answers(ended.unchecked_output) catch e {
+    return :failed("its answer can't be read: {e}")
+  }
+
   accept(batch.map(piece => piece.id), answers)
 }
 
