@@ -55,3 +55,8 @@ for helper in Path("helpers").read_text().split():
     except ProcessLookupError:
         continue
     raise AssertionError(f"process {helper} is still running")
+
+# A checker that's stuck in a loop is stopped before its output fills the worker's memory.
+for stream in (1, 2):
+    flood = f"yes retrying | head -c 1G >&{stream} && touch flooded; exit 1"
+    assert audit(flood) == "pending" and not Path("flooded").exists(), stream
