@@ -28,6 +28,7 @@
 - A finding on a piece that's still published isn't called gone until every checker has answered for it.
 - A newer edition that brings a faulty piece back reopens its finding with no new check, since results are kept for good.
 - What a checker leaves running is killed 1 s after it exits, and its answers still count.
+- A run fails if its checker prints more than 128 MiB of answers, or of errors.
 - A failed run's pieces are tried again one at a time, after 1 s, 5 s, 30 s, 2 min and then every 10 min. After three failures a piece waits behind all those that have failed less often, however busy its pages are, and `--once` gives up on it.
 - `run` exits with 1 if a checker can't be started or the disk fails. With `--once` it also does if it rejected a file or left a piece unchecked. Findings don't change the exit code.
-- A tree more than 1,000 elements deep is rejected, so that it can't overflow the worker's stack.
+- A tree more than 1,000 elements deep is rejected, so that it can't overflow the worker's stack. So is a file of 1 GiB or more.

@@ -19,6 +19,9 @@ pub fn question(piece: Piece) -> Text { "\{\"id\":\"{piece.id}\",\"piece\":{piec
 // moment to finish.
 const time_for_helpers = 1s
 
+// For each of its two streams. A batch that needs more is tried again a piece at a time.
+const max_output_bytes = 128 << 20
+
 pub fn run(program: cli.Setting, batch: [Piece], timeout: Duration) -> Outcome {
   options = exec.Start {
     group: :tree(time_for_helpers),
@@ -27,11 +30,18 @@ pub fn run(program: cli.Setting, batch: [Piece], timeout: Duration) -> Outcome {
   }
 
   input = batch.map(piece => question(piece) + "\n").join("")
-  ended = exec.run("{program.setting()}", options, timeout, input: input.bytes) catch e {
+  ended = exec.run(
+    "{program.setting()}",
+    options,
+    timeout,
+    max_output_bytes,
+    input: input.bytes,
+  ) catch e {
     match e.result.status {
       :exited(_) | :killed(_) => e.result  // It left a helper running.
       :not_runnable | :failed(:missing) | :failed(:denied) => return :cannot_start("{e}")
       :timed_out => return :failed("it took too long")
+      :too_large => return :failed("it printed too much")
       else => return :failed("{e}")
     }
   }

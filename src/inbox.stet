@@ -67,11 +67,16 @@ pub fn Inbox.take_batch(edit self, max_files: Size) -> List<Text> {
 // The file itself is at fault, and not the disk, so another try would be no use.
 pub data Unreadable { reason: Text }
 
-pub fn Inbox.read(self, name: Str) -> List<u8> {
+// A file that filled memory would stay in taken/, and end every later worker too.
+pub fn Inbox.read(self, name: Str, max_bytes: Size) -> List<u8> {
   path = @file(:taken, name)
   if io.stat_no_follow(path)?.kind != :file { fail Unreadable { reason: "it isn't a plain file" } }
-  io.read(path) catch io.Error { reason: :denied, .. } {
-    fail Unreadable { reason: "it may not be read" }
+  io.read(path, max_bytes) catch e {
+    match e.reason {
+      :denied => fail Unreadable { reason: "it may not be read" }
+      :too_large => fail Unreadable { reason: "it has more than {max_bytes.with_commas()} bytes" }
+      else => fail e
+    }
   }
 }
 

@@ -15,16 +15,23 @@ test "a file that's published again while it's being read isn't lost" {
   drop_in("a.json", "first")
   batch = inbox.take_batch(9)
   drop_in("a.json", "second")
-  expect inbox.read("a.json") == "first"
+  expect inbox.read("a.json", 9) == "first"
   inbox.discard(batch)
-  expect inbox.take_batch(9) == ["a.json"] and inbox.read("a.json") == "second"
+  expect inbox.take_batch(9) == ["a.json"] and inbox.read("a.json", 9) == "second"
+}
+
+test "a file that's too large is at fault itself, and not the disk" {
+  var inbox = Inbox.open("site")
+  drop_in("a.json", "first")
+  expect inbox.take_batch(9) == ["a.json"] and inbox.read("a.json", 5) == "first"
+  expect inbox.read("a.json", 4) fails Unreadable { .. }
 }
 
 test "a file that an earlier run took comes before a new one of its name" {
   Fs.files["site/taken/a.json"] = copy "first".bytes
   drop_in("a.json", "second")
   var inbox = Inbox.open("site")
-  expect inbox.take_batch(9) == ["a.json"] and inbox.read("a.json") == "first"
+  expect inbox.take_batch(9) == ["a.json"] and inbox.read("a.json", 9) == "first"
 }
 
 test "new files wait for the backlog, and one that has vanished is skipped" {

@@ -159,7 +159,7 @@ fn Worker.take_in_pages(edit self) -> Bool {
 }
 
 fn Worker.publish(edit self, name: Str) {
-  edition = Edition.of(Publication.parse(@inbox.read(name)))
+  edition = Edition.of(Publication.parse(@inbox.read(name, json.max_size)))
   changes = @journal.state.changes_to_publish(edition) else {
     Log.line("{name}: ignored, since its page has this edition or a newer one")
     return
