@@ -26,3 +26,8 @@ test "an answer with no list of faults isn't a pass" {
     each(`{"id":"a"}`, `{"id":"a","faults":null}`, `{"id":"a","faults":[`, "ok")
   ) fails json.Error { .. }
 }
+
+test "a fault's message may be null" {
+  expect read_answers(`{"id":"a","faults":[{"rule":"contrast","message":null}]}`)
+    == [Answer { id: "a", faults: [Fault { rule: "contrast" }] }]
+}
