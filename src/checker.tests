@@ -31,3 +31,27 @@ test "a fault's message may be null" {
   expect read_answers(`{"id":"a","faults":[{"rule":"contrast","message":null}]}`)
     == [Answer { id: "a", faults: [Fault { rule: "contrast" }] }]
 }
+
+// The ways that a checker may write an optional field.
+type Written = left_out | null | empty | filled
+
+fn Written.member(self, name: Str) -> Text {
+  match self {
+    :left_out => ""
+    :null => ",\"{name}\":null"
+    :empty => ",\"{name}\":\"\""
+    :filled => ",\"{name}\":\"the {name}\""
+  }
+}
+
+fn Written.meaning(self, name: Str) -> Text {
+  if self is :filled { "the {name}" } else { "" }
+}
+
+test "a fault is kept however its optional fields are written, but it needs a rule" {
+  (message, at, own) = (each(Written.all), each(Written.all), each(Written.all))
+  rest = message.member("message") + at.member("at") + own.member("impact") + "}]}"
+  expect read_answers(`{"id":"a","faults":[{"rule":"contrast"` + rest).map(answer => answer.faults)
+    == [[Fault { rule: "contrast", message: message.meaning("message"), at: at.meaning("at") }]]
+  expect read_answers(`{"id":"a","faults":[{"rule":null` + rest) fails json.Error { .. }
+}
