@@ -5,8 +5,12 @@ import json { Json }
 import ./editions { Fault }
 import ./pieces { Piece, PieceId }
 
-// `faults` has no default, so a checker that leaves it out passes nothing.
-pub data Answer is Json { id: PieceId, faults: List<Fault> }
+pub data Answer { id: PieceId, faults: List<Fault> }
+
+// An answer as it's printed. `faults` has no default, so a checker that leaves it out passes
+// nothing.
+data PrintedAnswer is Json { id: PieceId, faults: List<PrintedFault> }
+data PrintedFault is Json { rule: Text, message: Text?, at: Text? }
 
 pub type Outcome =
   | answered(List<Answer>)
@@ -66,7 +70,12 @@ fn read_answers(output: [u8]) -> List<Answer> {
   var answers = List<Answer>()
   for line in output.split('\n') {
     if line.trim().is_empty() { continue }
-    answers.push(json.decode_strict<Answer>(line, ignores_unknown_names: true))
+    printed = json.decode_strict<PrintedAnswer>(line, ignores_unknown_names: true)
+    faults = printed.faults.map(fault => {
+      Fault { rule: fault.rule, message: fault.message else "", at: fault.at else "" }
+    })
+
+    answers.push(Answer { id: printed.id, faults })
   }
 
   answers
