@@ -52,6 +52,15 @@ test "a label that a reader wouldn't hear doesn't count" {
   ) == ["missing-label select#q"]
 }
 
+test "a search field may be labeled by its button, as in W3C's technique ARIA16" {
+  expect found("<input aria-labelledby=go/><input id=go type=submit value=Search/>") == []
+}
+
+test "an alt on an icon that isn't an image labels nothing" {
+  expect found("<label for=q><i class=search alt=Search/></label><input id=q/>")
+    == ["missing-label input#q"]
+}
+
 test "a label around several controls only labels the first, even if that needs no label" {
   first = each("<button/>", "<input type=submit/>", "<meter/>", "<output/>", "<progress/>")
   expect found("<label>Search{first}<input id=q/></label>") == ["missing-label input#q"]
