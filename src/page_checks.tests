@@ -119,6 +119,20 @@ fn Spot.can_have_label(self) -> Bool {
     or (@node.tag == "input" and @setting("type") != "hidden")
 }
 
+// Follows HTML-AAM, which says for each kind of element where a browser looks for its name.
+fn Spot.name_by_attributes(self) -> Text {
+  kind = if @node.tag == "input" { "input {@setting("type")}" } else { @node.tag }
+  native: Text = match kind {
+    "img" | "area" | "input image" => @attribute("alt")
+    "input button" => @attribute("value")
+    "input submit" => @node.attrs.get("value") else "Submit"
+    "input reset" => @node.attrs.get("value") else "Reset"
+    else => ""
+  }
+
+  @attribute("aria-label") + native
+}
+
 fn Spot.level(self) -> Int? {
   is_h = @node.tag.size == 2 and @node.tag[0] == 'h' and '1' <= @node.tag[1] <= '6'
   if @setting("role") != "heading" and not (is_h and @setting("role") == "") { return none }
@@ -148,7 +162,7 @@ fn Model.has_words(self, top: Spot) -> Bool {
     is_heard = path[start + 1..].all(at => not @spots[at].hides() and not @spots[at].needs_label())
     has_own_text = spot.node.tag != "template"
       and spot.node.children.any(child => child is :text(text) and is_audible(text))
-    is_heard and (has_own_text or is_audible(spot.attribute("alt") + spot.attribute("aria-label")))
+    is_heard and (has_own_text or is_audible(spot.name_by_attributes()))
   })
 }
 
@@ -227,6 +241,8 @@ const forms = Palette {
     "title=Name",
     "title=",
     "alt=Name",
+    "value=Name",
+    "value=",
     "placeholder=Name",
     "type=text",
     "type=Hidden",
@@ -246,4 +262,27 @@ test "the checks agree with a model on drawn headings" (seed: Int) {
 
 test "the checks agree with a model on drawn forms" (seed: Int) {
   for page in forms.draw_pages(seed) { expect_same_as_model(page) }
+}
+
+test "the checks agree with the model on which attributes give an element words" {
+  for tag in forms.tags + ["area", "i"] {
+    for kind in ["", "text", "hidden", "Submit", "reset", "button", "image"] {
+      for (name, value) in [
+        ("alt", "Go"),
+        ("alt", " "),
+        ("value", "Go"),
+        ("value", ""),
+        ("x", "Go"),
+      ] {
+        attrs = Map<Text, Text>.of_pairs([("id", "a"), ("type", kind), (name, value)])
+        source = Node { tag, attrs, children: [] }
+        field = Node { tag: "input", attrs: Map.of_pairs([("aria-labelledby", "a")]), children: [] }
+        expect_same_as_model(Node {
+          tag: "form",
+          attrs: Map(),
+          children: [:node(source), :node(field)],
+        })
+      }
+    }
+  }
 }
