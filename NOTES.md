@@ -17,7 +17,7 @@
 - A piece inherits its ancestors' `lang`, `xml:lang`, `dir` and `contenteditable` (the nearest of each), and all their `class`, `style`, `data-theme`, `hidden`, `aria-hidden`, `inert`, `disabled` and `aria-disabled`.
 - The order of attributes, and the case of tags and names, don't make another piece. Any other difference does, even in spaces.
 - A page may begin with a heading of level 1 or 2, and then go down one level at a time.
-- A field is labeled by a `label`, `aria-label`, `aria-labelledby` or `title` that has text. A placeholder isn't a label. A `label` with no `for` only labels the first control inside it, even if that's a button.
+- A field is labeled by a `label`, `aria-label`, `aria-labelledby` or `title` that has text. An image's `alt` and a button's caption count as text. A placeholder isn't a label. A `label` with no `for` only labels the first control inside it, even if that's a button.
 - Apart from repeated ids, the whole-page checks report nothing under `hidden`, `aria-hidden="true"`, `template`, `script` or `style`. They don't read CSS.
 - A reference to an id means its first use. That may be hidden, but not inside a `template`.
 - A whole-page fault only affects the pages where it shows. A checker's fault affects every page with the piece.

@@ -36,8 +36,8 @@ fn Facts.of(page: Tree) -> Facts {
 
   var has_text = SideTable<ElementId, Bool>.filled(page.elements, false)
   for id: ElementId, element in reverse page.elements {
-    has_text[id] = says(element, "alt")
-      or says(element, "aria-label")
+    has_text[id] = says(element, "aria-label")
+      or has_native_text(element)
       or (element.tag != "template" and element.children.any(child => match child {
         :text(text) => not is_blank(text)
         // A list's options don't name the list.
@@ -54,6 +54,21 @@ fn is_blank(text: Str) -> Bool { unicode.trim(text).is_empty() }
 
 fn says(element: Element, attribute: Str) -> Bool {
   element.attrs.get(attribute) is some(value) and not is_blank(value)
+}
+
+// Images and some buttons keep their text in an attribute, which means nothing on other elements.
+fn has_native_text(element: Element) -> Bool {
+  if element.tag != "input" {
+    return element.tag is "img" | "area" and says(element, "alt")
+  }
+
+  match element.keyword("type") {
+    "image" => says(element, "alt")
+    "button" => says(element, "value")
+    // With no value, a browser supplies a word.
+    "submit" | "reset" => says(element, "value") or not element.attrs.has("value")
+    else => false
+  }
 }
 
 fn hides_itself(element: Element) -> Bool {
