@@ -1,9 +1,14 @@
 # Notes
 
 ## Open questions
+- **Should a page still pass when its newest edition was rejected?** It does, since `status` is for the last edition that could be read. One attribute that's a number, such as `"tabindex": 0`, is enough, and a running worker only logs it. The alternative is a fifth verdict, for a rejected file whose URL and edition can be read.
 - **Where may a page be cut?** The spec says "repeated branches". Cuts are made at landmarks and blocks, by the page alone, and equal branches are then found by their content. So a finding doesn't depend on which page came first. But a repeated paragraph inside a block that differs on each page is only shared if it's marked `data-fragment`.
-- **Is an ancestor's `class` an inherited setting?** It's taken to be, since it can change a piece's colors, and a wrong pass is worse than a second check. A portal that puts a class of each page's own on `<body>` has to leave it out, or its pages share nothing.
-- **Is an edited piece with the same fault the same finding?** It's taken to be a new piece. The old finding is called gone when its piece has left the last page, which may be before the new piece has been checked and has got its own.
+- **Is an ancestor's `class` an inherited setting?** It's taken to be, since it can change a piece's colors, and a wrong pass is worse than a second check. A portal that puts a class of each page's own on `<body>` has to leave it out, or its pages share nothing. An ancestor's `id`, `bgcolor` and other `data-` attributes, such as `data-bs-theme`, aren't inherited, so a piece has one result with them and without.
+- **May a very long inherited value be shortened, or its page rejected?** Each piece carries all that it inherits. So a 200 KB inline image in the `style` of `<body>`, above 2,000 blocks, makes 400 MB of pieces. Fourteen such pages took 17 GB of memory, and enough of them would end each worker in turn, until they're removed from taken/. A hash in place of the value would cure that, but checkers wouldn't see it.
+- **Is an edited piece with the same fault the same finding?** It's taken to be a new piece. The old finding is called gone when its piece has left the last page, which may be before the new piece has been checked and has got its own. So a new stylesheet in `settings` calls every finding gone, and then opens each anew. The alternative is to hold a finding open until its pages' new pieces are checked.
+- **Should the team hear when a finding gains a fault?** It doesn't. The whole-page checks finish first, so a slow checker's faults in the same piece are often only shown by `findings`. The alternatives are a notice of the change, or a first notice that waits for the checkers.
+- **Should retries be batched?** They aren't, so that one bad piece can't fail the others again. But a checker that's down for a second can fail every waiting batch, and 4 runs with `--batch 100` then become 400. Restarting the worker restores the batches. The alternative is to let them grow again as retries succeed.
+- **Are a closed `dialog` and a `template` part of the page?** A closed dialog's headings count in the page's order, so its `h2` can hide a skip from `h1` to `h3`. An id in a template counts as a repeat. Both are right once a script shows them, and not before.
 
 ## Rules that must always hold
 1. A result is reused only for a piece with the same content and inherited settings.
@@ -22,6 +27,7 @@
 - A reference to an id means its first use. That may be hidden, but not inside a `template`.
 - A whole-page fault only affects the pages where it shows. A checker's fault affects every page with the piece.
 - A page fails as soon as one fault is known. Its status is for the newest edition that was taken in, and not one that's in inbox/ or rejected/.
+- A rejected file replaces an earlier one of its name in rejected/.
 - Of two files with the same URL and edition, the first counts. URLs are compared as they're written.
 - A piece is as urgent as the busiest page that it's on. In a tie, the piece on more pages goes first.
 - There's no notice when an open finding's pages or faults change. `findings` lists what's known to be faulty now.
