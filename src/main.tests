@@ -505,3 +505,79 @@ test "a running worker ends up agreeing with a model, whatever happens" (history
     expect seen.asked.all(id => seen.asked.count(other => other == id) <= 1 + restarts)
   })
 }
+
+// The worker takes in the inbox, and then stops, so every piece stays unchecked.
+fn take_in(files: [Text]) -> CommandResult {
+  Exec.only_scripts = true
+  for at, text in files { write_file("site/inbox/{at}.json", text) }
+  ran = run_once()
+  expect ran.exit_code == 1 and ran.stdout == ""
+  ran
+}
+
+fn status_line(url: Str, edition: Int, verdict: Str, unchecked: [Text] = []) -> Text {
+  "\{\"url\":\"{url}\",\"edition\":{edition},\"verdict\":\"{verdict}\","
+    + "\"unchecked\":{json.encode(copy unchecked)},\"faulty\":[]}"
+}
+
+fn status() -> List<Text> {
+  run_command("status site").stdout.lines().map(line => copy line)
+}
+
+fn titled(url: Str, edition: Int, title: Str) -> Text {
+  page_json(url, edition, "<main><h1>{title}</h1></main>")
+}
+
+fn withdrawn(url: Str, edition: Int) -> Text {
+  "\{\"url\":\"{url}\",\"edition\":{edition},\"withdrawn\":true}"
+}
+
+// An attribute has to be a string.
+fn misprinted(url: Str, edition: Int) -> Text {
+  page_json(url, edition, "<main><input tabindex=0/></main>").replace(`"0"`, "0")
+}
+
+test "a page that passed is rejected along with its next edition" {
+  with_tool(() => {
+    publish("tax")
+    _ = run_once()
+    write_file("site/inbox/tax.json", misprinted("/tax", 2))
+    expect run_once().exit_code == 1
+    expect status() == [status_line("/tax", 2, "rejected")]
+  })
+}
+
+test "a page is rejected until a readable file has that edition or a higher one" {
+  tax = "3645a81b09da24f07b4f9519639ef7405fc95a1c238a35df9d321b027be19352"
+  tax_rates = "cc6db90ad4b381c1337dfa217b84d50e0fa720afe4bc81a05d11eb789ff50830"
+  earlier = "665f14c96a3dcf90a87ef05d22461491f80bd7b027f1e5a898f4ed88e78f02d5"
+  later = "e7e5fd14984909f77b14e34906171c4eedb048cc1f7f4625f0f03eb622cdb33b"
+  with_tool(() => {
+    ran = take_in([
+      titled("/tax", 1, "Tax"),
+      misprinted("/tax", 2),
+      misprinted("/new", 5),
+      titled("/old", 3, "Old"),
+      misprinted("/old", 3),
+      `{"url":"/old","edition":9,"root":`,
+      withdrawn("/shut", 1),
+      misprinted("/shut", 2),
+    ])
+
+    expect ran.stderr.count(": rejected: ") == 5
+    expect status() == [
+      status_line("/new", 5, "rejected"),
+      status_line("/old", 3, "pending", [earlier]),
+      status_line("/shut", 2, "rejected"),
+      status_line("/tax", 2, "rejected", [tax]),
+    ]
+
+    _ = take_in([titled("/tax", 2, "Tax rates"), titled("/new", 4, "New"), withdrawn("/shut", 3)])
+    expect status() == [
+      status_line("/new", 5, "rejected", [later]),
+      status_line("/old", 3, "pending", [earlier]),
+      status_line("/shut", 3, "withdrawn"),
+      status_line("/tax", 2, "pending", [tax_rates]),
+    ]
+  })
+}
