@@ -431,7 +431,7 @@ type Shade = dark | pale
 
 // A page with no footer is withdrawn.
 data Release { address: Address, edition: Int where 0 <= it <= 3, body: Shade, footer: Shade? }
-type Happening = publish(Release) | moment | whole_check | kill | power_cut
+type Happening = publish(Release) | spoil(Release, Flaw) | moment | whole_check | kill | power_cut
 type History = List<Happening> where it.size <= 14
 
 // Returns its pieces' id attributes, each of which stands for all of that piece's content.
@@ -446,6 +446,37 @@ fn Release.json(self) -> Text {
   page_json("/{@address}", @edition, "<main id={main_id}><footer id={footer_id}/></main>")
 }
 
+// The ways to have a file rejected, and whether it still says which edition of which page it is.
+table Flaw       | names_edition: Bool {
+  wrong_type     | true
+  unknown_name   | true
+  repeated_name  | true
+  repeated_url   | true
+  bad_root       | true
+  other_url      | false
+  other_edition  | false
+  quoted_edition | false
+  cut_short      | false
+  too_deep       | false
+}
+
+fn Release.spoiled(self, flaw: Flaw) -> Text {
+  page = @json()
+  with_member = "{page.trim_suffix("}")},MEMBER}"
+  match flaw {
+    :wrong_type => with_member.replace("MEMBER", `"settings":{"version":7}`)
+    :unknown_name => with_member.replace("MEMBER", `"author":"Ada"`)
+    :repeated_name => with_member.replace("MEMBER", `"settings":{"css":"a","css":"b"}`)
+    :repeated_url => with_member.replace("MEMBER", "\"url\":\"/{@address}\"")
+    :bad_root => "\{\"root\":[],\"url\":\"/{@address}\",\"edition\":{@edition}}"
+    :other_url => with_member.replace("MEMBER", `"url":"/elsewhere"`)
+    :other_edition => with_member.replace("MEMBER", `"edition":9`)
+    :quoted_edition => page.replace("\"edition\":{@edition}", "\"edition\":\"{@edition}\"")
+    :cut_short => page.trim_suffix("}")
+    :too_deep => with_member.replace("MEMBER", `"settings":` + "[".repeat(2001) + "]".repeat(2001))
+  }
+}
+
 // Of two with the same edition, the first counts.
 fn newest(releases: [Release]) -> List<Release> {
   Address.all.filter_map(
@@ -456,6 +487,21 @@ fn newest(releases: [Release]) -> List<Release> {
 fn Release.final_verdict(self) -> Str {
   if @footer is none { return "withdrawn" }
   if @pieces().any(id => id.contains("pale")) { "failed" } else { "passed" }
+}
+
+// The highest edition of all decides, and one that was read goes before one that was rejected.
+fn model_standings(readable: [Release], rejected: [Release]) -> List<Text> {
+  newest(readable + rejected).map(top => {
+    was_read = readable.any(one => one.address == top.address and one.edition == top.edition)
+    "/{top.address} {top.edition} {if was_read { top.final_verdict() } else { "rejected" }}"
+  })
+}
+
+fn standings() -> List<Text> {
+  status().map(line => {
+    page = json.parse(line)
+    "{page.at("url").text()} {page.at("edition").int()} {page.at("verdict").text()}"
+  })
 }
 
 // Returns the pieces whose findings are open, to a team that has read every notice.
@@ -475,11 +521,16 @@ test "a running worker ends up agreeing with a model, whatever happens" (history
   with_small_sizes(() => {
     command = "run site --checker axe --jobs 2 --batch 2"
     var process = start_command(command), releases = List<Release>(), restarts = 0
+    var rejected = List<Release>()
     for number, happening in history {
       match happening {
         :publish(release) => {
           write_file("site/inbox/{number.zero_pad(2)}.json", release.json())
           releases.push(release)
+        }
+        :spoil(release, flaw) => {
+          write_file("site/inbox/{number.zero_pad(2)}.json", release.spoiled(flaw))
+          if flaw.names_edition { rejected.push(release) }
         }
         :moment => wait(2s)
         :whole_check => wait(12s)
@@ -493,10 +544,9 @@ test "a running worker ends up agreeing with a model, whatever happens" (history
 
     wait(1m)
     expect process.exit_code() is none
-    pages = newest(releases)
-    expect verdicts() == pages.map(page => page.final_verdict()).join(" ")
+    expect standings() == model_standings(releases, rejected)
 
-    published = pages.flat_map(page => page.pieces())
+    published = newest(releases).flat_map(page => page.pieces())
     expect open_by_notices() == Set.of(published.filter(id => id.contains("pale")))
 
     // Only a check that a restart cut short may be repeated.
@@ -579,5 +629,40 @@ test "a page is rejected until a readable file has that edition or a higher one"
       status_line("/shut", 3, "withdrawn"),
       status_line("/tax", 2, "pending", [tax_rates]),
     ]
+  })
+}
+
+test "each kind of rejected file changes its page's verdict or nothing, and never a finding" {
+  flaw = each(Flaw.all)
+  with_small_sizes(() => {
+    write_file(
+      "site/inbox/a.json",
+      Release { address: :a, edition: 1, body: :pale, footer: :dark }.json(),
+    )
+    _ = run_once()
+    found = run_command("findings site")
+    second = Release { address: :a, edition: 2, body: :dark, footer: each(:pale, none) }
+    write_file("site/inbox/a.json", second.spoiled(flaw))
+    ran = run_once()
+    expect ran.exit_code == 1 and ran.stdout == "" and files_in("rejected") == ["a.json"]
+    expect standings() == [if flaw.names_edition { "/a 2 rejected" } else { "/a 1 failed" }]
+    expect run_command("findings site") == found and asked() == "dark a-pale"
+  })
+}
+
+test "whatever fails, a page whose file is in rejected/ doesn't pass, even once that's cleared" {
+  with_small_sizes(() => {
+    publish("a")
+    _ = run_once()
+    write_file("site/inbox/a.json", misprinted("/a", 2))
+    _ = simulate(() => run_once())
+    if files_in("rejected").has("a.json") { expect standings() == ["/a 2 rejected"] }
+
+    // The new page has the log compacted.
+    main_host().run_function(() => io.remove_tree("site/rejected") catch e { panic("{e}") })
+    publish("b", text: "long ".repeat(500))
+    _ = run_once()
+    main_host().power_loss()
+    expect standings() == ["/a 2 rejected", "/b 1 passed"]
   })
 }
