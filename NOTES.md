@@ -1,7 +1,6 @@
 # Notes
 
 ## Open questions
-- **Should a page still pass when its newest edition was rejected?** It does, since `status` is for the last edition that could be read. One attribute that's a number, such as `"tabindex": 0`, is enough, and a running worker only logs it. The alternative is a fifth verdict, for a rejected file whose URL and edition can be read.
 - **Where may a page be cut?** The spec says "repeated branches". Cuts are made at landmarks and blocks, by the page alone, and equal branches are then found by their content. So a finding doesn't depend on which page came first. But a repeated paragraph inside a block that differs on each page is only shared if it's marked `data-fragment`.
 - **Is an ancestor's `class` an inherited setting?** It's taken to be, since it can change a piece's colors, and a wrong pass is worse than a second check. A portal that puts a class of each page's own on `<body>` has to leave it out, or its pages share nothing. An ancestor's `id`, `bgcolor` and other `data-` attributes, such as `data-bs-theme`, aren't inherited, so a piece has one result with them and without.
 - **May a very long inherited value be shortened, or its page rejected?** Each piece carries all that it inherits. So a 200 KB inline image in the `style` of `<body>`, above 2,000 blocks, makes 400 MB of pieces. Fourteen such pages took 17 GB of memory, and enough of them would end each worker in turn, until they're removed from taken/. A hash in place of the value would cure that, but checkers wouldn't see it.
@@ -17,6 +16,8 @@
 4. The team gets one finding for each faulty piece, with the pages that it affects, and one notice when it's gone.
 5. A checker isn't asked about a piece that it has answered or is working on, and the busiest pages go first. But pieces that keep failing never keep the others unchecked.
 6. A crash or a power cut loses no published page and no notice.
+7. A page never passes while a newer edition of it is known to have been rejected.
+8. A rejected file never opens a finding, or has one called gone.
 
 ## Other rules
 - A piece inherits its ancestors' `lang`, `xml:lang`, `dir` and `contenteditable` (the nearest of each), and all their `class`, `style`, `data-theme`, `hidden`, `aria-hidden`, `inert`, `disabled` and `aria-disabled`.
@@ -26,9 +27,10 @@
 - Apart from repeated ids, the whole-page checks report nothing under `hidden`, `aria-hidden="true"`, `template`, `script` or `style`. They don't read CSS.
 - A reference to an id means its first use. That may be hidden, but not inside a `template`.
 - A whole-page fault only affects the pages where it shows. A checker's fault affects every page with the piece.
-- A page fails as soon as one fault is known. Its status is for the newest edition that was taken in, and not one that's in inbox/ or rejected/.
+- A page fails as soon as one fault is known. Its status doesn't cover a file that's still in inbox/.
+- A file that repeats a name in an object is rejected, but still counts as JSON, so its page is `rejected`. If it gives two different URLs or editions, it changes no page.
 - A rejected file replaces an earlier one of its name in rejected/.
-- Of two files with the same URL and edition, the first counts. URLs are compared as they're written.
+- Of two readable files with the same URL and edition, the first counts. URLs are compared as they're written.
 - A piece is as urgent as the busiest page that it's on. In a tie, the piece on more pages goes first.
 - There's no notice when an open finding's pages or faults change. `findings` lists what's known to be faulty now.
 - A finding on a piece that's still published isn't called gone until every checker has answered for it.

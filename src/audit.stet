@@ -4,14 +4,18 @@
 // newest editions when they're asked for, so the order in which things arrived can't affect them.
 import ./editions { Fault, Page }
 import ./pieces { PieceId }
+import ./publication { Count }
 
 pub data Check { checker: Text, piece: PieceId }
 
-pub type Verdict = passed | failed | pending | withdrawn
+pub type Verdict = passed | failed | pending | withdrawn | rejected
+
+pub data Standing { edition: Count, verdict: Verdict }
 
 pub type Audit {
   pub readonly checkers: List<Text> = [],
-  pub readonly pages: Map<Text, Page> = Map(),  // by URL
+  pub readonly pages: Map<Text, Page> = Map(),      // by URL, the newest edition that was read
+  pub readonly rejected: Map<Text, Count> = Map(),  // by URL, the highest edition that wasn't
   pub readonly results: Map<Check, List<Fault>> = Map(),
 }
   // No page ever goes back to an older edition, or is forgotten so that one could take its place.
@@ -19,6 +23,11 @@ pub type Audit {
     every url, before in old @pages {
       @pages.get(url) is some(now) and now.edition >= before.edition
     }
+  }
+
+  // Nor is a rejection forgotten.
+  claim every method {
+    every url, before in old @rejected { @rejected.get(url) is some(now) and now >= before }
   }
 
 pub fn Audit.new() -> Audit { Audit {} }
@@ -47,6 +56,18 @@ pub fn Audit.publish(edit self, url: Str, take page: Page) {
   if @is_newer(url, page.edition) { @pages[url] = page }
 }
 
+pub fn Audit.reject(edit self, url: Str, edition: Count) {
+  claim @rejected.get(url) == max((old @rejected).get(url) else edition, edition)
+  claim every other: Text {
+    other == url or @rejected.get(other) == (old @rejected).get(other)
+  }
+
+  claim identical(self, Audit { ..old self, rejected: @rejected })
+
+  edit highest = @rejected.get_or_insert(url, edition)
+  highest = max(highest, edition)
+}
+
 // A checker's first answer about a piece stands.
 pub fn Audit.record(edit self, check: Check, take faults: List<Fault>) {
   // A result counts for the checker that gave it and the piece that it's about, and for no other.
@@ -70,7 +91,34 @@ fn Audit.failed_a_checker(self, piece: PieceId) -> Bool {
   )
 }
 
-pub fn Audit.verdict(self, page: Page) -> Verdict {
+// Returns none if no file has named the page.
+pub fn Audit.standing(self, url: Str) -> Standing? {
+  // A page never passes while a newer edition of it is known to have been rejected.
+  claim if result is some(shown) and shown.verdict is :passed {
+    @pages.get(url) is some(page) and not (@rejected.get(url) is some(bad) and bad > page.edition)
+  }
+
+  // It shows its highest rejected edition, until that edition or a higher one has been read.
+  claim if @rejected.get(url) is some(bad) and (@pages.get(url)?.edition else -1) < bad {
+    result == Standing { edition: bad, verdict: :rejected }
+  } else if @pages.get(url) is some(page) {
+    result == Standing { edition: page.edition, verdict: @verdict(page) }
+  } else {
+    result is none
+  }
+
+  if @rejected.get(url) is some(edition) and @is_newer(url, edition) {
+    return Standing { edition, verdict: :rejected }
+  }
+
+  page = try @pages.get(url)
+  Standing { edition: page.edition, verdict: @verdict(page) }
+}
+
+// This judges one edition that was read. It's private, since a later one may have been rejected.
+fn Audit.verdict(self, page: Page) -> Verdict {
+  claim result is not :rejected
+
   // A page passes exactly when it has no fault of its own, and every checker has answered for
   // every piece of it and found nothing.
   claim (result is :passed)

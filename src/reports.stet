@@ -10,27 +10,27 @@ data PageStatus is Json {
   url: Text,
   edition: Int,
   verdict: Verdict,
-  unchecked: List<PieceId>,
-  faulty: List<PieceId>,
+  // These two are for the newest edition that was read, if there is one.
+  unchecked: List<PieceId> = [],
+  faulty: List<PieceId> = [],
 }
 
 fn status_of(state: Audit, url: Str) -> PageStatus {
-  page = state.pages[url]
-  pieces = page.pieces.keys()
-  PageStatus {
-    url,
-    edition: page.edition,
-    verdict: state.verdict(page),
-    unchecked: pieces.filter(piece => not state.is_checked(piece)),
-    faulty: pieces.filter(piece => state.is_affected(page, piece)),
+  standing = state.standing(url) else panic("a file has named the page")
+  var status = PageStatus { url, edition: standing.edition, verdict: standing.verdict }
+  if state.pages.get(url) is some(page) {
+    pieces = page.pieces.keys()
+    status.unchecked = pieces.filter(piece => not state.is_checked(piece))
+    status.faulty = pieces.filter(piece => state.is_affected(page, piece))
   }
+
+  status
 }
 
 pub fn print_status(folder: Path) {
   state = journal.read(folder)
-  for url in state.audit.pages.keys().sorted() {
-    Console.print(json.encode(status_of(state.audit, url)))
-  }
+  urls = Set.of(state.audit.pages.keys() + state.audit.rejected.keys())
+  for url in urls.keys().sorted() { Console.print(json.encode(status_of(state.audit, url))) }
 }
 
 pub fn print_findings(folder: Path) {

@@ -1,8 +1,9 @@
 // All that outlasts a restart, and the changes that can be made to it.
 import ./audit { Audit, Check }
 import ./editions { Edition, Fault, Page }
-import ./findings { Ledger, Notice, is_fixed }
+import ./findings { Event, Ledger, Notice, is_fixed, tells }
 import ./pieces { Piece, PieceId }
+import ./publication { Count }
 import ./review { LateArrival }
 
 pub type State {
@@ -19,6 +20,7 @@ pub type Change =
   | notice(Notice)
   | notices_sent
   | ledger(Ledger)  // stands for all the notices so far
+  | rejected(url: Text, edition: Count)
 
 pub fn State.new() -> State {
   State { audit: Audit.new(), catalog: Map(), ledger: Ledger.new() }
@@ -33,6 +35,7 @@ pub fn State.apply(edit self, take change: Change) {
     :notice(notice) => @ledger.add(notice)
     :notices_sent => @ledger.mark_sent()
     :ledger(ledger) => @ledger = ledger
+    :rejected(url, edition) => @audit.reject(url, edition)
   }
 }
 
@@ -68,6 +71,7 @@ pub fn State.each_change_to_rebuild(self, visit: fn(take Change)) {
   visit(:checkers(@audit.checkers))
   for _, piece in @catalog { visit(:piece(piece)) }
   for url, page in @audit.pages { visit(:page(url, page)) }
+  for url, edition in @audit.rejected { visit(:rejected(url, edition)) }
   for check, faults in @audit.results { visit(:result(check, faults)) }
   visit(:ledger(@ledger))
 }
@@ -94,4 +98,20 @@ pub fn late_arrivals_send_no_notice(
 
   is_quiet = state.due_notices().all(notice => notice.finding.piece != piece)
   proof_only(is_quiet and is_fixed(state.audit, piece) and not state.ledger.open.has(piece))
+}
+
+// A rejected file never opens a finding, or has one called gone. Only the prover uses this.
+pub fn rejections_change_no_finding(
+  take state: State,
+  url: Text,
+  edition: Count,
+  event: Event,
+  piece: PieceId,
+) -> ProofOnly<Bool> {
+  claim result
+
+  before = state.due_notices()
+  state.apply(:rejected(url, edition))
+  after = state.due_notices()
+  proof_only(tells(after, event, piece) == tells(before, event, piece))
 }

@@ -2,7 +2,6 @@
 // checker. They only talk through two queues.
 import cli
 import error
-import io
 import json
 import queue
 import system
@@ -15,7 +14,7 @@ import ./inbox { Inbox }
 import ./journal { Journal }
 import ./outbox
 import ./pieces { Piece, PieceId }
-import ./publication { Publication }
+import ./publication { Identity, Publication }
 import ./review { is_faulty }
 import ./schedule { Limits, Schedule }
 
@@ -62,7 +61,8 @@ pub data Leftovers { rejected_files: Int, unchecked_pieces: Int }
 
 // Works until the task is canceled, or until there's nothing left to do if the options say so.
 pub fn run(folder: Path, options: Options) -> Leftovers {
-  // Those two functions prove that they save first.
+  // Those functions prove that they save first.
+  claim never uses Inbox.reject except [Worker.reject]
   claim never uses Inbox.discard except [Worker.take_in_pages]
   claim never uses outbox.deliver except [Worker.tell_team]
 
@@ -142,16 +142,7 @@ fn Worker.take_in_pages(edit self) -> Bool {
   names = @inbox.take_batch(@options.sizes.files_per_round)
   if names.is_empty() { return false }
 
-  for name in names {
-    @publish(name) catch e {
-      match e {
-        inbox.Unreadable(problem) => @reject(name, problem.reason)
-        json.Error(problem) => @reject(name, "{problem}")
-        io.Error(problem) => fail problem
-      }
-    }
-  }
-
+  for name in names { @publish(name) }
   @journal.save()
   @inbox.discard(names)
   @has_news = true
@@ -159,7 +150,14 @@ fn Worker.take_in_pages(edit self) -> Bool {
 }
 
 fn Worker.publish(edit self, name: Str) {
-  edition = Edition.of(Publication.parse(@inbox.read(name, json.max_size)))
+  source = @inbox.read(name, json.max_size) catch inbox.Unreadable(problem) {
+    return @reject(name, problem.reason, none)
+  }
+
+  edition = Edition.of(Publication.parse(source)) catch e {
+    return @reject(name, "{e}", publication.identify(source))
+  }
+
   changes = @journal.state.changes_to_publish(edition) else {
     Log.line("{name}: ignored, since its page has this edition or a newer one")
     return
@@ -168,7 +166,23 @@ fn Worker.publish(edit self, name: Str) {
   for change in changes { @journal.apply(change) }
 }
 
-fn Worker.reject(edit self, name: Str, reason: Str) {
+fn Worker.reject(edit self, name: Str, reason: Str, identity: Identity?) {
+  // The file is only set aside once its page's verdict is saved, since nothing reads it there.
+  claim before Inbox.reject(_, _) {
+    if identity is some(known) {
+      Journal.apply(_, :rejected(known.url, known.edition)) returned _
+    }
+  }
+
+  claim before Inbox.reject(_, _) {
+    after Journal.apply(_, _) returned _ { Journal.save returned _ }
+  }
+
+  if identity is some(known) {
+    @journal.apply(:rejected(known.url, known.edition))
+    @journal.save()
+  }
+
   Log.line("{name}: rejected: {system.unquoted_line(reason)}")
   @inbox.reject(name)
   @rejected_count += 1
