@@ -220,3 +220,26 @@ test "a drawn page can be put back together from what the checkers are sent" (se
     for (path, said) in rebuilt.settings { expect said == model_inherited(page, path) }
   }
 }
+
+test "a footer on a dark page isn't the piece that it is on a light one" {
+  ids = ["data-bs-theme=light", "data-bs-theme=dark", "bgcolor=black"].map(
+    theme => first_id("<body {theme}><footer>Contact</footer></body>")
+  )
+
+  expect Set.of(ids).size == 3
+}
+
+test "each ancestor's theme and color is inherited, but not its id or its other data" {
+  html = "<body bgcolor=black data-bs-theme=light data-track=7 id=home>"
+    + "<div data-bs-theme=dark data-color-mode=auto><footer>Contact</footer></div></body>"
+  expect pieces_of(html).map(piece => piece.id) == [
+    "94e2f2bdf3e2473cc1544d7eb29a6fb72467f6f7a346665fa7e79ca0403e1b5a",
+    "d8582f150b4f9cef996507a1b31c86a0dd868b349e460f1e7cd8fc2512bc2245",
+    "b1238ac98b8422d25f7fb534336c28a500afbdf8462e5b815421805d0cbb1aab",
+  ]
+
+  expect pieces_of(html)[0].content
+    == `{"settings":{},"inherited":`
+      + `{"bgcolor":["black"],"data-bs-theme":["light","dark"],"data-color-mode":["auto"]},`
+      + `"root":{"tag":"footer","attrs":{},"children":["Contact"]}}`
+}
