@@ -131,6 +131,12 @@ const layouts = Palette {
     "dir=ltr",
     "contenteditable",
     "data-theme=dark",
+    "data-bs-theme=light",
+    "data-bs-theme=dark",
+    "data-color-mode=auto",
+    "data-track=7",
+    "bgcolor=black",
+    "bgcolor=white",
     "hidden",
     "aria-hidden=true",
     "inert",
@@ -202,9 +208,15 @@ fn model_inherited(page: Node, path: [Size]) -> Map<Text, List<Text>> {
 
   _ = ancestors.pop()
   nearest = "lang xml:lang dir contenteditable"
-  all = "class style data-theme hidden aria-hidden inert disabled aria-disabled"
+  all = "class style bgcolor hidden aria-hidden inert disabled aria-disabled"
+  switches = ancestors
+    .flat_map(ancestor => ancestor.attrs.keys())
+    .filter(
+      name => name.cut('-') is ("data", some(rest))
+        and rest.count("theme") + rest.count("color") > 0
+    )
   var found = Map<Text, List<Text>>()
-  for name in "{nearest} {all}".words() {
+  for name in "{nearest} {all} {switches.join(" ")}".words() {
     values = ancestors.filter_map(ancestor => copy ancestor.attrs.get(name))
     if values.is_empty() { continue }
     found[name] = if nearest.words().has(name) { copy values.last_items(1) } else { values }
@@ -242,4 +254,15 @@ test "each ancestor's theme and color is inherited, but not its id or its other 
     == `{"settings":{},"inherited":`
       + `{"bgcolor":["black"],"data-bs-theme":["light","dark"],"data-color-mode":["auto"]},`
       + `"root":{"tag":"footer","attrs":{},"children":["Contact"]}}`
+}
+
+test "an attribute is inherited if it's data with theme or color anywhere in its name" {
+  prefix = each("data-", "DATA-", "data", "x-data-", "")
+  word = each("theme", "color", "Color", "colour", "them")
+  name = prefix + each("", "bs-", "my") + word + each("", "-mode", "s")
+  is_switch = prefix is "data-" | "DATA-" and word is "theme" | "color" | "Color"
+  questions =
+    pieces_of("<p {name}=a><b {name}=b><nav/></b></p>").map(piece => checker.question(piece))
+  expect json.parse(questions[0]).at("piece").at("inherited").json()
+    == if is_switch { "\{\"{name.lower_ascii()}\":[\"a\",\"b\"]}" } else { "\{}" }
 }
