@@ -2,7 +2,6 @@
 
 ## Open questions
 - **Where may a page be cut?** The spec says "repeated branches". Cuts are made at landmarks and blocks, by the page alone, and equal branches are then found by their content. So a finding doesn't depend on which page came first. But a repeated paragraph inside a block that differs on each page is only shared if it's marked `data-fragment`.
-- **Is an ancestor's `class` an inherited setting?** It's taken to be, since it can change a piece's colors, and a wrong pass is worse than a second check. A portal that puts a class of each page's own on `<body>` has to leave it out, or its pages share nothing. An ancestor's `id`, `bgcolor` and other `data-` attributes, such as `data-bs-theme`, aren't inherited, so a piece has one result with them and without.
 - **May a very long inherited value be shortened, or its page rejected?** Each piece carries all that it inherits. So a 200 KB inline image in the `style` of `<body>`, above 2,000 blocks, makes 400 MB of pieces. Fourteen such pages took 17 GB of memory, and enough of them would end each worker in turn, until they're removed from taken/. A hash in place of the value would cure that, but checkers wouldn't see it.
 - **Is an edited piece with the same fault the same finding?** It's taken to be a new piece. The old finding is called gone when its piece has left the last page, which may be before the new piece has been checked and has got its own. So a new stylesheet in `settings` calls every finding gone, and then opens each anew. The alternative is to hold a finding open until its pages' new pieces are checked.
 - **Should the team hear when a finding gains a fault?** It doesn't. The whole-page checks finish first, so a slow checker's faults in the same piece are often only shown by `findings`. The alternatives are a notice of the change, or a first notice that waits for the checkers.
@@ -20,7 +19,7 @@
 8. A rejected file never opens a finding, or has one called gone.
 
 ## Other rules
-- A piece inherits its ancestors' `lang`, `xml:lang`, `dir` and `contenteditable` (the nearest of each), and all their `class`, `style`, `data-theme`, `hidden`, `aria-hidden`, `inert`, `disabled` and `aria-disabled`.
+- A piece inherits its ancestors' `lang`, `xml:lang`, `dir` and `contenteditable` (the nearest of each), and all their `class`, `style`, `bgcolor`, `hidden`, `aria-hidden`, `inert`, `disabled` and `aria-disabled`, and `data-` attributes whose names contain `theme` or `color`. So pages that each have a class of their own on `<body>` share nothing.
 - The order of attributes, and the case of tags and names, don't make another piece. Any other difference does, even in spaces.
 - A page may begin with a heading of level 1 or 2, and then go down one level at a time.
 - A field is labeled by a `label`, `aria-label`, `aria-labelledby` or `title` that has text. An image's `alt` and a button's caption count as text. A placeholder isn't a label. A `label` with no `for` only labels the first control inside it, even if that's a button.
