@@ -19,6 +19,17 @@ test "a heading is what a screen reader takes for one" {
   expect found("<h1 aria-level={Int.max_value()}/><h6/>") == ["heading-order h1"]
 }
 
+test "after a closed dialog, the headings go on from the level before it" {
+  expect found("<h1/><dialog><h2/></dialog><h3/>") == ["heading-order h3"]
+  expect found("<h1/><h2/><h3/><dialog><h2/></dialog><h4/>") == []
+  expect found("<h1/><dialog open><h2/></dialog><h3/>") == []
+}
+
+test "a closed dialog's own content is still checked" {
+  expect found("<h1/><h2/><dialog><h3/><h5/><input/></dialog>")
+    == ["heading-order h5", "missing-label input"]
+}
+
 test "each way to label a field is accepted" {
   expect found(
     each(
@@ -79,6 +90,11 @@ test "a template's content neither labels a field nor stands in for one" {
 test "each use of a repeated id is reported" {
   expect found("<nav id=a/><p id=b/><footer id=a/>")
     == ["duplicate-id nav#a", "duplicate-id footer#a"]
+}
+
+test "an id inside a template is no repeat, but the template's own is" {
+  expect found("<template><span id=n/></template><span id=n/>") == []
+  expect found("<template id=n/><span id=n/>") == ["duplicate-id template#n", "duplicate-id span#n"]
 }
 
 test "a reference has to lead somewhere on the page" {
