@@ -83,8 +83,7 @@ test "a template's content neither labels a field nor stands in for one" {
   expect found("<template id=a>Name</template><input aria-labelledby=a/>")
     == ["missing-label input"]
   expect found("<label>Name<template><input/></template><input/></label>") == []
-  expect found("<template><input id=q/></template><label for=q>Name</label><input id=q/>")
-    == ["duplicate-id input#q", "duplicate-id input#q"]
+  expect found("<template><input id=q/></template><label for=q>Name</label><input id=q/>") == []
 }
 
 test "each use of a repeated id is reported" {
@@ -162,6 +161,13 @@ fn Model.is_shown(self, spot: Spot) -> Bool {
   (spot.above + [spot.number]).all(at => not @spots[at].hides())
 }
 
+// A reader who has come to `later` has only opened the dialogs that it's inside.
+fn Model.is_met_before(self, spot: Spot, later: Spot) -> Bool {
+  @is_shown(spot) and (spot.above + [spot.number]).all(at => {
+    @spots[at].node.tag != "dialog" or @spots[at].node.attrs.has("open") or later.above.has(at)
+  })
+}
+
 // A browser keeps a template's content out of the page.
 fn Model.in_page(self) -> List<Spot> {
   @spots.filter(spot => spot.above.all(at => @spots[at].node.tag != "template"))
@@ -199,12 +205,15 @@ fn Model.is_labeled(self, field: Spot) -> Bool {
 fn Model.broken_rules(self, spot: Spot) -> List<Text> {
   var rules = List<Text>()
   id = spot.attribute("id")
-  if id != "" and @spots.count(other => other.attribute("id") == id) > 1 {
+  users = @in_page().filter(other => other.attribute("id") == id)
+  if id != "" and users.size > 1 and users.any(user => user.number == spot.number) {
     rules.push("duplicate-id")
   }
 
   if not @is_shown(spot) { return rules }
-  earlier = @spots[..spot.number].filter(other => @is_shown(other)).filter_map(one => one.level())
+  earlier = @spots[..spot.number]
+    .filter(other => @is_met_before(other, spot))
+    .filter_map(one => one.level())
   if spot.level() is some(level) and level > (earlier.last() else 1) + 1 {
     rules.push("heading-order")
   }
@@ -233,6 +242,12 @@ const outlines = Palette {
     "aria-hidden=false", "id=a", "id=A", "id=", "aria-describedby=a",
   ],
   texts: ["Tax"],
+}
+
+const dialogs = Palette {
+  tags: ["h1", "h2", "h3", "h4", "dialog", "dialog", "dialog", "div", "template"],
+  attrs: ["open", "open=false", "role=dialog", "role=heading", "hidden", "id=a", "id=b", "class=x"],
+  texts: ["Cookies"],
 }
 
 const forms = Palette {
@@ -274,6 +289,10 @@ const forms = Palette {
 
 test "the checks agree with a model on drawn headings" (seed: Int) {
   for page in outlines.draw_pages(seed) { expect_same_as_model(page) }
+}
+
+test "the checks agree with a model on drawn dialogs and templates" (seed: Int) {
+  for page in dialogs.draw_pages(seed) { expect_same_as_model(page) }
 }
 
 test "the checks agree with a model on drawn forms" (seed: Int) {
