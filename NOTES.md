@@ -6,7 +6,6 @@
 - **Is an edited piece with the same fault the same finding?** It's taken to be a new piece. The old finding is called gone when its piece has left the last page, which may be before the new piece has been checked and has got its own. So a new stylesheet in `settings` calls every finding gone, and then opens each anew. The alternative is to hold a finding open until its pages' new pieces are checked.
 - **Should the team hear when a finding gains a fault?** It doesn't. The whole-page checks finish first, so a slow checker's faults in the same piece are often only shown by `findings`. The alternatives are a notice of the change, or a first notice that waits for the checkers.
 - **Should retries be batched?** They aren't, so that one bad piece can't fail the others again. But a checker that's down for a second can fail every waiting batch, and 4 runs with `--batch 100` then become 400. Restarting the worker restores the batches. The alternative is to let them grow again as retries succeed.
-- **Are a closed `dialog` and a `template` part of the page?** A closed dialog's headings count in the page's order, so its `h2` can hide a skip from `h1` to `h3`. An id in a template counts as a repeat. Both are right once a script shows them, and not before.
 
 ## Rules that must always hold
 1. A result is reused only for a piece with the same content and inherited settings.
@@ -21,10 +20,11 @@
 ## Other rules
 - A piece inherits its ancestors' `lang`, `xml:lang`, `dir` and `contenteditable` (the nearest of each), and all their `class`, `style`, `bgcolor`, `hidden`, `aria-hidden`, `inert`, `disabled` and `aria-disabled`, and `data-` attributes whose names contain `theme` or `color`. So pages that each have a class of their own on `<body>` share nothing.
 - The order of attributes, and the case of tags and names, don't make another piece. Any other difference does, even in spaces.
-- A page may begin with a heading of level 1 or 2, and then go down one level at a time.
+- A page may begin with a heading of level 1 or 2, and then go down one level at a time. After a `dialog` with no `open` attribute, the order goes on from the level before it. What's inside it is checked like the rest.
 - A field is labeled by a `label`, `aria-label`, `aria-labelledby` or `title` that has text. An image's `alt` and a button's caption count as text. A placeholder isn't a label. A `label` with no `for` only labels the first control inside it, even if that's a button.
 - Apart from repeated ids, the whole-page checks report nothing under `hidden`, `aria-hidden="true"`, `template`, `script` or `style`. They don't read CSS.
-- A reference to an id means its first use. That may be hidden, but not inside a `template`.
+- An id inside a `template` isn't on the page, so it's neither reported nor makes another a repeat. The template's own id counts.
+- A reference to an id means its first use, which may be hidden.
 - A whole-page fault only affects the pages where it shows. A checker's fault affects every page with the piece.
 - A page fails as soon as one fault is known. Its status doesn't cover a file that's still in inbox/.
 - A file that repeats a name in an object is rejected, but still counts as JSON, so its page is `rejected`. If it gives two different URLs or editions, it changes no page.

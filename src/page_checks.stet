@@ -14,23 +14,21 @@ pub fn violations(page: Tree) -> List<Violation> {
 
 type Facts {
   page: read Tree,
-  by_id: Map<Text, List<ElementId>>,
-  referents: Map<Text, ElementId>,        // as in a browser, an id's first use outside a template
+  by_id: Map<Text, List<ElementId>>,      // as in a browser, each id's uses outside a template
   is_hidden: SideTable<ElementId, Bool>,  // by itself or by an ancestor
   has_text: SideTable<ElementId, Bool>,   // of the kind that could name a field
 }
 
 fn Facts.of(page: Tree) -> Facts {
-  var by_id = Map<Text, List<ElementId>>(), referents = Map<Text, ElementId>()
+  var by_id = Map<Text, List<ElementId>>()
   var is_hidden = SideTable<ElementId, Bool>.filled(page.elements, false)
   var in_template = SideTable<ElementId, Bool>.filled(page.elements, false)
   for id: ElementId, element in page.elements {
     is_hidden[id] = hides_itself(element) or (element.parent is some(parent) and is_hidden[parent])
     in_template[id] = element.parent is some(parent)
       and (in_template[parent] or page.elements[parent].tag == "template")
-    if element.attrs.get("id") is some(name) and not name.is_empty() {
+    if element.attrs.get("id") is some(name) and not name.is_empty() and not in_template[id] {
       by_id.get_or_insert(name, []).push(id)
-      if not in_template[id] and not referents.has(name) { referents[name] = id }
     }
   }
 
@@ -47,7 +45,7 @@ fn Facts.of(page: Tree) -> Facts {
       }))
   }
 
-  Facts { page, by_id, referents, is_hidden, has_text }
+  Facts { page, by_id, is_hidden, has_text }
 }
 
 fn is_blank(text: Str) -> Bool { unicode.trim(text).is_empty() }
@@ -77,7 +75,7 @@ fn hides_itself(element: Element) -> Bool {
     or element.tag is "template" | "script" | "style"
 }
 
-fn Facts.find(self, id: Str) -> ElementId? { @referents.get(id) }
+fn Facts.find(self, id: Str) -> ElementId? { @by_id.get(id)?.first() }
 
 fn heading_level(element: Element) -> Int? {
   by_tag = ["h1", "h2", "h3", "h4", "h5", "h6"].find(element.tag).map(at => at + 1)
@@ -88,20 +86,30 @@ fn heading_level(element: Element) -> Int? {
 }
 
 fn Facts.skipped_headings(self) -> List<Violation> {
-  // A menu's h2 often comes before the page's h1, so a page may begin at either level.
-  var found = List<Violation>(), previous = 1
-  for id: ElementId, element in @page.elements {
-    if @is_hidden[id] { continue }
-    level = heading_level(element) else continue
-    if level - 1 > previous {
-      message = "a heading of level {level} skips level {previous + 1}"
-      found.push(Violation { element: id, rule: "heading-order", message })
-    }
+  var found = List<Violation>()
 
-    previous = level
+  // A menu's h2 often comes before the page's h1, so a page may begin at either level.
+  _ = @follow_headings(@page.root(), 1, edit found)
+  found
+}
+
+// Returns the level that the order goes on from after this element.
+fn Facts.follow_headings(self, id: ElementId, before: Int, edit found: List<Violation>) -> Int {
+  if @is_hidden[id] { return before }
+
+  element = @page.elements[id]
+  var level = heading_level(element) else before
+  if level - 1 > before {
+    message = "a heading of level {level} skips level {before + 1}"
+    found.push(Violation { element: id, rule: "heading-order", message })
   }
 
-  found
+  for child in element.children {
+    if child is :element(inner) { level = @follow_headings(inner, level, edit found) }
+  }
+
+  // A reader only meets a closed dialog's headings by opening it.
+  if element.tag == "dialog" and not element.attrs.has("open") { before } else { level }
 }
 
 fn is_field(element: Element) -> Bool {
@@ -187,7 +195,7 @@ fn Facts.broken_references(self) -> List<Violation> {
     if @is_hidden[id] { continue }
     for attribute in ["aria-labelledby", "aria-describedby"] {
       for name in (element.attrs.get(attribute) else continue).words() {
-        if @referents.has(name) { continue }
+        if @by_id.has(name) { continue }
         message = "{attribute} names {name}, which isn't on the page"
         found.push(Violation { element: id, rule: "broken-reference", message })
       }
