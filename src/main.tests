@@ -666,3 +666,17 @@ test "whatever fails, a page whose file is in rejected/ doesn't pass, even once 
     expect standings() == ["/a 2 rejected", "/b 1 passed"]
   })
 }
+
+test "a page whose pieces would inherit more than 16 MiB is rejected" {
+  with_tool(() => {
+    style = "background:url(data:image/png;base64,{"A".repeat(23_000)})"
+    blocks = List.filled_by(750, number => "<div>{number}</div>").join("")
+    write_file("site/inbox/a.json", page_json("/a", 1, "<body style={style}>{blocks}</body>"))
+    split = run_command("split site/inbox/a.json")
+    expect split.exit_code == 1 and split.stdout.size == 0 and split.stderr.contains("16 MiB")
+
+    ran = run_once()
+    expect ran.exit_code == 1 and ran.stderr.contains("16 MiB") and Bench.seen().asked == []
+    expect status() == [status_line("/a", 1, "rejected")]
+  })
+}
