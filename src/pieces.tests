@@ -1,6 +1,8 @@
+import tasks
 import ./checker
 import ./drawings { Node, Palette }
-import ./samples { tree_of }
+import ./publication { Publication }
+import ./samples { element_json, tree_of }
 
 fn pieces_of(html: Str) -> List<Piece> { split(tree_of(html), Map()).pieces }
 fn names(html: Str) -> List<Text> { pieces_of(html).map(piece => piece.name) }
@@ -265,4 +267,72 @@ test "an attribute is inherited if it's data with theme or color anywhere in its
     pieces_of("<p {name}=a><b {name}=b><nav/></b></p>").map(piece => checker.question(piece))
   expect json.parse(questions[0]).at("piece").at("inherited").json()
     == if is_switch { "\{\"{name.lower_ascii()}\":[\"a\",\"b\"]}" } else { "\{}" }
+}
+
+// Returns the size of the `settings` and `inherited` objects that `split` prints, or none if the
+// page is refused for its size.
+fn printed_context(settings: Str, root: Str) -> Int? {
+  source = "\{\"url\":\"/\",\"edition\":1,\"settings\":{settings},\"root\":{root}}"
+  made = split_source(source) catch e {
+    expect "{e}".contains("16 MiB")
+    return none
+  }
+
+  made.sum(piece => {
+    printed = json.parse_with(checker.question(piece), json.Options { max_depth: 3000 })
+    ["settings", "inherited"].sum(name => printed.at("piece").at(name).as_written().size)
+  })
+}
+
+fn split_source(source: Str) -> List<Piece> {
+  page = Publication.parse(source)
+  split(page.tree else panic("the page isn't withdrawn"), page.settings).pieces
+}
+
+test "a drawn page's pieces may be given exactly 16 MiB, and no more" {
+  settings = each("null", `{"Css":"\"D\u0175r\"\n"}`)
+  drawn = layouts.draw_pages(each(0..3)).map(page => page.json()).join(",")
+  twins = element_json(`<p style="ŵ\><nav/><nav/></p>`)
+
+  // One piece inherits the padding, so each byte of it counts once.
+  padded = element_json("<p class=PADDING><nav/></p>")
+  root = "\{\"tag\":\"body\",\"children\":[{padded},{drawn},{twins}]}"
+  unpadded = printed_context(settings, root.replace("PADDING", "")) else panic("it's small")
+  padding = "x".repeat((16 << 20) - unpadded)
+  expect printed_context(settings, root.replace("PADDING", padding)) == 16 << 20
+  expect printed_context(settings, root.replace("PADDING", padding + "x")) is none
+}
+
+// Ways for a page of about 300 KB to hand a lot down to many elements.
+table Bulk          | is_refused: Bool {
+  long_style        | true
+  long_setting      | true
+  many_names        | true
+  nested_blocks     | true
+  nested_phrases    | false
+  replaced_language | false
+}
+
+fn Bulk.html(self, long: Str) -> Text {
+  blocks = "<div/>".repeat(2000)
+  match self {
+    :long_style => "<body style={long}>{blocks}</body>"
+    :long_setting => "<body>{blocks}</body>"
+    :many_names => {
+      names = List.filled_by(10_000, number => "data-color-{number}").join(" ")
+      "<body {names}>{"<div class=a><div/></div>".repeat(1000)}</body>"
+    }
+    :nested_blocks => "<div class={long[..300]}>".repeat(999) + "</div>".repeat(999)
+    :nested_phrases => "<p style={long}>{"<b class=a>".repeat(990)}<nav/>{"</b>".repeat(990)}</p>"
+    :replaced_language => "<body lang={long}><p lang=cy>{blocks}</p></body>"
+  }
+}
+
+test "a small page takes little memory, whatever its elements inherit" {
+  bulk = each(Bulk.all)
+  long = "x".repeat(200_000)
+  settings: Text = if bulk is :long_setting { "\{\"css\":\"{long}\"}" } else { "null" }
+  root = element_json(bulk.html(long))
+  size = tasks.isolated(tasks.Limits { memory: 48 << 20 }, f: () => printed_context(settings, root))
+  expect (size is none) == bulk.is_refused
 }
