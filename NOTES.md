@@ -2,7 +2,6 @@
 
 ## Open questions
 - **Where may a page be cut?** The spec says "repeated branches". Cuts are made at landmarks and blocks, by the page alone, and equal branches are then found by their content. So a finding doesn't depend on which page came first. But a repeated paragraph inside a block that differs on each page is only shared if it's marked `data-fragment`.
-- **May a very long inherited value be shortened, or its page rejected?** Each piece carries all that it inherits. So a 200 KB inline image in the `style` of `<body>`, above 2,000 blocks, makes 400 MB of pieces. Fourteen such pages took 17 GB of memory, and enough of them would end each worker in turn, until they're removed from taken/. A hash in place of the value would cure that, but checkers wouldn't see it.
 - **Is an edited piece with the same fault the same finding?** It's taken to be a new piece. The old finding is called gone when its piece has left the last page, which may be before the new piece has been checked and has got its own. So a new stylesheet in `settings` calls every finding gone, and then opens each anew. The alternative is to hold a finding open until its pages' new pieces are checked.
 - **Should the team hear when a finding gains a fault?** It doesn't. The whole-page checks finish first, so a slow checker's faults in the same piece are often only shown by `findings`. The alternatives are a notice of the change, or a first notice that waits for the checkers.
 - **Should retries be batched?** They aren't, so that one bad piece can't fail the others again. But a checker that's down for a second can fail every waiting batch, and 4 runs with `--batch 100` then become 400. Restarting the worker restores the batches. The alternative is to let them grow again as retries succeed.
@@ -38,4 +37,5 @@
 - A run fails if its checker prints more than 128 MiB of answers, or of errors.
 - A failed run's pieces are tried again one at a time, after 1 s, 5 s, 30 s, 2 min and then every 10 min. After three failures a piece waits behind all those that have failed less often, however busy its pages are, and `--once` gives up on it.
 - `run` exits with 1 if a checker can't be started or the disk fails. With `--once` it also does if it rejected a file or left a piece unchecked. Findings don't change the exit code.
+- The 16 MiB for a page's `settings` and `inherited` objects includes their braces, and counts a piece each time that it's on the page.
 - A tree more than 1,000 elements deep is rejected, so that it can't overflow the worker's stack. So is a file of 1 GiB or more.

@@ -25,23 +25,29 @@ spec fn has_fault(page: Page, rule: Text) -> Bool {
 }
 
 pub fn Edition.of(publication: Publication) -> Edition {
-  claim result.url == publication.url
-    and result.page.edition == publication.edition
-    and result.page.visits == publication.visits
-
-  // The page's verdict depends on all the pieces that it was cut into, and on no others.
-  claim if publication.tree is some(tree) {
-    result.pieces == pieces.split(tree, publication.settings).pieces
-  } else {
-    result.pieces.is_empty()
+  claim if succeeds {
+    result.url == publication.url
+      and result.page.edition == publication.edition
+      and result.page.visits == publication.visits
   }
 
-  claim every id: PieceId {
-    result.page.pieces.has(id) == any piece in result.pieces { piece.id == id }
+  // The page's verdict depends on all the pieces that it was cut into, and on no others.
+  claim if succeeds {
+    if publication.tree is some(tree) {
+      result.pieces == pieces.split(tree, publication.settings).pieces
+    } else {
+      result.pieces.is_empty()
+    }
+  }
+
+  claim if succeeds {
+    every id: PieceId {
+      result.page.pieces.has(id) == any piece in result.pieces { piece.id == id }
+    }
   }
 
   // No fault that the whole-page checks find is dropped.
-  claim if publication.tree is some(tree) {
+  claim if succeeds and publication.tree is some(tree) {
     every violation in page_checks.violations(tree) { has_fault(result.page, violation.rule) }
   }
 

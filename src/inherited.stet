@@ -1,8 +1,6 @@
 // The settings that an element inherits from its ancestors.
-import ./tree { Element }
-
-// For each attribute, the ancestors' values that are in force, from the outermost.
-pub type Inherited = Map<Text, List<Text>>
+import json
+import ./tree { Element, ElementId, Tree }
 
 // Where an inner value doesn't replace an outer one, both are kept. Two styles may each set another
 // property, and nothing inside a hidden element can show itself again.
@@ -22,15 +20,65 @@ fn switches_theme(attribute: Str) -> Bool {
   attribute.starts_with("data-") and (attribute.contains("theme") or attribute.contains("color"))
 }
 
-// Returns what the children of `element` inherit, given what it inherits itself.
-pub fn below(element: Element, take settings: Inherited) -> Inherited {
-  for attribute, value in element.attrs {
-    match inheritance(attribute) {
-      :nearest => settings[attribute] = [value]
-      :every_value => settings.get_or_insert(attribute, []).push(value)
-      :not_inherited => {}
-    }
+// Returns what each of the `wanted` elements inherits, as JSON. It gives up as soon as those exceed
+// `max_bytes` together, since a small page can hand a long value down to thousands of them.
+pub fn of_each(page: Tree, wanted: Set<ElementId>, max_bytes: Int) -> Map<ElementId, Text>? {
+  var walk = Walk { room: max_bytes }
+  walk.visit(page, wanted, page.root())
+  if walk.room < 0 { none } else { walk.found }
+}
+
+// One set of values is changed on the way down and back up, so no element needs a copy of it.
+type Walk {
+  room: Int,                              // in bytes, for the rest of `found`
+  values: Map<Text, List<Text>> = Map(),  // the ancestors', by attribute, from the outermost
+  found: Map<ElementId, Text> = Map(),
+}
+
+fn Walk.visit(edit self, page: Tree, wanted: Set<ElementId>, id: ElementId) {
+  if @room < 0 { return }
+  if wanted.has(id) {
+    written = @values_in_force()
+    @room -= written.size
+    @found[id] = written
   }
 
-  settings
+  element = page.elements[id]
+  @enter(element)
+  for child in element.children {
+    if child is :element(inner) { @visit(page, wanted, inner) }
+  }
+
+  @leave(element)
+}
+
+fn Walk.enter(edit self, element: Element) {
+  for attribute, value in element.attrs {
+    if inheritance(attribute) is :not_inherited { continue }
+    @values.get_or_insert(attribute, []).push(value)
+  }
+}
+
+fn Walk.leave(edit self, element: Element) {
+  for attribute, _ in element.attrs {
+    edit values = @values.get(attribute) else continue
+    _ = values.pop()
+    if values.is_empty() { @values.swap_remove(attribute) }
+  }
+}
+
+fn Walk.values_in_force(self) -> Text {
+  var out = json.Encoder.new()
+  out.open_object()
+  for attribute in @values.keys().sorted() {
+    values = @values[attribute]
+    in_force = if inheritance(attribute) is :nearest { values.last_items(1) } else { values[..] }
+    out.add_name(attribute)
+    out.open_list()
+    for value in in_force { out.add_text(value) }
+    out.close_list()
+  }
+
+  out.close_object()
+  out.finish()
 }

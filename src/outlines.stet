@@ -2,7 +2,6 @@
 part proofs/outlines
 
 import ./cuts { Scope }
-import ./inherited { Inherited }
 import ./tree { ElementId, Tree, is_child_of, times_listed }
 
 // One step in writing a piece out.
@@ -12,7 +11,7 @@ pub type Mark =
   | hole(ElementId)            // where another piece was cut out
   | close
 
-pub data Outline { root: ElementId, context: Inherited, marks: List<Mark> }
+pub data Outline { root: ElementId, marks: List<Mark> }
 
 // Whether the mark stands for an element or a text that the page has.
 spec fn is_content(page: Tree, mark: Mark) -> Bool {
@@ -41,11 +40,11 @@ pub fn of_page(page: Tree) -> List<Outline> {
   }
 
   var done = List<Outline>()
-  add_piece(edit done, page, page.root(), Map())
+  add_piece(edit done, page, page.root())
   done
 }
 
-fn add_piece(edit done: List<Outline>, page: Tree, root: ElementId, context: Inherited) {
+fn add_piece(edit done: List<Outline>, page: Tree, root: ElementId) {
   claim every mark: Mark {
     if is_content(page, mark) {
       copies(done, mark)
@@ -56,8 +55,8 @@ fn add_piece(edit done: List<Outline>, page: Tree, root: ElementId, context: Inh
   var marks = List<Mark>()
 
   // The scope starts afresh, so that a piece is cut alike wherever it stands.
-  add_element(edit done, edit marks, page, root, :blocks, context)
-  done.push(Outline { root, context, marks })
+  add_element(edit done, edit marks, page, root, :blocks)
+  done.push(Outline { root, marks })
 }
 
 fn add_element(
@@ -66,7 +65,6 @@ fn add_element(
   page: Tree,
   id: ElementId,
   scope: Scope,
-  context: Inherited,
 ) {
   claim every mark: Mark {
     if is_content(page, mark) {
@@ -79,7 +77,6 @@ fn add_element(
 
   element = page.elements[id]
   inner_scope = scope.inside(element)
-  inner_context = inherited.below(element, context)
 
   marks.push(:open(id))
   for at, child in element.children {
@@ -111,9 +108,9 @@ fn add_element(
       :text(_) => marks.push(:text(id, at))
       :element(inner) if inner_scope.starts_piece(page.elements[inner]) => {
         marks.push(:hole(inner))
-        add_piece(edit done, page, inner, inner_context)
+        add_piece(edit done, page, inner)
       }
-      :element(inner) => add_element(edit done, edit marks, page, inner, inner_scope, inner_context)
+      :element(inner) => add_element(edit done, edit marks, page, inner, inner_scope)
     }
   }
 

@@ -4,6 +4,7 @@ import bytes { Bytes }
 import codec
 import json
 import sha256
+import ./inherited
 import ./outlines { Outline }
 import ./tree { Element, ElementId, Tree }
 
@@ -25,14 +26,40 @@ pub data Split {
   owners: SideTable<ElementId, Size>,  // for each element, where its piece is in `pieces`
 }
 
+// For the `settings` and `inherited` objects of all of a page's pieces, as they're printed.
+const max_context_bytes = 16 << 20
+
+pub data TooMuchContext {}
+
+pub TooMuchContext is Shown {
+  fn text(self) -> LogLine {
+    "its pieces' settings and inherited attributes exceed {max_context_bytes >> 20} MiB together"
+  }
+}
+
+// What a page's pieces are told besides their elements, as JSON.
+data Context { settings: Text, inherited_by_root: Map<ElementId, Text> }
+
+fn Context.of(page: Tree, page_settings: Map<Text, Text>, parts: [Outline]) -> Context {
+  settings = json.encode(page_settings)
+  roots = Set.of(parts.map(outline => outline.root))
+  room = max_context_bytes - parts.size * settings.size
+  inherited_by_root = inherited.of_each(page, roots, room) else fail TooMuchContext {}
+  Context { settings, inherited_by_root }
+}
+
 pub fn split(page: Tree, settings: Map<Text, Text>) -> Split {
   // Every outline becomes a piece.
-  claim result.pieces.size == outlines.of_page(page).size
-  claim every at, outline in outlines.of_page(page) {
-    result.pieces[at] == write_piece(page, settings, outline)
+  claim if succeeds { result.pieces.size == outlines.of_page(page).size }
+  claim if succeeds {
+    every at, outline in outlines.of_page(page) {
+      result.pieces[at]
+        == write_piece(page, Context.of(page, settings, outlines.of_page(page)), outline)
+    }
   }
 
   parts = outlines.of_page(page)
+  context = Context.of(page, settings, parts)
   var owners = SideTable<ElementId, Size>.filled(page.elements, 0)
   for at, outline in parts {
     for mark in outline.marks {
@@ -40,10 +67,10 @@ pub fn split(page: Tree, settings: Map<Text, Text>) -> Split {
     }
   }
 
-  Split { pieces: parts.map(outline => write_piece(page, settings, outline)), owners }
+  Split { pieces: parts.map(outline => write_piece(page, context, outline)), owners }
 }
 
-fn write_piece(page: Tree, page_settings: Map<Text, Text>, outline: Outline) -> Piece {
+fn write_piece(page: Tree, context: Context, outline: Outline) -> Piece {
   claim result.id == codec.hex(sha256.sha256(result.content))
 
   var draft = Draft { out: json.Encoder.new() }
@@ -59,10 +86,8 @@ fn write_piece(page: Tree, page_settings: Map<Text, Text>, outline: Outline) -> 
     }
   }
 
-  var in_order = outline.context.map((name, values) => (name, values))
-  in_order.sort()
-  settings = json.encode(page_settings)
-  from_ancestors = json.encode(Map.of_pairs(in_order))
+  settings = context.settings
+  from_ancestors = context.inherited_by_root[outline.root]
   content = "\{\"settings\":{settings},\"inherited\":{from_ancestors},\"root\":{draft.out.text}}"
 
   var name = page.elements[outline.root].selector()
