@@ -10,21 +10,30 @@ import ./findings { Finding, Notice }
 import ./samples { page_json }
 
 // What the simulated checkers have seen. They know a piece by its root's id attribute.
-type Lab { asked: List<Text> = [], running: Int = 0, most_running: Int = 0, is_down: Bool = false }
+type Lab {
+  asked: List<Text> = [],
+  runs: Int = 0,
+  running: Int = 0,
+  most_running: Int = 0,
+  is_down: Bool = false,
+  failing_runs: Int = 0,  // this many of the first runs fail
+}
 
 fn Lab.begin(edit self, names: [Text]) -> Bool {
   @asked.extend(names)
   @running += 1
   @most_running = max(@most_running, @running)
-  not @is_down
+  @runs += 1
+  not @is_down and @runs > @failing_runs
 }
 
 fn Lab.end(edit self) { @running -= 1 }
 fn Lab.set_down(edit self, is_down: Bool) { @is_down = is_down }
+fn Lab.fail_first(edit self, runs: Int) { @failing_runs = runs }
 fn Lab.forget(edit self) { @asked.clear() }
 fn Lab.seen(self) -> Lab { self }
 
-shared port Bench = Lab { begin, end, forget, set_down, seen }
+shared port Bench = Lab { begin, end, fail_first, forget, set_down, seen }
 
 // Takes 10 s, or 2 minutes if it's called "slow". It finds a fault in a piece that says "pale",
 // crashes on "poison", hangs on "hang", and prints nonsense for "garble".
@@ -231,6 +240,31 @@ test "a worker keeps trying until its checker is back" {
     Bench.set_down(false)
     wait(2m)
     expect verdicts() == "passed"
+  })
+}
+
+// With its main and its footer, the page has 400 pieces.
+fn publish_long_page() {
+  publish("long", text: List.filled_by(398, number => "<div>{number}</div>").join(""))
+}
+
+test "after a short outage, retries grow back to full batches" {
+  with_tool(() => {
+    Bench.fail_first(4)
+    publish_long_page()
+    expect run_once("--batch 100 --jobs {each(1, 4)}").exit_code == 0
+    expect verdicts() == "passed" and Bench.seen().runs <= 40
+  })
+}
+
+test "a piece that crashes the checker leaves no other unchecked, even after an outage" {
+  with_tool(() => {
+    Bench.fail_first(4)
+    publish("bad", text: "poison")
+    publish_long_page()
+    ran = run_once("--batch 100")
+    expect ran.exit_code == 1 and ran.stderr.ends_with("pieces unchecked: 1\n")
+    expect verdicts() == "pending passed"
   })
 }
 
