@@ -98,3 +98,67 @@ test "a piece keeps its place after two failures, and then goes behind those tha
 
   expect order.join(" ") == "busy busy busy quiet quiet quiet busy quiet busy"
 }
+
+// A checker that's down at first, and that crashes on some pieces whenever it's given them.
+data Trial {
+  pieces: Int where 1 <= it <= 200,
+  batch: Int where 1 <= it <= 64,
+  jobs: Int where 1 <= it <= 8,
+}
+
+// Returns the runs that were answered, once the schedule is done or an hour has passed.
+fn Trial.run(
+  self,
+  outage: Duration,
+  poison: [Text] = [],
+  tries: Positive? = none,
+) -> List<List<PieceId>> {
+  var state = audit_by("axe")
+  state.publish("/", page_with(1, List.filled_by(@pieces, number => "{number}").join(" ")))
+  var schedule = planned(state, @jobs, @batch, tries), answered = List<List<PieceId>>()
+  start = Clock.monotonic()
+  for second in 0..3600 {
+    now = start + 1s * second
+    if schedule.is_retry_due(now) { schedule.plan(state, demands(state), now) }
+
+    var running = Deque<List<PieceId>>()
+    loop {
+      while schedule.start_run() is some(batch) { running.push_back(batch) }
+      ended = running.pop_front() else break
+      if now < start + outage or ended.any(piece => poison.has(piece)) {
+        schedule.fail_run(ended, now)
+      } else {
+        schedule.finish_run(ended)
+        for piece in ended { state.record(Check { checker: "axe", piece }, []) }
+        answered.push(ended)
+      }
+    }
+  }
+
+  if tries is not none { expect schedule.is_done() }
+  answered
+}
+
+test "however long an outage is, a few runs after it the batches are full" (trial: Trial) {
+  for outage in [1s, 2s, 7s, 1m, 15m] {
+    answered = trial.run(outage)
+    expect answered.sum(batch => batch.size) == trial.pieces
+
+    // Each job may start with one piece. Five sizes lie between 1 and 64, and the last run is
+    // short.
+    expect answered.count(batch => batch.size < trial.batch) <= trial.jobs + 5 + 1
+  }
+}
+
+type Crashers = List<u8> where it.size <= 6
+
+test "pieces that crash the checker leave no others unchecked" (trial: Trial, crashers: Crashers) {
+  poison = crashers.map(number => "{number % trial.pieces}")
+
+  // An outage of 5 s costs each piece two of its three tries.
+  for outage in [0s, 1s, 5s] {
+    for answered in [trial.run(outage, poison), trial.run(outage, poison, tries: 3)] {
+      expect answered.sum(batch => batch.size) == trial.pieces - Set.of(poison).size
+    }
+  }
+}
