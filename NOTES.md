@@ -4,14 +4,13 @@
 - **Where may a page be cut?** The spec says "repeated branches". Cuts are made at landmarks and blocks, by the page alone, and equal branches are then found by their content. So a finding doesn't depend on which page came first. But a repeated paragraph inside a block that differs on each page is only shared if it's marked `data-fragment`.
 - **Is an edited piece with the same fault the same finding?** It's taken to be a new piece. The old finding is called gone when its piece has left the last page, which may be before the new piece has been checked and has got its own. So a new stylesheet in `settings` calls every finding gone, and then opens each anew. The alternative is to hold a finding open until its pages' new pieces are checked.
 - **Should the team hear when a finding gains a fault?** It doesn't. The whole-page checks finish first, so a slow checker's faults in the same piece are often only shown by `findings`. The alternatives are a notice of the change, or a first notice that waits for the checkers.
-- **Should retries be batched?** They aren't, so that one bad piece can't fail the others again. But a checker that's down for a second can fail every waiting batch, and 4 runs with `--batch 100` then become 400. Restarting the worker restores the batches. The alternative is to let them grow again as retries succeed.
 
 ## Rules that must always hold
 1. A result is reused only for a piece with the same content and inherited settings.
 2. A page never passes while one of its pieces is unchecked.
 3. A late result, or a late copy of an old edition, never reopens a fixed finding.
 4. The team gets one finding for each faulty piece, with the pages that it affects, and one notice when it's gone.
-5. A checker isn't asked about a piece that it has answered or is working on, and the busiest pages go first. But pieces that keep failing never keep the others unchecked.
+5. A checker isn't asked about a piece that it has answered or is working on, and the busiest pages go first. But a piece that crashes the checker, or keeps failing, never keeps another unchecked.
 6. A crash or a power cut loses no published page and no notice.
 7. A page never passes while a newer edition of it is known to have been rejected.
 8. A rejected file never opens a finding, or has one called gone.
@@ -35,7 +34,8 @@
 - A newer edition that brings a faulty piece back reopens its finding with no new check, since results are kept for good.
 - What a checker leaves running is killed 1 s after it exits, and its answers still count.
 - A run fails if its checker prints more than 128 MiB of answers, or of errors.
-- A failed run's pieces are tried again one at a time, after 1 s, 5 s, 30 s, 2 min and then every 10 min. After three failures a piece waits behind all those that have failed less often, however busy its pages are, and `--once` gives up on it.
+- A failed run's pieces are tried again after 1 s, 5 s, 30 s, 2 min and then every 10 min. After any failure, that checker's retries go one at a time, and each that's answered doubles their size, up to `--batch`. But a piece whose retry failed along with other pieces goes alone next.
+- After three failures a piece waits behind all those that have failed less often, however busy its pages are, and shares no run with them. `--once` gives up on it, but if it wasn't alone in the third run, it first gets a fourth by itself.
 - `run` exits with 1 if a checker can't be started or the disk fails. With `--once` it also does if it rejected a file or left a piece unchecked. Findings don't change the exit code.
 - The 16 MiB for a page's `settings` and `inherited` objects includes their braces, and counts a piece each time that it's on the page.
 - A tree more than 1,000 elements deep is rejected, so that it can't overflow the worker's stack. So is a file of 1 GiB or more.

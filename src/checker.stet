@@ -23,7 +23,7 @@ pub fn question(piece: Piece) -> Text { "\{\"id\":\"{piece.id}\",\"piece\":{piec
 // moment to finish.
 const time_for_helpers = 1s
 
-// For each of its two streams. A batch that needs more is tried again a piece at a time.
+// For each of its two streams. A batch that needs more is tried again in smaller ones.
 const max_output_bytes = 128 << 20
 
 pub fn run(program: cli.Setting, batch: [Piece], timeout: Duration) -> Outcome {

@@ -116,7 +116,8 @@ pub data Limits {
   tries: Positive?,  // for one piece, or none to keep trying
 }
 
-data Retry { failures: Positive, due: MonotonicTime }
+// If a piece wasn't alone in the run that it last failed in, another may have been to blame.
+data Retry { failures: Positive, was_alone: Bool, due: MonotonicTime }
 
 pub type Schedule {
   pub readonly checker: Text,
@@ -126,8 +127,9 @@ pub type Schedule {
   run_count: Size = 0,
   retries: Map<PieceId, Retry> = Map(),
   next_retry: MonotonicTime? = none,
+  retry_batch: Positive = 1,  // the most pieces in a run that has a retry
 }
-  claim @run_count <= @limits.runs
+  claim @run_count <= @limits.runs and @retry_batch <= @limits.batch
 
   // No piece is in line twice, or while this checker is working on it.
   claim every j, piece in @waiting {
@@ -142,7 +144,10 @@ spec fn Schedule.is_resting(self, piece: PieceId, now: MonotonicTime) -> Bool {
 }
 
 spec fn Schedule.is_out_of_tries(self, piece: PieceId) -> Bool {
-  @retries.get(piece) is some(retry) and @limits.tries is some(most) and retry.failures >= most
+  @retries.get(piece) is some(retry)
+    and retry.was_alone
+    and @limits.tries is some(most)
+    and retry.failures >= most
 }
 
 spec fn Schedule.is_owed(self, state: Audit, piece: PieceId) -> Bool {
@@ -257,7 +262,7 @@ fn Schedule.failures(self, piece: PieceId) -> Int { @retries.get(piece)?.failure
 fn Schedule.setbacks(self, piece: PieceId) -> Int { max(@failures(piece) - 2, 0) }
 
 fn Schedule.has_given_up(self, retry: Retry) -> Bool {
-  @limits.tries is some(most) and retry.failures >= most
+  retry.was_alone and @limits.tries is some(most) and retry.failures >= most
 }
 
 fn Schedule.wake_by(edit self, time: MonotonicTime) {
@@ -272,8 +277,27 @@ pub fn Schedule.is_done(self) -> Bool {
   @run_count == 0 and @waiting.is_empty() and @next_retry is none
 }
 
-// Returns the pieces for one run, if there's work to do and room for it. A piece that was in a
-// failed run goes alone, so that one that crashes the checker can't keep others unchecked.
+// A piece whose retry failed in company goes alone next, so that one that crashes the checker can't
+// keep it unchecked.
+fn Schedule.must_go_alone(self, piece: PieceId) -> Bool {
+  @retries.get(piece) is some(retry) and retry.failures >= 2 and not retry.was_alone
+}
+
+// A piece that has been sent back in line doesn't get to fail those that are ahead of it.
+fn Schedule.may_share_run(self, a: PieceId, b: PieceId) -> Bool {
+  not @must_go_alone(a) and not @must_go_alone(b) and @setbacks(a) == @setbacks(b)
+}
+
+// Counts the pieces at the front of the line that `fits` accepts, up to `most`.
+fn Schedule.count_next(self, most: Size, fits: fn(PieceId) -> Bool) -> Size {
+  candidates = @waiting.last_items(most)
+  match candidates.find_last_where(piece => not fits(piece)) {
+    some(at) => candidates.size - at - 1
+    none => candidates.size
+  }
+}
+
+// Returns the pieces for one run, if there's work to do and room for it.
 pub fn Schedule.start_run(edit self) -> List<PieceId>? {
   claim (result is not none) == old (@run_count < @limits.runs and @waiting.size > 0)
 
@@ -286,21 +310,45 @@ pub fn Schedule.start_run(edit self) -> List<PieceId>? {
 
   claim every piece in old @running { @running.has(piece) }
 
-  if @run_count >= @limits.runs or @waiting.is_empty() { return none }
-  candidates = @waiting.last_items(@limits.batch)
-  size = match candidates.find_last_where(piece => @retries.has(piece)) {
-    some(at) => max(candidates.size - at - 1, 1)
-    none => candidates.size
+  // Once a retry has failed along with other pieces, no other piece can fail its next try.
+  claim if result is some(taken) {
+    every piece in taken {
+      if @retries.get(piece) is some(retry) and retry.failures > 1 and not retry.was_alone {
+        taken.size == 1
+      }
+    }
   }
 
-  batch = @waiting.split_off(@waiting.size - size)
+  // Retries aren't split up without cause.
+  claim if result is some(taken) and every a in old @waiting {
+    every b in old @waiting { @may_share_run(a, b) }
+  } {
+    taken.size >= min(@retry_batch, (old @waiting).size)
+  }
+
+  if @run_count >= @limits.runs { return none }
+  first = try @waiting.last()
+  untried = @count_next(@limits.batch, piece => not @retries.has(piece))
+  with_retries = @count_next(@retry_batch, piece => @may_share_run(first, piece))
+  batch = @waiting.split_off(@waiting.size - max(max(untried, with_retries), 1))
   @running.extend(batch)
   @run_count += 1
   batch
 }
 
 pub fn Schedule.finish_run(edit self, batch: [PieceId]) {
+  // Each retry that's answered doubles the size of the next, up to a full batch.
+  claim if any piece in batch { (old @retries).has(piece) } {
+    @retry_batch == min(2 * old @retry_batch, @limits.batch)
+  } else {
+    @retry_batch == old @retry_batch
+  }
+
   @end_run(batch)
+  if batch.any(piece => @retries.has(piece)) {
+    @retry_batch += min(@retry_batch, @limits.batch - @retry_batch)
+  }
+
   for piece in batch { @retries.swap_remove(piece) }
 }
 
@@ -313,11 +361,19 @@ pub fn Schedule.fail_run(edit self, batch: [PieceId], now: MonotonicTime) {
       and (@is_out_of_tries(piece) or (@next_retry is some(time) and time <= retry.due))
   }
 
+  // No piece is given up on for a failure that may have been another's.
+  claim if batch.size > 1 {
+    every piece in batch {
+      not @is_out_of_tries(piece) and not @retries[piece].was_alone
+    }
+  }
+
   @end_run(batch)
+  @retry_batch = 1
   for piece in batch {
     failures = @failures(piece) + 1
     due = now + retry_delay(failures)
-    @retries[piece] = Retry { failures, due }
+    @retries[piece] = Retry { failures, was_alone: batch.size == 1, due }
     if not @has_given_up(@retries[piece]) { @wake_by(due) }
   }
 }

@@ -64,9 +64,47 @@ test "a failed run's pieces rest, and are then tried one at a time" {
   expect schedule.start_all() == ["menu", "busy"]
 }
 
-test "a schedule with a limit on tries gives up" {
+// Returns the size of the next run, which ends at once.
+fn Schedule.run_next(edit self, is_answered: Bool) -> Size {
+  batch = @start_run() else panic("there's work")
+  if is_answered { @finish_run(batch) } else { @fail_run(batch, Clock.monotonic()) }
+  batch.size
+}
+
+fn numbered(count: Size) -> Text { List.filled_by(count, number => "{number}").join(" ") }
+
+test "retries double as they're answered, and start again from one after a failure" {
+  var state = audit_by("axe")
+  state.publish("/", page_with(1, numbered(30)))
+  var schedule = planned(state, batch: 6)
+  for _ in 0..5 { expect schedule.run_next(is_answered: false) == 6 }
+  schedule.plan_after(1h, state)
+  expect [true, true, true, true, false, true, true].map(
+    is_answered => schedule.run_next(is_answered)
+  ) == [1, 2, 4, 6, 6, 1, 2]
+}
+
+test "a retry shares a run with new pieces, until it has failed three times" {
+  failures = each(1..=4)
+  var state = audit_by("axe")
+  state.publish("/", page_with(1, "bad"))
+  var schedule = planned(state, batch: 4)
+  for _ in 0..failures {
+    _ = schedule.run_next(is_answered: false)
+    schedule.plan_after(1h, state)
+  }
+
+  schedule.retry_batch = 4
+  state.publish("/new", page_with(1, "a b", visits: 9))
+  schedule.plan_after(1h, state)
+  expect schedule.start_all() == if failures < 3 { ["b a bad"] } else { ["b a", "bad"] }
+}
+
+test "a schedule with a limit on tries gives up, on each piece that has failed alone" {
   var schedule = planned(portal(), batch: 4, tries: 1)
-  schedule.fail_run(schedule.start_run() else panic("there's work"), Clock.monotonic())
+  expect schedule.run_next(is_answered: false) == 4 and not schedule.is_done()
+  schedule.plan_after(1h, portal())
+  for _ in 0..4 { expect schedule.run_next(is_answered: false) == 1 }
   expect schedule.is_done()
   schedule.plan_after(1h, portal())
   expect schedule.is_done()
@@ -114,7 +152,7 @@ fn Trial.run(
   tries: Positive? = none,
 ) -> List<List<PieceId>> {
   var state = audit_by("axe")
-  state.publish("/", page_with(1, List.filled_by(@pieces, number => "{number}").join(" ")))
+  state.publish("/", page_with(1, numbered(@pieces)))
   var schedule = planned(state, @jobs, @batch, tries), answered = List<List<PieceId>>()
   start = Clock.monotonic()
   for second in 0..3600 {
