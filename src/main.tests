@@ -693,7 +693,7 @@ test "whatever fails, a page whose file is in rejected/ doesn't pass, even once 
     if files_in("rejected").has("a.json") { expect standings() == ["/a 2 rejected"] }
 
     // The new page has the log compacted.
-    main_host().run_function(() => io.remove_tree("site/rejected") catch e { panic("{e}") })
+    remove("site/rejected")
     publish("b", text: "long ".repeat(500))
     _ = run_once()
     main_host().power_loss()
@@ -712,5 +712,30 @@ test "a page whose pieces would inherit more than 16 MiB is rejected" {
     ran = run_once()
     expect ran.exit_code == 1 and ran.stderr.contains("16 MiB") and Bench.seen().asked == []
     expect status() == [status_line("/a", 1, "rejected")]
+  })
+}
+
+fn remove(path: Path) {
+  main_host().run_function(() => io.remove_tree(path) catch e { panic("can't remove: {e}") })
+}
+
+test "after state/ is removed, a new notice doesn't replace an old one" {
+  with_tool(() => {
+    publish("a", text: "pale")
+    _ = run_once()
+    remove("site/state")
+    publish("b", text: "pale")
+    _ = run_once()
+    expect notices() == ["opened /a", "opened /b"]
+  })
+}
+
+test "a first run has nothing to complain of" {
+  with_tool(() => {
+    if each(false, true) {
+      main_host().run_function(() => io.make_folders("new/state") catch e { panic("{e}") })
+    }
+
+    expect run_command("run new --checker axe --once") == CommandResult {}
   })
 }
