@@ -3,8 +3,8 @@ import exec
 import json
 import sim
 import server/scenarios {
-  CommandResult, count_files_containing, main_host, read_file, run_command, start_command, wait,
-  write_file,
+  CommandResult, count_files_containing, main_host, read_file, read_file_bytes, run_command,
+  start_command, wait, write_file,
 }
 import ./findings { Finding, Notice }
 import ./samples { page_json }
@@ -737,5 +737,74 @@ test "a first run has nothing to complain of" {
     }
 
     expect run_command("run new --checker axe --once") == CommandResult {}
+  })
+}
+
+type Upkeep = find_fault | idle_run | pass_on_first | pass_on_last | lose_state | back_up | restore
+type Upkeeps = List<Upkeep> where it.size <= 12
+
+fn contents_of(folder: Str) -> Map<Text, List<u8>> {
+  Map.of(
+    files_in(folder),
+    name => (name, read_file_bytes("site/{folder}/{name}") else panic("it was listed")),
+  )
+}
+
+test "no notice is replaced, whatever becomes of the state" (steps: Upkeeps) {
+  with_tool(() => {
+    var backup = contents_of("state"), last_backed_up = 0
+    var last_saved = 0, waiting = List<Int>()
+    for number, step in [:find_fault] + steps + [:find_fault] {
+      match step {
+        :find_fault | :idle_run => {
+          before = contents_of("notices")
+          if step is :find_fault { publish("p{number}", text: "pale") }
+          expect run_once().exit_code == 0
+          after = contents_of("notices")
+          expect before.all((name, notice) => after.get(name) == notice)
+
+          last_saved = max(last_saved, waiting.last() else 0)
+          if step is :find_fault {
+            last_saved += 1
+            waiting.push(last_saved)
+          }
+
+          expect after.keys() == waiting.map(one => "{one.zero_pad(8)}.json")
+        }
+        :pass_on_first | :pass_on_last => if not waiting.is_empty() {
+          passed_on = waiting.remove(if step is :pass_on_first { 0 } else { waiting.size - 1 })
+          remove("site/notices/{passed_on.zero_pad(8)}.json")
+        }
+        :back_up => {
+          backup = contents_of("state")
+          last_backed_up = last_saved
+        }
+        :lose_state => {
+          remove("site/state")
+          last_saved = 0
+        }
+        :restore => {
+          remove("site/state")
+          for name, saved in backup { write_file("site/state/{name}", saved) }
+          last_saved = last_backed_up
+        }
+      }
+    }
+  })
+}
+
+test "whatever fails in a fresh start, numbers go on from the highest notice" {
+  with_tool(() => {
+    remove("site/state")
+    others: List<Text> = ["00000041.json", "00000099.json.sent", "2027.json", "read-me.txt"]
+    for name in others { write_file("site/notices/{name}", "kept") }
+    publish("a", text: "pale")
+    _ = simulate(() => run_once())
+
+    expect run_once().exit_code == 0
+    main_host().power_loss()
+    expect files_in("notices").filter(name => not name.starts_with("."))
+      == (others + ["00000042.json"]).sorted()
+    expect others.all(name => read_file("site/notices/{name}") == "kept")
   })
 }
