@@ -1,9 +1,6 @@
 # Notes
 
 ## Open questions
-- **Where may a page be cut?** The spec says "repeated branches". Cuts are made at landmarks and blocks, by the page alone, and equal branches are then found by their content. So a finding doesn't depend on which page came first. But a repeated paragraph inside a block that differs on each page is only shared if it's marked `data-fragment`.
-- **Is an edited piece with the same fault the same finding?** It's taken to be a new piece. The old finding is called gone when its piece has left the last page, which may be before the new piece has been checked and has got its own. So a new stylesheet in `settings` calls every finding gone, and then opens each anew. The alternative is to hold a finding open until its pages' new pieces are checked.
-- **Should the team hear when a finding gains a fault?** It doesn't. The whole-page checks finish first, so a slow checker's faults in the same piece are often only shown by `findings`. The alternatives are a notice of the change, or a first notice that waits for the checkers.
 
 ## Rules that must always hold
 1. A result is reused only for a piece with the same content and inherited settings.
@@ -29,7 +26,10 @@
 - A rejected file replaces an earlier one of its name in rejected/.
 - Of two readable files with the same URL and edition, the first counts. URLs are compared as they're written.
 - A piece is as urgent as the busiest page that it's on. In a tie, the piece on more pages goes first.
-- There's no notice when an open finding's pages or faults change. `findings` lists what's known to be faulty now.
+- A page is cut by its own markup alone. A repeated paragraph inside a block that differs on each page is only shared if it's marked `data-fragment`.
+- An edited piece is a new piece. The old finding is called gone when its piece has left the last page, which may be before the new piece has been checked. So a new stylesheet in `settings` calls every finding gone, and then opens each anew.
+- Each worker numbers its notices from above both the last that it saved and the highest in notices/, so state/ that's put back from a backup replaces none either. Only a name that the worker would write, such as 00000041.json, counts.
+- There's no notice when an open finding's pages or faults change, even if a slow checker adds one. `findings` lists what's known to be faulty now.
 - A finding on a piece that's still published isn't called gone until every checker has answered for it.
 - A newer edition that brings a faulty piece back reopens its finding with no new check, since results are kept for good.
 - What a checker leaves running is killed 1 s after it exits, and its answers still count.

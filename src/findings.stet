@@ -286,6 +286,13 @@ pub fn Ledger.add(edit self, take notice: Notice) {
   @unsent.push(notice)
 }
 
+// No later notice gets this number or a lower one.
+pub fn Ledger.skip_past(edit self, number: Int) {
+  claim identical(self, Ledger { ..old self, last_number: max(old @last_number, number) })
+
+  @last_number = max(@last_number, number)
+}
+
 pub fn Ledger.mark_sent(edit self) {
   claim identical(self, Ledger { ..old self, unsent: [] })
 

@@ -4,6 +4,7 @@ import backoff
 import bytes { Bytes }
 import error
 import io
+import system
 import server/wal
 import ./state { Change, State }
 
@@ -22,9 +23,26 @@ const log_name = "journal"
 fn log_folder(folder: Path) -> Path { "{folder}/state" }
 
 pub fn Journal.open(folder: Path) -> Journal {
+  names = io.list_names(log_folder(folder)) catch io.Error { reason: :missing, .. } { [] }
+  is_new = not names.any(name => name.starts_with(log_name))
+
   var restored = State.new()
-  log = wal.open_blocking(log_folder(folder), log_name, record => replay(edit restored, record))
+  var log = wal.open_blocking(log_folder(folder), log_name, record => replay(edit restored, record))
+
+  // At a new log's first record, the library says that it was missing, which reads like an error.
+  if is_new {
+    with Log = Silence {} { log.append(bytes.encode(Record { changes: [] })) }
+  }
+
   Journal { state: restored, log }
+}
+
+type Silence {}
+
+Silence is Log {
+  fn line(self, _line: LogLine) {}
+  fn record(self, _record: system.LogRecord) {}
+  fn is_enabled(self, _level: system.LogLevel) -> Bool { false }
 }
 
 // The log is compacted once it has grown by this much, and has at least doubled.

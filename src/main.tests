@@ -61,10 +61,7 @@ with scenarios, Bench = Lab {}
 fn with_tool(scene: fn()) {
   scenarios.run(main, autostart: false, other_programs: program => fake_checker(program), () => {
     // The first run sets up the folder.
-    expect run_once() == CommandResult {
-      stderr: "journal: journal wasn't in site/state, so a new empty one was created there\n",
-    }
-
+    expect run_once() == CommandResult {}
     scene()
   })
 }

@@ -5,15 +5,29 @@ import json
 import printf
 import ./findings { Notice }
 
+fn notices_folder(top: Path) -> Path { "{top}/notices" }
+
 // A notice's number is its file's name, so delivering it again after a crash makes no second one.
+fn file_name(number: Int) -> Text { "{number.zero_pad(8)}.json" }
+
+// Of the notices that the team hasn't removed yet.
+pub fn highest_number(top: Path) -> Int? {
+  names = io.list_names(notices_folder(top)) catch io.Error { reason: :missing, .. } { return none }
+  numbers = names.filter_map(name => {
+    number = try name.trim_suffix(".json").to_int()
+    if name == file_name(number) { number } else { none }
+  })
+
+  numbers.max()
+}
+
 pub fn deliver(top: Path, notices: [Notice]) {
-  folder = io.Folder.open_or_create("{top}/notices")
+  folder = io.Folder.open_or_create(notices_folder(top))
   file_changes.save_many(
     (edit batch) => for notice in notices {
-      name = "{notice.number.zero_pad(8)}.json"
       batch.stage(
         folder,
-        name,
+        file_name(notice.number),
         file_changes.SaveOptions { mode: 0o666 },
         add => add(json.encode(notice) + "\n"),
       )

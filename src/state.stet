@@ -21,6 +21,7 @@ pub type Change =
   | notices_sent
   | ledger(Ledger)  // stands for all the notices so far
   | rejected(url: Text, edition: Count)
+  | number_taken(Int)  // by a notice that this state may not know of
 
 pub fn State.new() -> State {
   State { audit: Audit.new(), catalog: Map(), ledger: Ledger.new() }
@@ -36,6 +37,7 @@ pub fn State.apply(edit self, take change: Change) {
     :notices_sent => @ledger.mark_sent()
     :ledger(ledger) => @ledger = ledger
     :rejected(url, edition) => @audit.reject(url, edition)
+    :number_taken(number) => @ledger.skip_past(number)
   }
 }
 

@@ -108,6 +108,9 @@ fn run_checkers(options: Options) {
 
 fn Worker.serve(edit self) {
   @journal.apply(:checkers(@schedules.map(lane => lane.checker)))
+
+  // The notices may be ahead of the state, if that was removed or put back from a backup.
+  if outbox.highest_number(@folder) is some(number) { @journal.apply(:number_taken(number)) }
   @plan()
 
   while not tasks.is_canceled() {
