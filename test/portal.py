@@ -1,5 +1,5 @@
 #!/usr/bin/env python3
-"""Runs the built program, $PROGRAM, on thousands of pages, and on a very deep and a very wide one."""
+"""Runs the built program, $PROGRAM, on thousands of pages, and on the deepest, widest and bulkiest."""
 import json
 import os
 import subprocess
@@ -79,3 +79,13 @@ assert (told := audit()[0]) == [
     "opened: div.box: missing-label on 1 page",
     "opened: form: missing-label, duplicate-id on 1 page",
 ], told
+
+# The first style gives the page's pieces just under 16 MiB, and the second would give them 400 MB.
+for edition, size, verdict in (1, 8_370, "passed"), (2, 200_000, "rejected"):
+    blocks = [element("div", str(number)) for number in range(2000)]
+    publish("styled", edition, json.dumps(element("body", *blocks, style="x" * size)))
+    ran = subprocess.run([os.environ["PROGRAM"], "run", "site", "--checker", "./counting-checker",
+                          "--batch", "100", "--once"], stderr=subprocess.PIPE, text=True)
+    assert (ran.returncode, "16 MiB" in ran.stderr) == (edition - 1, verdict == "rejected"), ran
+    pages = {page["url"]: page["verdict"] for page in map(json.loads, tool("status", "site"))}
+    assert pages["/styled"] == verdict, pages["/styled"]
