@@ -1,6 +1,8 @@
 # Notes
 
 ## Open questions
+- **Should there be a limit on what many pages inherit together?** The 16 MiB is for one page. A hundred pages of 83 KB, each just under it with a style of its own, took 6.9 GB when they arrived at once. Several hundred could end each worker in turn, until they're removed from taken/. A lower limit would cure that, and so would saving what's inherited once, which changes the saved form of every piece.
+- **May a whole-page fault's `at` be shortened, or its page rejected?** It names each element from the piece's root down. So a contrived 230 KB page, with a 200 KB tag name above 2,000 unlabeled fields, takes 1.7 GB. The 16 MiB doesn't cover that, and no other limit was given.
 
 ## Rules that must always hold
 1. A result is reused only for a piece with the same content and inherited settings.
