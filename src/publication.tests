@@ -1,3 +1,4 @@
+import tasks
 import ./samples { page_json, tree_of }
 
 test "a publication is read" {
@@ -39,4 +40,10 @@ fn nested(depth: Size) -> Text {
 test "a tree may be 1,000 elements deep" {
   expect refusal(nested(1000)) == "accepted"
   expect Publication.parse(nested(1001)) fails json.Error { cause: :too_deep, .. }
+}
+
+test "a file that repeats its URL many times is identified quickly" {
+  source = "\{" + `"url":"/a",`.repeat(100_000) + `"edition":1}`
+  expect tasks.isolated(tasks.Limits { cpu: :total(3s) }, f: () => identify(source))
+    == Identity { url: "/a", edition: 1 }
 }
