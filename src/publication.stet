@@ -50,9 +50,10 @@ pub fn identify(source: [u8]) -> Identity? {
     return none
   }
 
-  for member in try document.root().as_object() {
-    if member.name is "url" | "edition" and not member.value.equals(document.at(member.name)) {
-      return none
+  for name in ["url", "edition"] {
+    last = document.at(name)
+    for member in try document.root().as_object() {
+      if member.name == name and not member.value.equals(last) { return none }
     }
   }
 
