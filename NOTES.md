@@ -1,18 +1,20 @@
 # Notes
 
 ## Open questions
-- **Should there be a limit on what many pages inherit together?** The 16 MiB is for one page. A hundred pages of 83 KB, each just under it with a style of its own, took 6.9 GB when they arrived at once. Several hundred could end each worker in turn, until they're removed from taken/. A lower limit would cure that, and so would saving what's inherited once, which changes the saved form of every piece.
-- **May a whole-page fault's `at` be shortened, or its page rejected?** It names each element from the piece's root down. So a contrived 230 KB page, with a 200 KB tag name above 2,000 unlabeled fields, takes 1.7 GB. The 16 MiB doesn't cover that, and no other limit was given.
+None.
 
 ## Rules that must always hold
 1. A result is reused only for a piece with the same content and inherited settings.
 2. A page never passes while one of its pieces is unchecked.
 3. A late result, or a late copy of an old edition, never reopens a fixed finding.
-4. The team gets one finding for each faulty piece, with the pages that it affects, and one notice when it's gone.
+4. The team gets one finding for each faulty piece, with the pages that it affects, and one notice when it's gone. With `--by-source`, its notices are about sources in the same way.
 5. A checker isn't asked about a piece that it has answered or is working on, and the busiest pages go first. But a piece that crashes the checker, or keeps failing, never keeps another unchecked.
 6. A crash or a power cut loses no published page and no notice.
 7. A page never passes while a newer edition of it is known to have been rejected.
-8. A rejected file never opens a finding, or has one called gone.
+8. A rejected file never opens a finding or a source, or has one called gone.
+9. Every known fault belongs to exactly one source, which lists exactly the pages that have it.
+10. Once a source is called gone, only a newly published edition or a change of checkers can reopen it.
+11. Sharing a source never spares a piece its check, or changes a verdict.
 
 ## Other rules
 - A piece inherits its ancestors' `lang`, `xml:lang`, `dir` and `contenteditable` (the nearest of each), and all their `class`, `style`, `bgcolor`, `hidden`, `aria-hidden`, `inert`, `disabled` and `aria-disabled`, and `data-` attributes whose names contain `theme` or `color`. So pages that each have a class of their own on `<body>` share nothing.
@@ -34,6 +36,10 @@
 - There's no notice when an open finding's pages or faults change, even if a slow checker adds one. `findings` lists what's known to be faulty now.
 - A finding on a piece that's still published isn't called gone until every checker has answered for it.
 - A newer edition that brings a faulty piece back reopens its finding with no new check, since results are kept for good.
+- A hole counts in the positions of a path, but it isn't one of the piece's elements. So an `at` that names a hole means the piece's root.
+- If tags that contain ` > ` give two elements of a piece the same path, it means the first.
+- The 60 characters in a source's name are code points. An empty `src` still counts as one, so that name ends in a space. Messages are sorted by their bytes.
+- An open source that no page has isn't listed by `sources`, even while a piece that awaits a checker keeps it from being called gone. A piece that `--once` gave up on still awaits one.
 - What a checker leaves running is killed 1 s after it exits, and its answers still count.
 - A run fails if its checker prints more than 128 MiB of answers, or of errors.
 - A failed run's pieces are tried again after 1 s, 5 s, 30 s, 2 min and then every 10 min. After any failure, that checker's retries go one at a time, and each that's answered doubles their size, up to `--batch`. But a piece whose retry failed along with other pieces goes alone next.
