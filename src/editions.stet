@@ -69,8 +69,10 @@ pub fn Edition.of(publication: Publication) -> Edition {
 fn path_in_piece(page: Tree, split: Split, id: ElementId) -> Text {
   element = page.elements[id]
   if element.parent is some(parent) and split.owners[parent] == split.owners[id] {
-    path_in_piece(page, split, parent) + " > {element.tag}:nth-child({element.position})"
+    path_in_piece(page, split, parent) + path_step(element.tag, element.position)
   } else {
     element.tag
   }
 }
+
+pub fn path_step(tag: Str, position: Int) -> Text { " > {tag}:nth-child({position})" }

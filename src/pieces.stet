@@ -90,16 +90,30 @@ fn write_piece(page: Tree, context: Context, outline: Outline) -> Piece {
   from_ancestors = context.inherited_by_root[outline.root]
   content = "\{\"settings\":{settings},\"inherited\":{from_ancestors},\"root\":{draft.out.text}}"
 
-  var name = page.elements[outline.root].selector()
-  if not draft.words.is_empty() { name += " ({draft.words.join(" ")})" }
-
+  name = draft.caption.name_for(page.elements[outline.root])
   Piece { id: codec.hex(sha256.sha256(content)), name, content }
 }
 
-// A piece that's being written.
-type Draft { out: json.Encoder, words: List<Text> = [] }
+// The first words in an element, which go into its name.
+pub data Caption { words: List<Text> = [] }
 
 const words_in_name = 6
+
+pub fn Caption.is_full(self) -> Bool { @words.size == words_in_name }
+
+pub fn Caption.add(edit self, text: Str) {
+  for word in text.words() {
+    if @is_full() { break }
+    @words.push(word)
+  }
+}
+
+pub fn Caption.name_for(self, element: Element) -> Text {
+  if @words.is_empty() { element.selector() } else { "{element.selector()} ({@words.join(" ")})" }
+}
+
+// A piece that's being written.
+type Draft { out: json.Encoder, caption: Caption = Caption {} }
 
 fn Draft.open_element(edit self, element: Element) {
   @open_tag(element.tag)
@@ -116,10 +130,7 @@ fn Draft.close_element(edit self) {
 
 fn Draft.add_text(edit self, text: Str) {
   @out.add_text(text)
-  for word in text.words() {
-    if @words.size == words_in_name { break }
-    @words.push(word)
-  }
+  @caption.add(text)
 }
 
 fn Draft.add_hole(edit self, tag: Str) {
