@@ -16,6 +16,7 @@ type Command =
   | run(folder: cli.File, Run)  // audit the pages that arrive in FOLDER/inbox
   | status(folder: cli.File)    // print each page's verdict
   | findings(folder: cli.File)  // print each faulty piece, with the pages that it affects
+  | sources(folder: cli.File)   // print each element to mend, with the pages that it affects
   | split(file: cli.File)       // print one page's pieces, as a checker would get them
 
 data Run {
@@ -90,6 +91,7 @@ fn perform(command: Command, sizes: Sizes) -> u8 {
     :run(folder, run) => return run_until_signal(folder.path(), run, sizes)
     :status(folder) => reports.print_status(folder.path())
     :findings(folder) => reports.print_findings(folder.path())
+    :sources(folder) => reports.print_sources(folder.path())
     :split(file) => print_pieces(file.path())
   }
 

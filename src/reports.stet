@@ -5,6 +5,8 @@ import ./findings
 import ./journal
 import ./pieces { PieceId }
 import ./review
+import ./sources
+import ./traces { Traces }
 
 data PageStatus is Json {
   url: Text,
@@ -39,4 +41,11 @@ pub fn print_findings(folder: Path) {
   for finding in findings.describe(state.audit, state.catalog, faulty) {
     Console.print(json.encode(finding))
   }
+}
+
+pub fn print_sources(folder: Path) {
+  state = journal.read(folder)
+  var traces = Traces.new()
+  known = sources.find(state.audit, state.catalog, edit traces)
+  for source in sources.describe(state.audit, traces, known) { Console.print(json.encode(source)) }
 }
