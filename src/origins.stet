@@ -11,14 +11,28 @@ import ./tree
 // The SHA-256 of a rule and an element, in hex.
 pub type SourceId = Text
 
+// Two elements have the same digest if `split` prints them alike. It's saved with each open source,
+// so the way that it's made mustn't change.
+pub type Digest = [u8; 32]
+
 // One rule that's broken by one element, wherever that element stands.
-pub data Origin { id: SourceId, rule: Text, name: Text }
+pub data Origin { id: SourceId, rule: Text, name: Text, element: Digest }
 
 const address_chars_in_name = 60
 
 // Returns the origin of each of the faults, in their order.
 pub fn trace(piece: Piece, faults: [Fault]) -> List<Frozen<Origin>> {
   trace_in(read_back(piece).at("root"), faults) catch e { panic("split wrote the piece: {e}") }
+}
+
+// Returns every element that a fault in the piece could be traced to.
+pub fn elements_of(piece: Piece) -> List<Digest> {
+  var found = List<Digest>()
+  _ = digest(read_back(piece).at("root"), edit found) catch e {
+    panic("split wrote the piece: {e}")
+  }
+
+  found
 }
 
 fn read_back(piece: Piece) -> json.Doc {
@@ -71,7 +85,33 @@ fn find(element: json.Node, paths: [Str], matched: Size, edit found: Map<Str, js
 
 fn origin(rule: Str, element: json.Node) -> Origin {
   printed = "\{\"rule\":{json.quote(rule)},\"element\":{element.as_written()}}"
-  Origin { id: codec.hex(sha256.sha256(printed)), rule, name: name_of(element) }
+  var inside = List<Digest>()
+  Origin {
+    id: codec.hex(sha256.sha256(printed)),
+    rule,
+    name: name_of(element),
+    element: digest(element, edit inside),
+  }
+}
+
+// Also adds it to `found`, after those of the elements inside. They stand in for their content, so
+// that a deep piece isn't hashed once for each level.
+fn digest(element: json.Node, edit found: List<Digest>) -> Digest {
+  var hash = sha256.Sha256.new()
+  hash.add(element.at("tag").json())
+  hash.add(element.at("attrs").as_written())
+  for child in element.at("children").items() {
+    if is_element(child) {
+      hash.add("#")
+      hash.add(digest(child, edit found))
+    } else {
+      hash.add(child.json())
+    }
+  }
+
+  whole = hash.digest()
+  found.push(whole)
+  whole
 }
 
 fn name_of(node: json.Node) -> Text {

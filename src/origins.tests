@@ -102,3 +102,34 @@ test "each fault in a drawn piece is traced to the element that has its path" (s
     }
   }
 }
+
+test "drawn elements share a digest exactly when they're printed alike" (seed: Int) {
+  var by_json = Map<Text, Digest>(), by_digest = Map<Digest, Text>()
+  for page in markup.draw_pages(seed) {
+    for piece in editions.Edition.of(page.publication()).pieces {
+      var seen = Set<Text>(), digests = List<Digest>()
+      elements = elements_in(piece)
+      traced = trace(piece, elements.map(((at, _)) => Fault { rule: "alt", at }))
+      for index, (path, printed) in elements {
+        if not seen.add(path) { continue }
+        element = traced[index].element
+        expect by_json.get_or_insert(printed, element) == element
+        expect by_digest.get_or_insert(element, printed) == printed
+        digests.push(element)
+      }
+
+      // The piece holds whatever a checker could find fault with, and nothing else.
+      held = elements_of(piece)
+      expect held.size == elements.size and Set.of(held).has_all(Set.of(digests))
+    }
+  }
+}
+
+test "an element's digest is still the one that's saved with its open sources" {
+  outer = sha256.sha256(concat([
+    `"p"{"id":"x"}"Hi"#`,
+    sha256.sha256(`"b"{}`),
+    `{"tag":"nav","hole":true}`,
+  ]))
+  expect origin_at("<p id=x>Hi<b/><nav/></p>", "p").element == outer
+}
