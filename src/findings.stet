@@ -3,8 +3,10 @@ import bytes { Bytes }
 import json { Json }
 import ./audit { Audit, Check }
 import ./editions { Fault }
+import ./origins { Digest, Origin, SourceId }
 import ./pieces { Piece, PieceId }
 import ./review { Review, is_faulty, is_published }
+import ./sources { Source }
 
 // `pages` has the affected pages' URLs, with the busiest first.
 pub data Finding is Json {
@@ -15,7 +17,27 @@ pub data Finding is Json {
 }
 
 pub type Event = opened | gone
-pub data Notice is Json { number: Int, event: Event, finding: Finding }
+pub type Subject = finding(Finding) | source(Source, element: Digest)
+pub data Notice { number: Int, event: Event, subject: Subject }
+
+pub Notice is Bytes {
+  version = 2
+  fn upgrade(take old: NoticeV1) -> Notice {
+    Notice { number: old.number, event: old.event, subject: :finding(old.finding) }
+  }
+}
+
+// A notice as it was saved before there were sources.
+data NoticeV1 { number: Int, event: Event, finding: Finding }
+pub NoticeV1 is Bytes
+
+// Of the finding's piece, or of the source.
+pub spec fn id_of(subject: Subject) -> Text {
+  match subject {
+    :finding(finding) => finding.piece
+    :source(source, _) => source.id
+  }
+}
 
 spec fn affects(state: Audit, piece: PieceId, url: Text) -> Bool {
   state.pages.get(url) is some(page) and state.is_affected(page, piece)
@@ -189,15 +211,16 @@ fn all_faults(state: Audit, piece: PieceId, page_faults: Set<Fault>) -> List<Fau
   faults.keys()
 }
 
-// The findings that are open, and the notices that haven't been delivered yet.
+// The findings and the sources that are open, and the notices that haven't been delivered yet.
 pub type Ledger {
   // Each is kept with its piece's name, which outlasts the piece.
   pub readonly open: Map<PieceId, Text> = Map(),
+  pub readonly open_sources: Map<SourceId, Origin> = Map(),
   pub readonly last_number: Int = 0,
   pub readonly unsent: List<Notice> = [],
 }
 
-pub Ledger is Bytes
+pub Ledger is Bytes { is_saved = true }
 
 pub fn Ledger.new() -> Ledger { Ledger {} }
 
@@ -207,7 +230,9 @@ pub spec fn is_fixed(state: Audit, piece: PieceId) -> Bool {
 }
 
 pub spec fn tells(notices: [Notice], event: Event, piece: PieceId) -> Bool {
-  any notice in notices { notice.event == event and notice.finding.piece == piece }
+  any notice in notices {
+    notice.event == event and notice.subject is :finding(finding) and finding.piece == piece
+  }
 }
 
 // Returns the notices that would bring the team up to date.
@@ -218,12 +243,12 @@ pub fn Ledger.due(self, state: Audit, catalog: Map<PieceId, Piece>) -> List<Noti
       and tells(result, :gone, piece) == (is_fixed(state, piece) and @open.has(piece))
   }
 
-  claim result.all_distinct(notice => notice.finding.piece)
+  claim result.all_distinct(notice => id_of(notice.subject))
 
   claim every notice in result {
-    match notice.event {
-      :opened => is_accurate(state, notice.finding)
-      :gone => @open.get(notice.finding.piece) == notice.finding.name
+    notice.subject is :finding(finding) and match notice.event {
+      :opened => is_accurate(state, finding)
+      :gone => @open.get(finding.piece) == finding.name
     }
   }
 
@@ -231,55 +256,73 @@ pub fn Ledger.due(self, state: Audit, catalog: Map<PieceId, Piece>) -> List<Noti
   claim every at, notice in result { notice.number == @last_number + at + 1 }
 
   changes = Review.of(state, Set.of(@open.keys()))
-  gone = changes.gone.map(piece => Finding { piece, name: @open[piece] })
-  opened = describe(state, catalog, changes.opened)
+  gone = changes.gone.map(piece => Subject.finding(Finding { piece, name: @open[piece] }))
+  opened = describe(state, catalog, changes.opened).map(finding => Subject.finding(finding))
   first = announce(:gone, gone, @last_number)
   second = announce(:opened, opened, @last_number + gone.size)
   prove every piece: PieceId { tells(first, :gone, piece) == changes.gone.has(piece) }
   prove every piece: PieceId { tells(second, :opened, piece) == changes.opened.has(piece) }
-  prove first.all_distinct(notice => notice.finding.piece)
-  prove second.all_distinct(notice => notice.finding.piece)
+  prove first.all_distinct(notice => id_of(notice.subject))
+  prove second.all_distinct(notice => id_of(notice.subject))
   prove every a in first {
-    every b in second { a.finding.piece != b.finding.piece }
+    every b in second { id_of(a.subject) != id_of(b.subject) }
   }
 
   first + second
 }
 
-fn announce(event: Event, take findings: List<Finding>, last_number: Int) -> List<Notice> {
-  claim result.size == (old findings).size
+fn announce(event: Event, take subjects: List<Subject>, last_number: Int) -> List<Notice> {
+  claim result.size == (old subjects).size
   claim every at, notice in result {
     notice.number == last_number + at + 1
       and notice.event == event
-      and notice.finding == (old findings)[at]
+      and notice.subject == (old subjects)[at]
   }
 
   var notices = List<Notice>()
-  for finding in take findings {
-    notices.push(Notice { number: last_number + notices.size + 1, event, finding })
+  for subject in take subjects {
+    notices.push(Notice { number: last_number + notices.size + 1, event, subject })
   }
 
   notices
 }
 
 pub fn Ledger.add(edit self, take notice: Notice) {
-  // A notice opens or closes its own finding and no other, and waits its turn to be delivered.
+  // A notice opens or closes its own finding or source and no other, and waits its turn to be
+  // delivered.
   claim every piece: PieceId {
     @open.get(piece)
-      == if piece != (old notice).finding.piece {
-        (old @open).get(piece)
-      } else if (old notice).event is :opened {
-        (old notice).finding.name
+      == if (old notice).subject is :finding(finding) and finding.piece == piece {
+        if (old notice).event is :opened { finding.name } else { none }
       } else {
-        none
+        (old @open).get(piece)
       }
+  }
+
+  claim every id: SourceId {
+    if (old notice).subject is :source(source, element) and source.id == id {
+      @open_sources.get(id)?.element == if (old notice).event is :opened { element } else { none }
+    } else {
+      @open_sources.get(id) == (old @open_sources).get(id)
+    }
   }
 
   claim @last_number == (old notice).number and @unsent == old @unsent + [old notice]
 
-  match notice.event {
-    :opened => @open[notice.finding.piece] = notice.finding.name
-    :gone => @open.swap_remove(notice.finding.piece)
+  match notice.subject {
+    :finding(finding) => match notice.event {
+      :opened => @open[finding.piece] = finding.name
+      :gone => @open.swap_remove(finding.piece)
+    }
+    :source(source, element) => match notice.event {
+      :opened => @open_sources[source.id] = Origin {
+        id: source.id,
+        rule: source.rule,
+        name: source.name,
+        element,
+      }
+      :gone => @open_sources.swap_remove(source.id)
+    }
   }
 
   @last_number = notice.number

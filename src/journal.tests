@@ -1,6 +1,8 @@
 import clock { FakeRandom }
+import codec
 import system { Disks, FakeDisk, FakeLog }
 import ./audit { Check }
+import ./findings { Finding, Notice }
 import ./samples { edition_of, low_contrast }
 
 with Fs, Disk, Disks, FileInfo, FileControl = FakeDisk.new(),
@@ -35,4 +37,24 @@ test "compacting the log drops old pieces' content, and keeps the rest" {
   }
 
   expect journal.state.catalog.size < 15 and journal.state.audit.results.size == 30
+}
+
+test "notices that were saved before there were sources are still open, and still to be sent" {
+  // A compacted ledger with one unsent notice, and then another notice.
+  saved = codec.from_hex(
+    "8163ec62c1f0f28323097f109717a103af2e766b30b8c010a101844006df302f3e8efe427031436e617661422f61"
+      + "a103162cad42fdbc404048636f6e74726173740162427031436e6176c1d13d83af2e766b30b8c010a10284400"
+      + "6df302f3e8efe42703244666f726d6060"
+  )
+
+  var restored = State.new()
+  expect replay(edit restored, saved else panic("it's hex"))
+
+  menu = Finding { piece: "p1", name: "nav", faults: [low_contrast], pages: ["/a"] }
+  expect restored.ledger.unsent == [
+    Notice { number: 1, event: :opened, subject: :finding(menu) },
+    Notice { number: 2, event: :opened, subject: :finding(Finding { piece: "p2", name: "form" }) },
+  ]
+
+  expect restored.ledger.open.keys() == ["p1", "p2"] and restored.ledger.open_sources.is_empty()
 }

@@ -1,12 +1,12 @@
 // These tests run the real main on a simulated machine, with simulated checkers.
 import exec
-import json
+import json { Json }
 import sim
 import server/scenarios {
   CommandResult, count_files_containing, main_host, read_file, read_file_bytes, run_command,
   start_command, wait, write_file,
 }
-import ./findings { Finding, Notice }
+import ./findings { Event, Finding }
 import ./samples { page_json }
 import ./sources { Source }
 
@@ -124,11 +124,13 @@ test "a busy page that arrives during a check goes next, and shares that check" 
   })
 }
 
+data FindingFile is Json { number: Int, event: Event, finding: Finding }
+
 // Returns the delivered notices, each as its event and its pages.
 fn notices() -> List<Text> {
   var found = List<Text>()
   while read_file("site/notices/{(found.size + 1).zero_pad(8)}.json") is some(text) {
-    notice = json.try_decode<Notice>(text) else panic("a notice is damaged")
+    notice = json.try_decode<FindingFile>(text) else panic("a notice is damaged")
     found.push("{notice.event} {notice.finding.pages.join(" ")}".trim())
   }
 
@@ -540,7 +542,7 @@ fn standings() -> List<Text> {
 fn open_by_notices() -> Set<Text> {
   var open = Set<Text>()
   for at, file in files_in("notices").filter(name => not name.starts_with(".")) {
-    notice = json.decode<Notice>(read_file("site/notices/{file}") else "")
+    notice = json.decode<FindingFile>(read_file("site/notices/{file}") else "")
     id = notice.finding.name.cut('#').1 else panic("each piece has an id")
     expect notice.number == at + 1 and open.has(id) == (notice.event is :gone)
     if notice.event is :gone { open.swap_remove(id) } else { open.add(id) }

@@ -29,7 +29,7 @@ pub fn deliver(top: Path, notices: [Notice]) {
         folder,
         file_name(notice.number),
         file_changes.SaveOptions { mode: 0o666 },
-        add => add(json.encode(notice) + "\n"),
+        add => add(file_content(notice) + "\n"),
       )
     }
   )
@@ -37,14 +37,27 @@ pub fn deliver(top: Path, notices: [Notice]) {
   for notice in notices { Console.print(printf.replace_control_chars(summary(notice))) }
 }
 
+fn file_content(notice: Notice) -> Text {
+  heading = json.object().put("number", notice.number).put("event", notice.event.name)
+  match notice.subject {
+    :finding(finding) => heading.put("finding", finding).finish()
+    :source(source, _) => heading.put("source", source).finish()
+  }
+}
+
 fn summary(notice: Notice) -> Text {
-  finding = notice.finding
-  heading = "{notice.number} {notice.event}: {finding.name}"
-  match notice.event {
-    :gone => heading
-    :opened => {
+  heading = "{notice.number} {notice.event}"
+  match (notice.subject, notice.event) {
+    (:finding(finding), :gone) => "{heading}: {finding.name}"
+    (:finding(finding), :opened) => {
       rules = Set.of(finding.faults.map(fault => fault.rule)).keys().join(", ")
-      "{heading}: {rules} on {finding.pages.size.with_noun("page", "pages")}"
+      "{heading}: {finding.name}: {rules} on {counted(finding.pages)}"
+    }
+    (:source(source, _), :gone) => "{heading}: {source.name}: {source.rule}"
+    (:source(source, _), :opened) => {
+      "{heading}: {source.name}: {source.rule} on {counted(source.pages)}"
     }
   }
 }
+
+fn counted(pages: [Text]) -> Text { pages.size.with_noun("page", "pages") }

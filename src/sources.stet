@@ -1,4 +1,5 @@
 // Gathers the known faults by their source, which is one rule broken by one element.
+import bytes { Bytes }
 import json { Json }
 import ./audit { Audit, Check }
 import ./editions { Fault }
@@ -16,6 +17,9 @@ pub data Source is Json {
   pieces: List<PieceId> = [],
   pages: List<Text> = [],
 }
+
+// Names are saved as short hashes, and `pieces` has the same one as `name`.
+pub Source is Bytes { pieces as "piece_ids" }
 
 // Faults that were found in a piece, and the pages that have them.
 data Report { piece: Str, faults: [Fault], pages: List<Str> }

@@ -98,7 +98,8 @@ pub fn late_arrivals_send_no_notice(
     }
   }
 
-  is_quiet = state.due_notices().all(notice => notice.finding.piece != piece)
+  is_quiet = state.due_notices()
+    .all(notice => notice.subject is :finding(finding) and finding.piece != piece)
   proof_only(is_quiet and is_fixed(state.audit, piece) and not state.ledger.open.has(piece))
 }
 

@@ -1,4 +1,4 @@
-import ./findings
+import ./findings { Finding }
 import ./review
 import ./samples { edition_of, low_contrast, page_with }
 
@@ -10,6 +10,11 @@ fn State.tell_team(edit self) -> List<Notice> {
   notices = @due_notices()
   for notice in notices { @apply(:notice(notice)) }
   notices
+}
+
+fn Notice.finding(self) -> Finding {
+  :finding(finding) = @subject else panic("the notice is about a source")
+  finding
 }
 
 fn checked_by_two() -> State {
@@ -28,9 +33,9 @@ test "a finding has every checker's faults and the page's, each once, and the bu
   state.apply(:result(Check { checker: "wave", piece }, [low_contrast, Fault { rule: "focus" }]))
 
   [notice] = state.tell_team() else panic("expected one notice")
-  expect (notice.number, notice.event, notice.finding.name) == (1, :opened, "form (Name)")
-  expect notice.finding.faults.map(fault => fault.rule) == ["missing-label", "contrast", "focus"]
-  expect notice.finding.pages == ["/busy", "/quiet"]
+  expect (notice.number, notice.event, notice.finding().name) == (1, :opened, "form (Name)")
+  expect notice.finding().faults.map(fault => fault.rule) == ["missing-label", "contrast", "focus"]
+  expect notice.finding().pages == ["/busy", "/quiet"]
 }
 
 // A small portal for a model, in which pages and results arrive in any order.
@@ -94,11 +99,11 @@ test "the notices and the findings agree with a model, whatever the order" (step
     for notice in state.tell_team() {
       notice_count += 1
       expect notice.number == notice_count
-      expect told.has(notice.finding.name) == (notice.event is :gone)
+      expect told.has(notice.finding().name) == (notice.event is :gone)
       if notice.event is :gone {
-        told.swap_remove(notice.finding.name)
+        told.swap_remove(notice.finding().name)
       } else {
-        told.add(notice.finding.name)
+        told.add(notice.finding().name)
       }
     }
 
