@@ -7,6 +7,7 @@ import ./origins { Digest, Origin, SourceId }
 import ./pieces { Piece, PieceId }
 import ./review { Review, is_faulty, is_published }
 import ./sources { Source }
+import ./traces { Traces }
 
 // `pages` has the affected pages' URLs, with the busiest first.
 pub data Finding is Json {
@@ -269,6 +270,28 @@ pub fn Ledger.due(self, state: Audit, catalog: Map<PieceId, Piece>) -> List<Noti
   }
 
   first + second
+}
+
+// The same, for a team that's told about sources.
+pub fn Ledger.due_by_source(
+  self,
+  state: Audit,
+  catalog: Map<PieceId, Piece>,
+  edit traces: Traces,
+) -> List<Notice> {
+  traces.forget_unneeded(state, catalog)
+  known = sources.find(state, catalog, edit traces)
+
+  absent = @open_sources.filter((id, _) => not known.has(id))
+  gone = sources.mended(state, catalog, edit traces, absent).map(id => {
+    origin = absent[id]
+    Subject.source(Source { id, rule: origin.rule, name: origin.name }, origin.element)
+  })
+
+  untold = Set.of(known.filter((id, _) => not @open_sources.has(id)).keys())
+  opened =
+    sources.describe(state, traces, untold).map(source => Subject.source(source, known[source.id]))
+  announce(:gone, gone, @last_number) + announce(:opened, opened, @last_number + gone.size)
 }
 
 fn announce(event: Event, take subjects: List<Subject>, last_number: Int) -> List<Notice> {

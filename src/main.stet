@@ -25,6 +25,7 @@ data Run {
   batch: Positive = 1,    // the most pieces to give one run of a checker
   timeout: Timeout = 5m,  // the time limit for one run of a checker
   once: Bool,             // exit when there's nothing left to do
+  by_source: Bool,        // send notices about sources instead of findings
 }
 
 type Checkers = List<cli.Setting> where it.size > 0
@@ -58,6 +59,7 @@ fn run_worker(folder: Path, run: Run, sizes: Sizes) -> u8 {
     },
     timeout: run.timeout,
     stops_when_done: run.once,
+    by_source: run.by_source,
     sizes,
   })
 

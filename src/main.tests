@@ -929,3 +929,79 @@ test "sources shows a running worker's results, and asks no checker" {
     expect source.messages == [] and source.pages == ["/a", "/b"] and Bench.seen().runs == 6
   })
 }
+
+data SourceFile is Json { number: Int, event: Event, source: Source }
+
+// Has the worker take in these files. Its checker never answers.
+fn told_by_source(files: [Text]) -> (Int, Text) {
+  Bench.set_down(true)
+  for at, text in files { write_file("site/inbox/{at}.json", text) }
+  ran = run_once("--by-source")
+  (ran.exit_code, ran.stdout)
+}
+
+test "a source outlasts its pieces, and is gone once no unchecked piece holds its element" {
+  labeled = "<label>Search<input name=q/></label>"
+  with_tool(() => {
+    expect told_by_source([
+      page_json("/tax", 1, "<footer>Copyright 2026<input name=q/><input name=mail/></footer>", 900),
+      page_json("/visas", 1, "<footer>Copyright 2025<input name=q/></footer>", 50),
+    ])
+      == (
+        1,
+        "1 opened: input[name=q]: missing-label on 2 pages\n"
+          + "2 opened: input[name=mail]: missing-label on 1 page\n",
+      )
+    lines = source_lines()
+    expect read_file("site/notices/00000001.json")
+      == "\{\"number\":1,\"event\":\"opened\",\"source\":{lines[0]}}\n"
+
+    mail = "<input name=mail title=Email/>"
+    expect told_by_source([
+      page_json("/tax", 2, "<footer>Copyright 2027<input name=q/>{mail}</footer>", 900),
+      page_json("/visas", 2, "<footer>Copyright 2027{labeled}<h4>More</h4></footer>", 50),
+    ])
+      == (
+        1,
+        "3 gone: input[name=mail]: missing-label\n"
+          + "4 opened: h4 (More): heading-order on 1 page\n",
+      )
+    was = json.decode<Source>(lines[1])
+    expect json.decode<SourceFile>(read_file("site/notices/00000003.json") else "").source
+      == Source { id: was.id, rule: was.rule, name: was.name }
+
+    expect told_by_source([page_json("/tax", 3, "<footer>Copyright 2027{labeled}</footer>", 900)])
+      == (1, "")
+    expect told_by_source([withdrawn("/tax", 4), withdrawn("/visas", 3)])
+      == (0, "5 gone: h4 (More): heading-order\n6 gone: input[name=q]: missing-label\n")
+  })
+}
+
+test "findings and sources each remember what's open, and share one numbering" {
+  with_tool(() => {
+    publish("a", footer: "pale")
+    expect run_once().stdout == "1 opened: footer#footer (pale): contrast on 1 page\n"
+    expect run_once("--by-source").stdout == "2 opened: footer#footer (pale): contrast on 1 page\n"
+    expect run_once() == CommandResult {} and run_once("--by-source") == CommandResult {}
+
+    publish("a", edition: 2)
+    expect run_once("--by-source").stdout == "3 gone: footer#footer (pale): contrast\n"
+    expect run_once().stdout == "4 gone: footer#footer (pale)\n"
+    expect asked() == "footer a footer"
+  })
+}
+
+test "a new stylesheet has each piece checked again, but sends no notice about its sources" {
+  with_tool(() => {
+    publish("a", footer: "pale")
+    _ = start_command("run site --checker axe --by-source")
+    wait(20s)
+    page = page_json("/a", 2, "<main id=a><footer id=footer>pale</footer></main>")
+    write_file("site/inbox/a.json", page.replace(`"root"`, `"settings":{"css":"v2"},"root"`))
+    wait(5s)
+    expect source_lines() == [] and verdicts() == "pending"
+    wait(20s)
+    expect source_lines().size == 1 and verdicts() == "failed" and Bench.seen().runs == 4
+    expect files_in("notices") == ["00000001.json"]
+  })
+}

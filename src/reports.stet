@@ -46,6 +46,6 @@ pub fn print_findings(folder: Path) {
 pub fn print_sources(folder: Path) {
   state = journal.read(folder)
   var traces = Traces.new()
-  known = sources.find(state.audit, state.catalog, edit traces)
+  known = Set.of(sources.find(state.audit, state.catalog, edit traces).keys())
   for source in sources.describe(state.audit, traces, known) { Console.print(json.encode(source)) }
 }

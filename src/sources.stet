@@ -3,8 +3,9 @@ import bytes { Bytes }
 import json { Json }
 import ./audit { Audit, Check }
 import ./editions { Fault }
-import ./origins { Origin, SourceId }
+import ./origins { Digest, Origin, SourceId }
 import ./pieces { Piece, PieceId }
+import ./review
 import ./traces { Traces }
 
 // `pages` has the affected pages' URLs, with the busiest first.
@@ -43,17 +44,39 @@ fn reports_in(state: Audit) -> List<Report> {
   reports
 }
 
-// Returns the sources of all the known faults.
-pub fn find(state: Audit, catalog: Map<PieceId, Piece>, edit traces: Traces) -> Set<SourceId> {
+// Returns the sources of all the known faults, each with its element.
+pub fn find(
+  state: Audit,
+  catalog: Map<PieceId, Piece>,
+  edit traces: Traces,
+) -> Map<SourceId, Digest> {
   reports = reports_in(state)
   for report in reports { traces.trace(catalog, report.piece, report.faults) }
 
-  var found = Set<SourceId>()
+  var found = Map<SourceId, Digest>()
   for report in reports {
-    for fault in report.faults { found.add(origin_of(traces, report, fault).id) }
+    for fault in report.faults {
+      origin = origin_of(traces, report, fault)
+      found[origin.id] = origin.element
+    }
   }
 
   found
+}
+
+// Of some sources that no page has, returns those that no result still to come could bring back.
+pub fn mended(
+  state: Audit,
+  catalog: Map<PieceId, Piece>,
+  edit traces: Traces,
+  absent: Map<SourceId, Origin>,
+) -> List<SourceId> {
+  if absent.is_empty() { return [] }
+
+  var awaiting = review.published_pieces(state)
+  awaiting.retain(piece => not state.is_checked(piece))
+  held = traces.held_by(catalog, awaiting, Set.of(absent.map((_, origin) => origin.element)))
+  absent.filter((_, origin) => not held.has(origin.element)).keys().sorted()
 }
 
 fn origin_of(traces: Traces, report: Report, fault: Fault) -> read Origin {

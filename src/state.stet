@@ -5,6 +5,7 @@ import ./findings { Event, Ledger, Notice, is_fixed, tells }
 import ./pieces { Piece, PieceId }
 import ./publication { Count }
 import ./review { LateArrival }
+import ./traces { Traces }
 
 pub type State {
   pub readonly audit: Audit,
@@ -55,6 +56,10 @@ pub fn State.changes_to_publish(self, take edition: Edition) -> List<Change>? {
 }
 
 pub fn State.due_notices(self) -> List<Notice> { @ledger.due(@audit, @catalog) }
+
+pub fn State.due_by_source(self, edit traces: Traces) -> List<Notice> {
+  @ledger.due_by_source(@audit, @catalog, edit traces)
+}
 
 // Their results are kept, so a piece that comes back is still familiar.
 pub fn State.forget_unpublished_pieces(edit self) {

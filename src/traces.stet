@@ -1,11 +1,15 @@
 // Remembers what has been read from pieces. The worker reviews every known fault each second or so,
 // and reading thousands of pieces takes longer than that. A piece's id is the hash of its content,
 // so nothing here goes out of date.
+import ./audit { Audit }
 import ./editions { Fault }
-import ./origins { Origin }
+import ./origins { Digest, Origin }
 import ./pieces { Piece, PieceId }
 
-pub type Traces { by_piece: Map<PieceId, Map<Fault, Frozen<Origin>>> = Map() }
+pub type Traces {
+  by_piece: Map<PieceId, Map<Fault, Frozen<Origin>>> = Map(),
+  elements: Map<PieceId, List<Digest>> = Map(),
+}
 
 pub fn Traces.new() -> Traces { Traces {} }
 
@@ -20,4 +24,31 @@ pub fn Traces.trace(edit self, catalog: Map<PieceId, Piece>, piece: Str, faults:
   edit traced = @by_piece.get_or_insert(piece, Map())
   if faults.all(fault => traced.has(fault)) { return }
   for at, origin in origins.trace(catalog[piece], faults) { traced[faults[at]] = origin }
+}
+
+// Returns those of the `wanted` elements that are in any of the pieces.
+pub fn Traces.held_by(
+  edit self,
+  catalog: Map<PieceId, Piece>,
+  pieces: Set<PieceId>,
+  wanted: Set<Digest>,
+) -> Set<Digest> {
+  for piece in pieces {
+    if not @elements.has(piece) { @elements[piece] = origins.elements_of(catalog[piece]) }
+  }
+
+  var held = Set<Digest>()
+  for piece in pieces {
+    for element in @elements[piece] {
+      if wanted.has(element) { held.add(element) }
+    }
+  }
+
+  held
+}
+
+// A piece's elements only matter until it has been checked.
+pub fn Traces.forget_unneeded(edit self, state: Audit, catalog: Map<PieceId, Piece>) {
+  @by_piece.retain((piece, _) => catalog.has(piece))
+  @elements.retain((piece, _) => catalog.has(piece) and not state.is_checked(piece))
 }

@@ -17,12 +17,14 @@ import ./pieces { Piece, PieceId }
 import ./publication { Identity, Publication }
 import ./review { is_faulty }
 import ./schedule { Limits, Schedule }
+import ./traces { Traces }
 
 pub data Options {
   checkers: List<cli.Setting>,
   limits: Limits,
   timeout: Duration,
   stops_when_done: Bool,
+  by_source: Bool,
   sizes: Sizes,
 }
 
@@ -51,6 +53,7 @@ type Worker {
   inbox: Inbox,
   journal: Journal,
   schedules: List<Schedule>,
+  traces: Traces = Traces.new(),
   has_news: Bool = true,  // since the last review
   next_review: MonotonicTime,
   rejected_count: Int = 0,
@@ -245,15 +248,22 @@ fn Worker.tell_team(edit self) {
 
   // The team gets what an earlier run didn't deliver, and then exactly what's due.
   claim before outbox.deliver(_, notices) {
-    notices == (old @journal.state).ledger.unsent + (old @journal.state).due_notices()
+    (old @options).by_source
+      or notices == (old @journal.state).ledger.unsent + (old @journal.state).due_notices()
   }
 
   claim if succeeds
+      and not (old @options).by_source
       and (old @journal.state).ledger.unsent.size + (old @journal.state).due_notices().size > 0 {
     outbox.deliver returned _
   }
 
-  add_due_notices(edit @journal)
+  if @options.by_source {
+    add_source_notices(edit @journal, edit @traces)
+  } else {
+    add_due_notices(edit @journal)
+  }
+
   @journal.save()
 
   if not @journal.state.ledger.unsent.is_empty() {
@@ -292,4 +302,8 @@ fn add_due_notices(edit journal: Journal) {
 
     journal.apply(:notice(notice))
   }
+}
+
+fn add_source_notices(edit journal: Journal, edit traces: Traces) {
+  for notice in journal.state.due_by_source(edit traces) { journal.apply(:notice(notice)) }
 }
