@@ -538,22 +538,40 @@ fn standings() -> List<Text> {
   })
 }
 
-// Returns the pieces whose findings are open, to a team that has read every notice.
-fn open_by_notices() -> Set<Text> {
+// Returns the pieces whose findings or sources are open, to a team that has read every notice. The
+// checker's faults have no `at`, so a source is named as its piece is.
+fn open_by_notices(by_source: Bool) -> Set<Text> {
   var open = Set<Text>()
   for at, file in files_in("notices").filter(name => not name.starts_with(".")) {
-    notice = json.decode<FindingFile>(read_file("site/notices/{file}") else "")
-    id = notice.finding.name.cut('#').1 else panic("each piece has an id")
-    expect notice.number == at + 1 and open.has(id) == (notice.event is :gone)
-    if notice.event is :gone { open.swap_remove(id) } else { open.add(id) }
+    text = read_file("site/notices/{file}") else ""
+    (number, event, name) = if by_source {
+      notice = json.decode<SourceFile>(text)
+      (notice.number, notice.event, notice.source.name)
+    } else {
+      notice = json.decode<FindingFile>(text)
+      (notice.number, notice.event, notice.finding.name)
+    }
+
+    id = name.cut('#').1 else panic("each piece has an id")
+    expect number == at + 1 and open.has(id) == (event is :gone)
+    if event is :gone { open.swap_remove(id) } else { open.add(id) }
   }
 
   open
 }
 
 test "a running worker ends up agreeing with a model, whatever happens" (history: History) {
+  compare_with_model(history, by_source: false)
+}
+
+test "so does a worker that sends notices about sources" (history: History) {
+  compare_with_model(history, by_source: true)
+}
+
+fn compare_with_model(history: History, by_source: Bool) {
   with_small_sizes(() => {
-    command = "run site --checker axe --jobs 2 --batch 2"
+    command =
+      "run site --checker axe --jobs 2 --batch 2{if by_source { " --by-source" } else { "" }}"
     var process = start_command(command), releases = List<Release>(), restarts = 0
     var rejected = List<Release>()
     for number, happening in history {
@@ -581,7 +599,7 @@ test "a running worker ends up agreeing with a model, whatever happens" (history
     expect standings() == model_standings(releases, rejected)
 
     published = newest(releases).flat_map(page => page.pieces())
-    expect open_by_notices() == Set.of(published.filter(id => id.contains("pale")))
+    expect open_by_notices(by_source) == Set.of(published.filter(id => id.contains("pale")))
 
     // Only a check that a restart cut short may be repeated.
     seen = Bench.seen()
@@ -1004,4 +1022,51 @@ test "a new stylesheet has each piece checked again, but sends no notice about i
     expect source_lines().size == 1 and verdicts() == "failed" and Bench.seen().runs == 4
     expect files_in("notices") == ["00000001.json"]
   })
+}
+
+// Returns each delivered notice's event, kind and name. No number may be missing.
+fn notices_of_both_kinds() -> List<Text> {
+  var found = List<Text>()
+  for at, file in files_in("notices").filter(name => not name.starts_with(".")) {
+    notice = json.parse(read_file("site/notices/{file}") else "")
+    kind = if notice.at("source").has_value() { "source" } else { "finding" }
+    expect notice.at("number").int() == at + 1 and file == "{(at + 1).zero_pad(8)}.json"
+    found.push("{notice.at("event").text()} {kind} {notice.at(kind).at("name").text()}")
+  }
+
+  found
+}
+
+// A run of one kind meets with faults, and the next is of the other kind.
+fn fail_and_change_kind(kind: Str, options: Str, other_kind: Str, other_options: Str) {
+  with_small_sizes(() => {
+    publish("a", footer: "pale")
+    _ = run_once(options)
+    publish("a", edition: 2)
+    publish("b", text: "pale " + "long ".repeat(300))
+    _ = simulate(() => run_once("--batch 5 {options}"))
+
+    expect run_once("--batch 5 {other_options}").exit_code == 0
+    delivered = notices_of_both_kinds()
+    expect run_once(options).exit_code == 0
+    main_host().power_loss()
+
+    all = notices_of_both_kinds()
+    name = "main#b (pale long long long long long)"
+    expect all.first_items(delivered.size) == delivered and all.size == 4
+    expect delivered.last() == "opened {other_kind} {name}"
+    expect all.filter(notice => notice.contains(kind)) == [
+      "opened {kind} footer#footer (pale)",
+      "gone {kind} footer#footer (pale)",
+      "opened {kind} {name}",
+    ]
+  })
+}
+
+test "whatever fails, each notice about a source comes once, even if a run without the option is next" {
+  fail_and_change_kind("source", "--by-source", "finding", "")
+}
+
+test "whatever fails, each notice about a finding comes once, even if a run by source is next" {
+  fail_and_change_kind("finding", "", "source", "--by-source")
 }
