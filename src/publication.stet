@@ -17,7 +17,7 @@ pub data Publication {
 const max_element_depth = 1000
 
 // Each element is an object with a list in it, and the publication is one more object.
-pub const max_depth = 2 * max_element_depth + 1
+const max_depth = 2 * max_element_depth + 1
 
 pub fn Publication.parse(source: [u8]) -> Publication {
   document = json.parse_with(source, json.Options { max_depth })

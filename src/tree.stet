@@ -61,7 +61,7 @@ pub fn Tree.read(root: json.Node) -> Tree {
 }
 
 // Leaves out the element's children.
-pub fn read_element(node: json.Node, parent: ElementId?, position: Size) -> Element {
+fn read_element(node: json.Node, parent: ElementId?, position: Size) -> Element {
   // A misspelled "children" would otherwise hide a whole branch from the checks.
   node.deny_unknown_names(["tag", "attrs", "children"])
   tag = node.at("tag").text(min: 1).lower_ascii()
