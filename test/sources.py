@@ -1,0 +1,95 @@
+#!/usr/bin/env python3
+"""Runs the built program, $PROGRAM, on a portal whose faulty pieces differ from page to page."""
+import json
+import os
+import subprocess
+import sys
+import time
+from pathlib import Path
+
+PAGES = int(sys.argv[1]) if len(sys.argv) > 1 else 1000
+CHECKER = Path(__file__).resolve().parent.parent / "example" / "checker"
+
+
+def element(tag, *children, **attrs):
+    return {"tag": tag, "attrs": attrs, "children": list(children)}
+
+
+def page(number, year, crest):
+    links = [element("li", element("a", f"Topic {n}", href=f"/{n}")) for n in range(60)]
+    prose = [element("p", f"Paragraph {n} of page {number}. " * 5) for n in range(20)]
+    token = element("input", type="hidden", value=f"{year}-{number}")
+    return element(
+        "body",
+        element("nav", element("ul", *links)),
+        element("form", token, element("input", name="q")),
+        element("main", element("h1", f"Page {number}"), *prose, element("h3", "Help")),
+        element("footer", f"Day {number % 300} of {year}", element("img", **crest)),
+    )
+
+
+def publish(site, name, edition, root_json, stylesheet="v1"):
+    Path(f"{site}/inbox").mkdir(parents=True, exist_ok=True)
+    Path(f"{site}/inbox/{name}.json").write_text(
+        f'{{"url": "/{name}", "edition": {edition}, "settings": {{"css": "{stylesheet}"}},'
+        f' "root": {root_json}}}'
+    )
+
+
+def tool(*arguments):
+    """Returns the lines that it printed, and how many seconds it took."""
+    started = time.time()
+    output = subprocess.check_output([os.environ["PROGRAM"], *arguments], text=True)
+    return output.splitlines(), time.time() - started
+
+
+def audit(site, *options, checker=CHECKER):
+    """Returns the new notices, without their numbers, and the time."""
+    told, seconds = tool("run", site, "--checker", checker, "--batch", "100", "--once", *options)
+    return sorted(line.split(" ", 1)[1] for line in told), seconds
+
+
+def republish(edition, year, crest, stylesheet):
+    """Returns the notices about sources. Another site is told about findings, to compare times."""
+    for number in range(PAGES):
+        root_json = json.dumps(page(number, year, crest))
+        for site in "site", "plain":
+            publish(site, number, edition, root_json, stylesheet)
+    told, seconds = audit("site", "--by-source")
+    _, plain_seconds = audit("plain")
+    print(f"edition {edition}: {seconds:.1f} s by source, and {plain_seconds:.1f} s without")
+    assert PAGES < 50_000 or seconds <= 2 * plain_seconds
+    assert tool("status", "site")[0] == tool("status", "plain")[0]
+    return told
+
+
+faults = ["h3 (Help): heading-order", "img crest.png: image-alt", "input[name=q]: missing-label"]
+told = republish(1, 2026, {"src": "crest.png"}, "v1")
+assert told == [f"opened: {fault} on {PAGES:,} pages" for fault in faults], told
+assert sorted(len(json.loads(line)["pieces"]) for line in tool("sources", "site")[0]) == [
+    300, PAGES, PAGES
+]
+
+# Neither a new year nor a new stylesheet mends anything.
+assert (told := republish(2, 2027, {"src": "crest.png"}, "v2")) == [], told
+told = republish(3, 2027, {"src": "crest.png", "alt": "Crest"}, "v2")
+assert told == ["gone: img crest.png: image-alt"], told
+
+# The sample checker can't read so deep a piece. This one gives each piece 50,000 faults at paths of
+# its own, which all mean the root.
+Path("faults").write_text(json.dumps([{"rule": "focus", "at": f"#{n}"} for n in range(50_000)]))
+Path("fussy").write_text(
+    '#!/bin/sh\ncut -d , -f 1 | while read -r id; do echo "$id,\\"faults\\":$(cat faults)}"; done\n'
+)
+Path("fussy").chmod(0o755)
+
+opening = '{"tag": "span", "children": ['
+publish("odd", "deep", 1, opening * 999 + '{"tag": "input"}' + "]}" * 999)
+publish("odd", "wide", 1, json.dumps(element("form", *[element("input", id="q")] * 50_000)))
+assert (told := audit("odd", "--by-source", checker="./fussy")[0]) == [
+    "opened: form: focus on 1 page",
+    "opened: input#q: duplicate-id on 1 page",
+    "opened: input#q: missing-label on 1 page",
+    "opened: input: missing-label on 1 page",
+    "opened: span: focus on 1 page",
+], told
