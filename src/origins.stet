@@ -20,6 +20,8 @@ const address_chars_in_name = 60
 
 // Returns the origin of each of the faults, in their order.
 pub fn trace(piece: Piece, faults: [Fault]) -> List<Frozen<Origin>> {
+  claim result.size == faults.size
+
   root = printed.root_of(piece)
   root_path = unquote(root.tag)
   var paths = faults.map(fault => fault.at[..])

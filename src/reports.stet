@@ -46,6 +46,7 @@ pub fn print_findings(folder: Path) {
 pub fn print_sources(folder: Path) {
   state = journal.read(folder)
   var traces = Traces.new()
-  known = Set.of(sources.find(state.audit, state.catalog, edit traces).keys())
-  for source in sources.describe(state.audit, traces, known) { Console.print(json.encode(source)) }
+  for source in sources.list(state.audit, state.catalog, edit traces) {
+    Console.print(json.encode(source))
+  }
 }

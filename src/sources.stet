@@ -6,7 +6,7 @@ import ./editions { Fault }
 import ./origins { Digest, Origin, SourceId }
 import ./pieces { Piece, PieceId }
 import ./review
-import ./traces { Traces }
+import ./traces { Traces, is_traced, leads_to }
 
 // `pages` has the affected pages' URLs, with the busiest first.
 pub data Source is Json {
@@ -22,20 +22,139 @@ pub data Source is Json {
 // Names are saved as short hashes, and `pieces` has the same one as `name`.
 pub Source is Bytes { pieces as "piece_ids" }
 
-// Faults that were found in a piece, and the pages that have them.
-data Report { piece: Str, faults: [Fault], pages: List<Str> }
+// The whole-page checks found the fault in the piece on that page, or a checker found it in the
+// piece.
+pub spec fn has_fault(state: Audit, url: Str, piece: Str, fault: Fault) -> Bool {
+  state.pages.get(url) is some(page)
+    and page.pieces.get(piece) is some(own)
+    and (own.has(fault) or any checker in state.checkers {
+      state.results.get(Check { checker, piece }) is some(found) and found.has(fault)
+    })
+}
 
-fn reports_in(state: Audit) -> List<Report> {
-  var reports = List<Report>(), pages_by_piece = Map<Str, List<Str>>()
-  for url, page in state.pages {
-    for piece, faults in page.pieces {
-      if not faults.is_empty() { reports.push(Report { piece, faults, pages: [url] }) }
-      pages_by_piece.get_or_insert(piece, []).push(url)
+pub spec fn shows_on(state: Audit, traces: Traces, id: Str, url: Str) -> Bool {
+  any piece: PieceId, fault: Fault {
+    has_fault(state, url, piece, fault) and leads_to(traces, piece, fault, id)
+  }
+}
+
+pub spec fn is_known(state: Audit, traces: Traces, id: Str) -> Bool {
+  any url: Text { shows_on(state, traces, id, url) }
+}
+
+// Returns every source that's known, with the most visited first.
+pub fn list(state: Audit, catalog: Map<PieceId, Piece>, edit traces: Traces) -> List<Source> {
+  // Every known fault belongs to exactly one source, which lists exactly the pages that have it.
+  claim every url: Text, piece: PieceId, fault: Fault {
+    if has_fault(state, url, piece, fault) {
+      any source in result {
+        leads_to(traces, piece, fault, source.id) and source.pages.has(url)
+      }
+    }
+  } by {
+    if has_fault(state, url, piece, fault) and traces.origin(piece, fault) is some(origin) {
+      prove shows_on(state, traces, origin.id, url)
+      prove is_known(state, traces, origin.id)
+      prove any source in result { source.id == origin.id }
     }
   }
 
-  for piece, pages in pages_by_piece {
-    for checker in state.checkers {
+  claim result.all_distinct(source => source.id)
+  claim every source in result {
+    is_known(state, traces, source.id) and lists_its_pages(state, traces, source)
+  }
+
+  known = find(state, catalog, edit traces)
+  describe(state, traces, Set.of(known.keys()))
+}
+
+// Faults that were found in a piece, and the pages that have them.
+data Report { piece: Str, faults: [Fault], pages: List<Str> }
+
+spec fn is_true(state: Audit, report: Report) -> Bool {
+  report.pages.size > 0 and every url in report.pages {
+    every fault in report.faults { has_fault(state, url, report.piece, fault) }
+  }
+}
+
+spec fn is_reported(reports: [Report], url: Str, piece: Str, fault: Fault) -> Bool {
+  any report in reports {
+    report.piece == piece and report.faults.has(fault) and report.pages.has(url)
+  }
+}
+
+spec fn are_all_reports(state: Audit, reports: [Report]) -> Bool {
+  (every report in reports { is_true(state, report) })
+    and every url: Text, piece: PieceId, fault: Fault {
+      if has_fault(state, url, piece, fault) { is_reported(reports, url, piece, fault) }
+    }
+}
+
+fn reports_in(state: Audit) -> List<Report> {
+  claim are_all_reports(state, result)
+
+  whole_page_reports(state) + checker_reports(state)
+}
+
+fn whole_page_reports(state: Audit) -> List<Report> {
+  claim every report in result { is_true(state, report) }
+  claim every url, page in state.pages {
+    every piece, faults in page.pieces {
+      every fault in faults { is_reported(result, url, piece, fault) }
+    }
+  }
+
+  var reports = List<Report>()
+  for url, page in state.pages {
+    for piece, faults in page.pieces {
+      if not faults.is_empty() { reports.push(Report { piece, faults, pages: [url] }) }
+    }
+  }
+
+  reports
+}
+
+spec fn has_report(
+  reports: [Report],
+  state: Audit,
+  checker: Text,
+  piece: Str,
+  pages: [Str],
+) -> Bool {
+  if state.results.get(Check { checker, piece }) is some(faults) and faults.size > 0 {
+    any report in reports {
+      report.piece == piece and report.faults == faults and report.pages == pages
+    }
+  }
+}
+
+fn checker_reports(state: Audit) -> List<Report> {
+  claim every report in result { is_true(state, report) }
+  claim every url, page in state.pages {
+    every piece, _ in page.pieces {
+      every checker in state.checkers {
+        if state.results.get(Check { checker, piece }) is some(faults) {
+          every fault in faults { is_reported(result, url, piece, fault) }
+        }
+      }
+    }
+  }
+
+  var reports = List<Report>()
+  by_piece = pages_by_piece(state)
+  for piece, pages in by_piece {
+    invariant every done, urls in by_piece {
+      _rest.has(done)
+        or every checker in state.checkers { has_report(reports, state, checker, done, urls) }
+    }
+
+    spec before = reports
+    for at, checker in state.checkers {
+      invariant every report in before { reports.has(report) }
+      invariant every done in state.checkers[..at] {
+        has_report(reports, state, done, piece, pages)
+      }
+
       faults = state.results.get(Check { checker, piece }) else continue
       if not faults.is_empty() { reports.push(Report { piece, faults, pages }) }
     }
@@ -44,24 +163,97 @@ fn reports_in(state: Audit) -> List<Report> {
   reports
 }
 
+fn pages_by_piece(state: Audit) -> Map<Str, List<Str>> {
+  claim every piece, urls in result {
+    urls.size > 0 and every url in urls {
+      state.pages.get(url) is some(page) and page.pieces.has(piece)
+    }
+  }
+
+  claim every url, page in state.pages {
+    every piece, _ in page.pieces { result.get(piece) is some(urls) and urls.has(url) }
+  }
+
+  var found = Map<Str, List<Str>>()
+  for url, page in state.pages {
+    for piece, _ in page.pieces { found.get_or_insert(piece, []).push(url) }
+  }
+
+  found
+}
+
+spec fn mentions(traces: Traces, report: Report, id: Str) -> Bool {
+  any fault in report.faults { leads_to(traces, report.piece, fault, id) }
+}
+
+spec fn reaches_page(reports: [Report], traces: Traces, id: Str, url: Str) -> Bool {
+  any report in reports { mentions(traces, report, id) and report.pages.has(url) }
+}
+
+proof fn reports_stand_for_faults(state: Audit, reports: [Report], traces: Traces, id: Str) {
+  require are_all_reports(state, reports)
+
+  claim every url: Text {
+    shows_on(state, traces, id, url) == reaches_page(reports, traces, id, url)
+  }
+
+  claim is_known(state, traces, id) == any report in reports { mentions(traces, report, id) }
+}
+
 // Returns the sources of all the known faults, each with its element.
 pub fn find(
   state: Audit,
   catalog: Map<PieceId, Piece>,
   edit traces: Traces,
 ) -> Map<SourceId, Digest> {
+  // Every known fault has a source.
+  claim every url: Text, piece: PieceId, fault: Fault {
+    if has_fault(state, url, piece, fault) { is_traced(traces, piece, fault) }
+  }
+
+  claim every id: SourceId { result.has(id) == is_known(state, traces, id) } by {
+    reports_stand_for_faults(state, reports_in(state), traces, id)
+  }
+
   reports = reports_in(state)
-  for report in reports { traces.trace(catalog, report.piece, report.faults) }
+  for at, report in reports {
+    invariant every done in reports[..at] {
+      every fault in done.faults { is_traced(traces, done.piece, fault) }
+    }
+
+    traces.trace(catalog, report.piece, report.faults)
+  }
 
   var found = Map<SourceId, Digest>()
-  for report in reports {
-    for fault in report.faults {
+  for at, report in reports {
+    invariant every id: SourceId {
+      found.has(id) == any done in reports[..at] { mentions(traces, done, id) }
+    }
+
+    spec before = found
+    for index, fault in report.faults {
+      invariant every id: SourceId {
+        found.has(id)
+          == (before.has(id)
+            or any done in report.faults[..index] { leads_to(traces, report.piece, done, id) })
+      }
+
       origin = origin_of(traces, report, fault)
       found[origin.id] = origin.element
     }
   }
 
   found
+}
+
+fn origin_of(traces: Traces, report: Report, fault: Fault) -> read Origin {
+  from traces
+
+  claim every id: SourceId {
+    leads_to(traces, report.piece, fault, id) == (id == result.id)
+  }
+
+  traces.origin(report.piece, fault) else panic("every known fault has been traced")
 }
 
 // Of some sources that no page has, returns those that no result still to come could bring back.
@@ -79,12 +271,6 @@ pub fn mended(
   absent.filter((_, origin) => not held.has(origin.element)).keys().sorted()
 }
 
-fn origin_of(traces: Traces, report: Report, fault: Fault) -> read Origin {
-  from traces
-
-  traces.origin(report.piece, fault) else panic("every known fault has been traced")
-}
-
 // Where a source's faults are, and what's said of them.
 data Reach {
   origin: read Origin,
@@ -93,20 +279,48 @@ data Reach {
   pages: Set<Str> = Set(),
 }
 
+// The source lists exactly the pages that have one of its faults, each once.
+pub spec fn lists_its_pages(state: Audit, traces: Traces, source: Source) -> Bool {
+  source.pages.all_distinct(url => url) and every url: Text {
+    source.pages.has(url) == shows_on(state, traces, source.id, url)
+  }
+}
+
 // Describes some of the sources that `find` returned, with the most visited first.
 pub fn describe(state: Audit, traces: Traces, wanted: Set<SourceId>) -> List<Source> {
+  claim every id in wanted {
+    if is_known(state, traces, id) {
+      any source in result { source.id == id }
+    }
+  }
+
+  claim every source in result {
+    wanted.has(source.id) and lists_its_pages(state, traces, source)
+  }
+
+  claim result.all_distinct(source => source.id)
+
   if wanted.is_empty() { return [] }
 
+  reports = reports_in(state)
   var reaches = Map<SourceId, Reach>()
-  for report in reports_in(state) {
-    for fault in report.faults {
-      origin = origin_of(traces, report, fault)
-      if not wanted.has(origin.id) { continue }
-      edit reach = reaches.get_or_insert(origin.id, Reach { origin })
-      if not fault.message.is_empty() { reach.messages.add(fault.message) }
-      reach.pieces.add(report.piece)
-      reach.pages.extend(report.pages)
+  for at, report in reports {
+    invariant every id, reach in reaches { wanted.has(id) and reach.origin.id == id }
+    invariant every id in wanted {
+      every url: Text {
+        lists_page(reaches, id, url) == reaches_page(reports[..at], traces, id, url)
+      }
     }
+
+    add_report(edit reaches, traces, wanted, report)
+  }
+
+  prove every id in wanted {
+    every url: Text {
+      lists_page(reaches, id, url) == shows_on(state, traces, id, url)
+    }
+  } by {
+    reports_stand_for_faults(state, reports, traces, id)
   }
 
   var found = reaches.map((_, reach) => reach.source(state))
@@ -114,7 +328,53 @@ pub fn describe(state: Audit, traces: Traces, wanted: Set<SourceId>) -> List<Sou
   found
 }
 
+spec fn lists_page(reaches: Map<SourceId, Reach>, id: Str, url: Str) -> Bool {
+  reaches.get(id) is some(reach) and reach.pages.has(url)
+}
+
+fn add_report(
+  edit reaches: Map<SourceId, Reach>,
+  traces: Traces,
+  wanted: Set<SourceId>,
+  report: Report,
+) {
+  from traces, report
+
+  proved require every id, reach in reaches { wanted.has(id) and reach.origin.id == id }
+
+  claim every id, reach in reaches { wanted.has(id) and reach.origin.id == id }
+  claim every id in wanted {
+    every url: Text {
+      lists_page(reaches, id, url)
+        == (lists_page(old reaches, id, url)
+          or (mentions(traces, report, id) and report.pages.has(url)))
+    }
+  }
+
+  for at, fault in report.faults {
+    invariant every id, reach in reaches { wanted.has(id) and reach.origin.id == id }
+    invariant every id in wanted {
+      every url: Text {
+        lists_page(reaches, id, url)
+          == (lists_page(old reaches, id, url)
+            or (report.pages.has(url)
+              and any done in report.faults[..at] { leads_to(traces, report.piece, done, id) }))
+      }
+    }
+
+    origin = origin_of(traces, report, fault)
+    if not wanted.has(origin.id) { continue }
+    edit reach = reaches.get_or_insert(origin.id, Reach { origin })
+    if not fault.message.is_empty() { reach.messages.add(fault.message) }
+    reach.pieces.add(report.piece)
+    reach.pages.extend(report.pages)
+  }
+}
+
 fn Reach.source(self, state: Audit) -> Source {
+  claim result.id == @origin.id and result.pages.all_distinct(url => url)
+  claim every url: Text { result.pages.has(url) == @pages.has(url) }
+
   ranked = @pages.map(url => (-state.pages[url].visits, url)).sorted()
   var visits = 0
   for (negated, _) in ranked { visits = visits.saturating_add(-negated) }

@@ -204,8 +204,7 @@ fn Portal.tell_team(edit self) -> (List<Source>, List<Source>) {
 
 fn Portal.sources(self) -> List<Source> {
   var traces = Traces.new()
-  known = find(@state.audit, @state.catalog, edit traces)
-  describe(@state.audit, traces, Set.of(known.keys()))
+  list(@state.audit, @state.catalog, edit traces)
 }
 
 fn Source.named(self) -> Named { Named { element: @name, rule: @rule } }

@@ -20,7 +20,22 @@ pub fn Traces.origin(self, piece: Str, fault: Fault) -> read Origin? {
   (try (try @by_piece.get(piece)).get(fault)).value
 }
 
+pub spec fn is_traced(traces: Traces, piece: Str, fault: Fault) -> Bool {
+  traces.by_piece.get(piece) is some(traced) and traced.has(fault)
+}
+
+pub spec fn leads_to(traces: Traces, piece: Str, fault: Fault, id: Str) -> Bool {
+  traces.by_piece.get(piece) is some(traced)
+    and traced.get(fault) is some(origin)
+    and origin.id == id
+}
+
 pub fn Traces.trace(edit self, catalog: Map<PieceId, Piece>, piece: Str, faults: [Fault]) {
+  claim every fault in faults { is_traced(self, piece, fault) }
+  claim every other: PieceId, fault: Fault {
+    if is_traced(old self, other, fault) { is_traced(self, other, fault) }
+  }
+
   edit traced = @by_piece.get_or_insert(piece, Map())
   if faults.all(fault => traced.has(fault)) { return }
   for at, origin in origins.trace(catalog[piece], faults) { traced[faults[at]] = origin }
