@@ -6,7 +6,7 @@ import ./editions { Fault }
 import ./origins { Digest, Origin, SourceId }
 import ./pieces { Piece, PieceId }
 import ./review { Review, is_faulty, is_published }
-import ./sources { Source }
+import ./sources { Source, is_known, is_mended, lists_its_pages }
 import ./traces { Traces }
 
 // `pages` has the affected pages' URLs, with the busiest first.
@@ -272,6 +272,12 @@ pub fn Ledger.due(self, state: Audit, catalog: Map<PieceId, Piece>) -> List<Noti
   first + second
 }
 
+pub spec fn tells_of_source(notices: [Notice], event: Event, id: SourceId) -> Bool {
+  any notice in notices {
+    notice.event == event and notice.subject is :source(source, _) and source.id == id
+  }
+}
+
 // The same, for a team that's told about sources.
 pub fn Ledger.due_by_source(
   self,
@@ -279,19 +285,44 @@ pub fn Ledger.due_by_source(
   catalog: Map<PieceId, Piece>,
   edit traces: Traces,
 ) -> List<Notice> {
-  traces.forget_unneeded(state, catalog)
-  known = sources.find(state, catalog, edit traces)
+  // The team hears once of each known source that isn't open, and of each open one that's mended.
+  claim every id: SourceId {
+    tells_of_source(result, :opened, id)
+        == (is_known(state, traces, id) and not @open_sources.has(id))
+      and tells_of_source(result, :gone, id)
+        == (@open_sources.get(id) is some(origin) and is_mended(state, traces, id, origin.element))
+  }
 
-  absent = @open_sources.filter((id, _) => not known.has(id))
-  gone = sources.mended(state, catalog, edit traces, absent).map(id => {
-    origin = absent[id]
+  claim result.all_distinct(notice => id_of(notice.subject))
+
+  claim every notice in result {
+    notice.subject is :source(source, _)
+      and (notice.event is :gone or lists_its_pages(state, traces, source))
+  }
+
+  claim every at, notice in result { notice.number == @last_number + at + 1 }
+
+  changes = sources.changes(state, catalog, edit traces, @open_sources)
+  gone = changes.gone.map(id => {
+    origin = @open_sources[id]
     Subject.source(Source { id, rule: origin.rule, name: origin.name }, origin.element)
   })
 
-  untold = Set.of(known.filter((id, _) => not @open_sources.has(id)).keys())
-  opened =
-    sources.describe(state, traces, untold).map(source => Subject.source(source, known[source.id]))
-  announce(:gone, gone, @last_number) + announce(:opened, opened, @last_number + gone.size)
+  opened = changes.opened.map(((source, element)) => Subject.source(source, element))
+  first = announce(:gone, gone, @last_number)
+  second = announce(:opened, opened, @last_number + gone.size)
+  prove every id: SourceId { tells_of_source(first, :gone, id) == changes.gone.has(id) }
+  prove every id: SourceId {
+    tells_of_source(second, :opened, id) == changes.opened.any(((source, _)) => source.id == id)
+  }
+
+  prove first.all_distinct(notice => id_of(notice.subject))
+  prove second.all_distinct(notice => id_of(notice.subject))
+  prove every a in first {
+    every b in second { id_of(a.subject) != id_of(b.subject) }
+  }
+
+  first + second
 }
 
 fn announce(event: Event, take subjects: List<Subject>, last_number: Int) -> List<Notice> {

@@ -5,8 +5,9 @@ import ./audit { Audit, Check }
 import ./editions { Fault }
 import ./origins { Digest, Origin, SourceId }
 import ./pieces { Piece, PieceId }
-import ./review
-import ./traces { Traces, is_traced, leads_to }
+import ./publication { Count }
+import ./review { LateArrival }
+import ./traces { Traces, is_traced, leads_to, may_hold }
 
 // `pages` has the affected pages' URLs, with the busiest first.
 pub data Source is Json {
@@ -30,6 +31,12 @@ pub spec fn has_fault(state: Audit, url: Str, piece: Str, fault: Fault) -> Bool 
     and (own.has(fault) or any checker in state.checkers {
       state.results.get(Check { checker, piece }) is some(found) and found.has(fault)
     })
+}
+
+spec fn all_are_traced(state: Audit, traces: Traces) -> Bool {
+  every url: Text, piece: PieceId, fault: Fault {
+    if has_fault(state, url, piece, fault) { is_traced(traces, piece, fault) }
+  }
 }
 
 pub spec fn shows_on(state: Audit, traces: Traces, id: Str, url: Str) -> Bool {
@@ -201,16 +208,9 @@ proof fn reports_stand_for_faults(state: Audit, reports: [Report], traces: Trace
 }
 
 // Returns the sources of all the known faults, each with its element.
-pub fn find(
-  state: Audit,
-  catalog: Map<PieceId, Piece>,
-  edit traces: Traces,
-) -> Map<SourceId, Digest> {
+fn find(state: Audit, catalog: Map<PieceId, Piece>, edit traces: Traces) -> Map<SourceId, Digest> {
   // Every known fault has a source.
-  claim every url: Text, piece: PieceId, fault: Fault {
-    if has_fault(state, url, piece, fault) { is_traced(traces, piece, fault) }
-  }
-
+  claim all_are_traced(state, traces)
   claim every id: SourceId { result.has(id) == is_known(state, traces, id) } by {
     reports_stand_for_faults(state, reports_in(state), traces, id)
   }
@@ -256,19 +256,132 @@ fn origin_of(traces: Traces, report: Report, fault: Fault) -> read Origin {
   traces.origin(report.piece, fault) else panic("every known fault has been traced")
 }
 
-// Of some sources that no page has, returns those that no result still to come could bring back.
-pub fn mended(
+// A published piece that still awaits a checker holds the element.
+pub spec fn is_awaited(state: Audit, traces: Traces, element: Digest) -> Bool {
+  any piece: PieceId {
+    awaits_checker(state, piece) and may_hold(traces, piece, element)
+  }
+}
+
+spec fn awaits_checker(state: Audit, piece: PieceId) -> Bool {
+  review.is_published(state, piece)
+    and any checker in state.checkers { not state.results.has(Check { checker, piece }) }
+}
+
+pub spec fn is_mended(state: Audit, traces: Traces, id: Str, element: Digest) -> Bool {
+  not is_known(state, traces, id) and not is_awaited(state, traces, element)
+}
+
+// `opened` has the most visited first, and `gone` is in order of id.
+pub data Changes { opened: List<(Source, Digest)>, gone: List<SourceId> }
+
+pub fn changes(
+  state: Audit,
+  catalog: Map<PieceId, Piece>,
+  edit traces: Traces,
+  open: Map<SourceId, Origin>,
+) -> Changes {
+  // Each known fault has a source, which is opened unless it's open.
+  claim all_are_traced(state, traces)
+  claim every id: SourceId {
+    result.opened.any(((source, _)) => source.id == id)
+      == (is_known(state, traces, id) and not open.has(id))
+  }
+
+  claim every opened in result.opened { lists_its_pages(state, traces, opened.0) }
+
+  // If one went any sooner, a result that was still on its way could reopen it.
+  claim every id: SourceId {
+    result.gone.has(id)
+      == (open.get(id) is some(origin) and is_mended(state, traces, id, origin.element))
+  }
+
+  claim result.opened.all_distinct(opened => opened.0.id) and result.gone.all_distinct(id => id)
+
+  traces.forget_unneeded(state, catalog)
+  known = find(state, catalog, edit traces)
+  gone = unawaited(state, catalog, edit traces, open.filter((id, _) => not known.has(id)))
+  untold = Set.of(known.filter((id, _) => not open.has(id)).keys())
+  opened = describe(state, traces, untold).map(source => (source, known[source.id]))
+  Changes { opened, gone }
+}
+
+fn unawaited(
   state: Audit,
   catalog: Map<PieceId, Piece>,
   edit traces: Traces,
   absent: Map<SourceId, Origin>,
 ) -> List<SourceId> {
+  claim every id: SourceId {
+    result.has(id)
+      == (absent.get(id) is some(origin) and not is_awaited(state, traces, origin.element))
+  }
+
+  claim result.all_distinct(id => id)
+  claim all_are_traced(state, traces) == all_are_traced(state, old traces)
+  claim every id: SourceId {
+    is_known(state, traces, id) == is_known(state, old traces, id)
+  }
+
+  // Most reviews end here, so the unchecked pieces aren't read.
   if absent.is_empty() { return [] }
 
   var awaiting = review.published_pieces(state)
   awaiting.retain(piece => not state.is_checked(piece))
   held = traces.held_by(catalog, awaiting, Set.of(absent.map((_, origin) => origin.element)))
+  prove every piece: PieceId { awaiting.has(piece) == awaits_checker(state, piece) }
+
+  prove every _, origin in absent {
+    held.has(origin.element) == is_awaited(state, traces, origin.element)
+  }
+
   absent.filter((_, origin) => not held.has(origin.element)).keys().sorted()
+}
+
+// Once a source has been called gone, no result and no copy of an old edition makes it known again,
+// or stops it from counting as mended, so the same holds for the next. Only the prover uses this.
+pub fn late_arrivals_reopen_no_source(
+  take state: Audit,
+  traces: Traces,
+  gone: Origin,
+  late: LateArrival,
+) -> ProofOnly<Bool> {
+  proved require is_mended(state, traces, gone.id, gone.element)
+
+  // A fault is only traced to an element that its piece holds. origins.tests tries that.
+  proved require every piece: PieceId, fault: Fault {
+    if leads_to(traces, piece, fault, gone.id) { may_hold(traces, piece, gone.element) }
+  }
+
+  claim result
+
+  match late {
+    :result(check, faults) => state.record(check, faults)
+    :edition(url, page) => if state.pages.get(url) is some(known)
+        and page.edition <= known.edition {
+      state.publish(url, page)
+    }
+  }
+
+  proof_only(is_mended(state, traces, gone.id, gone.element))
+}
+
+// A rejected file never opens a source, or has one called gone. Only the prover uses this.
+pub fn rejections_change_no_source(
+  take state: Audit,
+  traces: Traces,
+  url: Text,
+  edition: Count,
+  origin: Origin,
+) -> ProofOnly<Bool> {
+  claim result
+
+  spec before = state
+  state.reject(url, edition)
+  proof_only(
+    is_known(state, traces, origin.id) == is_known(before, traces, origin.id)
+      and is_awaited(state, traces, origin.element) == is_awaited(before, traces, origin.element)
+  )
 }
 
 // Where a source's faults are, and what's said of them.
@@ -287,7 +400,7 @@ pub spec fn lists_its_pages(state: Audit, traces: Traces, source: Source) -> Boo
 }
 
 // Describes some of the sources that `find` returned, with the most visited first.
-pub fn describe(state: Audit, traces: Traces, wanted: Set<SourceId>) -> List<Source> {
+fn describe(state: Audit, traces: Traces, wanted: Set<SourceId>) -> List<Source> {
   claim every id in wanted {
     if is_known(state, traces, id) {
       any source in result { source.id == id }

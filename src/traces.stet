@@ -41,6 +41,11 @@ pub fn Traces.trace(edit self, catalog: Map<PieceId, Piece>, piece: Str, faults:
   for at, origin in origins.trace(catalog[piece], faults) { traced[faults[at]] = origin }
 }
 
+// A piece that hasn't been read may hold anything.
+pub spec fn may_hold(traces: Traces, piece: Str, element: Digest) -> Bool {
+  if traces.elements.get(piece) is some(held) { held.has(element) } else { true }
+}
+
 // Returns those of the `wanted` elements that are in any of the pieces.
 pub fn Traces.held_by(
   edit self,
@@ -48,13 +53,30 @@ pub fn Traces.held_by(
   pieces: Set<PieceId>,
   wanted: Set<Digest>,
 ) -> Set<Digest> {
+  claim every element in wanted {
+    result.has(element) == any piece in pieces { may_hold(self, piece, element) }
+  }
+
+  claim every piece in pieces { @elements.has(piece) }
+  claim identical(@by_piece, old @by_piece)
+
   for piece in pieces {
     if not @elements.has(piece) { @elements[piece] = origins.elements_of(catalog[piece]) }
   }
 
   var held = Set<Digest>()
   for piece in pieces {
-    for element in @elements[piece] {
+    invariant every element in wanted {
+      held.has(element)
+        == any done in pieces { not _rest.has(done) and may_hold(self, done, element) }
+    }
+
+    spec before = held
+    for at, element in @elements[piece] {
+      invariant every one in wanted {
+        held.has(one) == (before.has(one) or @elements[piece][..at].has(one))
+      }
+
       if wanted.has(element) { held.add(element) }
     }
   }

@@ -9,14 +9,17 @@ import tasks
 import ./audit { Check }
 import ./checker { Outcome }
 import ./editions { Edition }
-import ./findings { is_fixed, tells }
+import ./findings { is_fixed, tells, tells_of_source }
 import ./inbox { Inbox }
 import ./journal { Journal }
+import ./origins { SourceId }
 import ./outbox
 import ./pieces { Piece, PieceId }
 import ./publication { Identity, Publication }
 import ./review { is_faulty }
 import ./schedule { Limits, Schedule }
+import ./sources { is_known, is_mended }
+import ./state { State }
 import ./traces { Traces }
 
 pub data Options {
@@ -258,6 +261,20 @@ fn Worker.tell_team(edit self) {
     outbox.deliver returned _
   }
 
+  // By source too, it gets what an earlier run didn't deliver, and then exactly what's due.
+  claim before outbox.deliver(_, notices) {
+    not (old @options).by_source
+      or any State.due_by_source returned due {
+        notices == (old @journal.state).ledger.unsent + due
+      }
+  }
+
+  claim if succeeds and (old @options).by_source {
+    any State.due_by_source returned due {
+      (old @journal.state).ledger.unsent.size + due.size == 0 or outbox.deliver returned _
+    }
+  }
+
   if @options.by_source {
     add_source_notices(edit @journal, edit @traces)
   } else {
@@ -305,5 +322,38 @@ fn add_due_notices(edit journal: Journal) {
 }
 
 fn add_source_notices(edit journal: Journal, edit traces: Traces) {
-  for notice in journal.state.due_by_source(edit traces) { journal.apply(:notice(notice)) }
+  claim any State.due_by_source returned due {
+    journal.state.ledger.unsent == (old journal.state).ledger.unsent + due
+  }
+
+  // Sources play no part in what's checked or in a verdict, and they leave the findings alone.
+  claim identical(journal.state.audit, old journal.state.audit)
+  claim every piece: PieceId {
+    journal.state.ledger.open.get(piece) == (old journal.state).ledger.open.get(piece)
+  }
+
+  // Afterward every known source is open, and no mended one is.
+  claim every id: SourceId {
+    journal.state.ledger.open_sources.has(id)
+      == (is_known(journal.state.audit, traces, id)
+        or ((old journal.state).ledger.open_sources.get(id) is some(origin)
+          and not is_mended(journal.state.audit, traces, id, origin.element)))
+  }
+
+  spec before = journal.state
+  notices = journal.state.due_by_source(edit traces)
+  for at, notice in notices {
+    invariant journal.state.ledger.unsent == before.ledger.unsent + notices[..at]
+    invariant every piece: PieceId {
+      journal.state.ledger.open.get(piece) == before.ledger.open.get(piece)
+    }
+
+    invariant every id: SourceId {
+      journal.state.ledger.open_sources.has(id)
+        == (tells_of_source(notices[..at], :opened, id)
+          or (before.ledger.open_sources.has(id) and not tells_of_source(notices[..at], :gone, id)))
+    }
+
+    journal.apply(:notice(notice))
+  }
 }
