@@ -3,6 +3,7 @@ import bytes { Bytes }
 import json { Json }
 import ./audit { Audit, Check }
 import ./editions { Fault }
+import ./known_faults { Report, are_all_reports, has_fault, reports_in }
 import ./origins { Digest, Origin, SourceId }
 import ./pieces { Piece, PieceId }
 import ./publication { Count }
@@ -22,16 +23,6 @@ pub data Source is Json {
 
 // Names are saved as short hashes, and `pieces` has the same one as `name`.
 pub Source is Bytes { pieces as "piece_ids" }
-
-// The whole-page checks found the fault in the piece on that page, or a checker found it in the
-// piece.
-pub spec fn has_fault(state: Audit, url: Str, piece: Str, fault: Fault) -> Bool {
-  state.pages.get(url) is some(page)
-    and page.pieces.get(piece) is some(own)
-    and (own.has(fault) or any checker in state.checkers {
-      state.results.get(Check { checker, piece }) is some(found) and found.has(fault)
-    })
-}
 
 spec fn all_are_traced(state: Audit, traces: Traces) -> Bool {
   every url: Text, piece: PieceId, fault: Fault {
@@ -73,120 +64,6 @@ pub fn list(state: Audit, catalog: Map<PieceId, Piece>, edit traces: Traces) -> 
 
   known = find(state, catalog, edit traces)
   describe(state, traces, Set.of(known.keys()))
-}
-
-// Faults that were found in a piece, and the pages that have them.
-data Report { piece: Str, faults: [Fault], pages: List<Str> }
-
-spec fn is_true(state: Audit, report: Report) -> Bool {
-  report.pages.size > 0 and every url in report.pages {
-    every fault in report.faults { has_fault(state, url, report.piece, fault) }
-  }
-}
-
-spec fn is_reported(reports: [Report], url: Str, piece: Str, fault: Fault) -> Bool {
-  any report in reports {
-    report.piece == piece and report.faults.has(fault) and report.pages.has(url)
-  }
-}
-
-spec fn are_all_reports(state: Audit, reports: [Report]) -> Bool {
-  (every report in reports { is_true(state, report) })
-    and every url: Text, piece: PieceId, fault: Fault {
-      if has_fault(state, url, piece, fault) { is_reported(reports, url, piece, fault) }
-    }
-}
-
-fn reports_in(state: Audit) -> List<Report> {
-  claim are_all_reports(state, result)
-
-  whole_page_reports(state) + checker_reports(state)
-}
-
-fn whole_page_reports(state: Audit) -> List<Report> {
-  claim every report in result { is_true(state, report) }
-  claim every url, page in state.pages {
-    every piece, faults in page.pieces {
-      every fault in faults { is_reported(result, url, piece, fault) }
-    }
-  }
-
-  var reports = List<Report>()
-  for url, page in state.pages {
-    for piece, faults in page.pieces {
-      if not faults.is_empty() { reports.push(Report { piece, faults, pages: [url] }) }
-    }
-  }
-
-  reports
-}
-
-spec fn has_report(
-  reports: [Report],
-  state: Audit,
-  checker: Text,
-  piece: Str,
-  pages: [Str],
-) -> Bool {
-  if state.results.get(Check { checker, piece }) is some(faults) and faults.size > 0 {
-    any report in reports {
-      report.piece == piece and report.faults == faults and report.pages == pages
-    }
-  }
-}
-
-fn checker_reports(state: Audit) -> List<Report> {
-  claim every report in result { is_true(state, report) }
-  claim every url, page in state.pages {
-    every piece, _ in page.pieces {
-      every checker in state.checkers {
-        if state.results.get(Check { checker, piece }) is some(faults) {
-          every fault in faults { is_reported(result, url, piece, fault) }
-        }
-      }
-    }
-  }
-
-  var reports = List<Report>()
-  by_piece = pages_by_piece(state)
-  for piece, pages in by_piece {
-    invariant every done, urls in by_piece {
-      _rest.has(done)
-        or every checker in state.checkers { has_report(reports, state, checker, done, urls) }
-    }
-
-    spec before = reports
-    for at, checker in state.checkers {
-      invariant every report in before { reports.has(report) }
-      invariant every done in state.checkers[..at] {
-        has_report(reports, state, done, piece, pages)
-      }
-
-      faults = state.results.get(Check { checker, piece }) else continue
-      if not faults.is_empty() { reports.push(Report { piece, faults, pages }) }
-    }
-  }
-
-  reports
-}
-
-fn pages_by_piece(state: Audit) -> Map<Str, List<Str>> {
-  claim every piece, urls in result {
-    urls.size > 0 and every url in urls {
-      state.pages.get(url) is some(page) and page.pieces.has(piece)
-    }
-  }
-
-  claim every url, page in state.pages {
-    every piece, _ in page.pieces { result.get(piece) is some(urls) and urls.has(url) }
-  }
-
-  var found = Map<Str, List<Str>>()
-  for url, page in state.pages {
-    for piece, _ in page.pieces { found.get_or_insert(piece, []).push(url) }
-  }
-
-  found
 }
 
 spec fn mentions(traces: Traces, report: Report, id: Str) -> Bool {
