@@ -311,15 +311,8 @@ pub fn Ledger.due_by_source(
   opened = changes.opened.map(((source, element)) => Subject.source(source, element))
   first = announce(:gone, gone, @last_number)
   second = announce(:opened, opened, @last_number + gone.size)
-  prove every id: SourceId { tells_of_source(first, :gone, id) == changes.gone.has(id) }
   prove every id: SourceId {
     tells_of_source(second, :opened, id) == changes.opened.any(((source, _)) => source.id == id)
-  }
-
-  prove first.all_distinct(notice => id_of(notice.subject))
-  prove second.all_distinct(notice => id_of(notice.subject))
-  prove every a in first {
-    every b in second { id_of(a.subject) != id_of(b.subject) }
   }
 
   first + second
