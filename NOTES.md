@@ -5,16 +5,18 @@ None.
 
 ## Rules that must always hold
 1. A result is reused only for a piece with the same content and inherited settings.
-2. A page never passes while one of its pieces is unchecked.
+2. A page never passes while one of its pieces is unchecked, whatever has been accepted.
 3. A late result, or a late copy of an old edition, never reopens a fixed finding.
 4. The team gets one finding for each faulty piece, with the pages that it affects, and one notice when it's gone. With `--by-source`, its notices are about sources in the same way.
 5. A checker isn't asked about a piece that it has answered or is working on, and the busiest pages go first. But a piece that crashes the checker, or keeps failing, never keeps another unchecked.
 6. A crash or a power cut loses no published page and no notice.
-7. A page never passes while a newer edition of it is known to have been rejected.
+7. A page never passes while a newer edition of it is known to have been rejected, whatever has been accepted.
 8. A rejected file never opens a finding or a source, or has one called gone.
 9. Every known fault belongs to exactly one source, which lists exactly the pages that have it.
 10. Once a source is called gone, only a newly published edition or a change of checkers can reopen it.
-11. Sharing a source never spares a piece its check, or changes a verdict.
+11. Sharing a source never spares a piece its check, or changes a verdict. Only listing that source for `status --accept` can change one.
+12. A fault that isn't accepted still fails each page that it fails without `--accept`.
+13. Accepting a fault changes nothing in FOLDER.
 
 ## Other rules
 - A piece inherits its ancestors' `lang`, `xml:lang`, `dir` and `contenteditable` (the nearest of each), and all their `class`, `style`, `bgcolor`, `hidden`, `aria-hidden`, `inert`, `disabled` and `aria-disabled`, and `data-` attributes whose names contain `theme` or `color`. So pages that each have a class of their own on `<body>` share nothing.
@@ -25,7 +27,8 @@ None.
 - An id inside a `template` isn't on the page, so it's neither reported nor makes another a repeat. The template's own id counts.
 - A reference to an id means its first use, which may be hidden.
 - A whole-page fault only affects the pages where it shows. A checker's fault affects every page with the piece.
-- A page fails as soon as one fault is known. Its status doesn't cover a file that's still in inbox/.
+- A page fails as soon as one fault is known that isn't accepted. Its status doesn't cover a file that's still in inbox/.
+- In a list for `--accept`, a line ends with LF or CR LF, and a byte-order mark at the start is skipped. The white space around a line may be any of Unicode's, but only a space or a tab sets off a reason. A reason or a comment needn't be UTF-8.
 - A file that repeats a name in an object is rejected, but still counts as JSON, so its page is `rejected`. If it gives two different URLs or editions, it changes no page.
 - A rejected file replaces an earlier one of its name in rejected/.
 - Of two readable files with the same URL and edition, the first counts. URLs are compared as they're written.
