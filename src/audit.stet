@@ -81,6 +81,17 @@ pub fn Audit.record(edit self, check: Check, take faults: List<Fault>) {
   if not @results.has(check) { @results[check] = faults }
 }
 
+// Returns a copy to judge pages by. A result that loses all its faults still counts as a check.
+pub fn Audit.without_faults(self, is_left_out: fn(Str, Fault) -> Bool) -> Audit {
+  var pages = copy @pages, results = copy @results
+  for _, edit page in pages {
+    for piece, edit faults in page.pieces { faults.retain(fault => not is_left_out(piece, fault)) }
+  }
+
+  for check, edit faults in results { faults.retain(fault => not is_left_out(check.piece, fault)) }
+  Audit { checkers: @checkers, pages, rejected: @rejected, results }
+}
+
 pub fn Audit.is_checked(self, piece: PieceId) -> Bool {
   @checkers.all(checker => @results.has(Check { checker, piece }))
 }

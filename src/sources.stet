@@ -93,13 +93,7 @@ fn find(state: Audit, catalog: Map<PieceId, Piece>, edit traces: Traces) -> Map<
   }
 
   reports = reports_in(state)
-  for at, report in reports {
-    invariant every done in reports[..at] {
-      every fault in done.faults { is_traced(traces, done.piece, fault) }
-    }
-
-    traces.trace(catalog, report.piece, report.faults)
-  }
+  traces.trace_all(catalog, reports)
 
   var found = Map<SourceId, Digest>()
   for at, report in reports {

@@ -1,8 +1,11 @@
-// Compares the sources and their notices with a model, which knows elements by name and reads no
-// markup.
+// Compares the sources, their notices and the effect of accepting them with a model, which knows
+// elements by name and reads no markup.
 import random
+import ./audit { Verdict }
+import ./false_alarms
 import ./samples { edition_of, page_with }
 import ./state { State }
+import ./printed
 
 table Part | html: Str | element: Str {
   crest    | "<img/>"  | "img"
@@ -89,6 +92,7 @@ data Named { element: Text, rule: Text }
 
 type Model {
   pages: Map<Text, Release> = Map(),
+  rejected: List<Release> = [],
   checkers: List<Checker> = [:axe, :wave],
   answered: Set<(Checker, Footer)> = Set(),
 }
@@ -100,6 +104,7 @@ fn Model.take_step(edit self, step: Step) -> Bool {
       @pages[release.url] = release
       return true
     }
+    :reject(release) => @rejected.push(release)
     :use_checkers(checkers) => return replace(edit @checkers, checkers) != checkers
     :answer(checker, footer) => _ = @answered.add((checker, footer))
     else => {}
@@ -245,6 +250,66 @@ test "the sources and their notices agree with a model, whatever happens" (seed:
     for source in gone {
       open.swap_remove(source.named())
       settled.add(source.named())
+    }
+  }
+}
+
+// Returns the page's verdict and its faulty pieces. Only a footer ever has a fault.
+fn Model.status(self, page: Release, accepted: Set<Named>) -> (Verdict, List<PieceId>) {
+  is_faulty = @faults_on(page)
+    .any(((element, fault)) => not accepted.has(Named { element, rule: fault.rule }))
+  faulty: List<PieceId> = if page.footer is some(footer) and is_faulty {
+    [footer.piece()]
+  } else {
+    []
+  }
+
+  if @rejected.any(bad => bad.url == page.url and bad.edition > page.edition) {
+    return (:rejected, faulty)
+  }
+
+  footer = page.footer else return (:withdrawn, faulty)
+  if is_faulty { return (:failed, faulty) }
+  is_checked = @checkers.all(checker => @answered.has((checker, footer)))
+  (if is_checked { :passed } else { :pending }, faulty)
+}
+
+// The model only has answers for footers, so the other pieces are found clean at once.
+fn Portal.pass_other_pieces(edit self) {
+  for piece in @state.catalog.values() {
+    if printed.root_of(piece).tag == `"footer"` { continue }
+    for checker in Checker.all {
+      @state.apply(:result(Check { checker: checker.name, piece: piece.id }, []))
+    }
+  }
+}
+
+test "verdicts agree with the model, whichever sources are accepted" (seed: Int) {
+  var rng = random.new(seed)
+  footers = List.filled_by(3, _ => draw_footer(edit rng))
+  var model = Model {}, portal = Portal { state: State.new() }
+  portal.take_step(:use_checkers(model.checkers))
+
+  // This keeps the sources that have gone, since a list may still have them.
+  var seen = Map<Named, SourceId>()
+  for number in 0..40 {
+    step = draw_step(edit rng, number, footers)
+    portal.take_step(step)
+    portal.pass_other_pieces()
+    _ = model.take_step(step)
+    for source in portal.sources() { seen[source.named()] = source.id }
+
+    accepted = seen.filter((_, _) => rng.chance(0.7))
+    var traces = Traces.new()
+    state = portal.state
+    judged =
+      false_alarms.leave_out(state.audit, state.catalog, edit traces, Set.of(accepted.values()))
+    for url, release in model.pages {
+      (verdict, faulty) = model.status(release, Set.of(accepted.keys()))
+      page = judged.pages[url]
+      expect judged.standing(url)?.verdict == verdict
+      expect page.pieces.keys().filter(piece => judged.is_affected(page, piece)) == faulty
+      expect page.pieces.keys() == state.audit.pages[url].pieces.keys()
     }
   }
 }

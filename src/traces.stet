@@ -3,6 +3,7 @@
 // so nothing here goes out of date.
 import ./audit { Audit }
 import ./editions { Fault }
+import ./known_faults { Report }
 import ./origins { Digest, Origin }
 import ./pieces { Piece, PieceId }
 
@@ -30,7 +31,21 @@ pub spec fn leads_to(traces: Traces, piece: Str, fault: Fault, id: Str) -> Bool 
     and origin.id == id
 }
 
-pub fn Traces.trace(edit self, catalog: Map<PieceId, Piece>, piece: Str, faults: [Fault]) {
+pub fn Traces.trace_all(edit self, catalog: Map<PieceId, Piece>, reports: [Report]) {
+  claim every report in reports {
+    every fault in report.faults { is_traced(self, report.piece, fault) }
+  }
+
+  for at, report in reports {
+    invariant every done in reports[..at] {
+      every fault in done.faults { is_traced(self, done.piece, fault) }
+    }
+
+    @trace(catalog, report.piece, report.faults)
+  }
+}
+
+fn Traces.trace(edit self, catalog: Map<PieceId, Piece>, piece: Str, faults: [Fault]) {
   claim every fault in faults { is_traced(self, piece, fault) }
   claim every other: PieceId, fault: Fault {
     if is_traced(old self, other, fault) { is_traced(self, other, fault) }
