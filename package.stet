@@ -2,6 +2,7 @@ stet 55 sha384:26ddffcae810c9e652173bd82c143449b901fbec22662ef3d37be99e9c436ea6b
 
 limits src/main.stet
   may edit $1
+  may read $--accept
   // `$--checker` would only allow the last of several. A page can't choose a program even so, since
   // that takes an opt-out.
   may run anything

@@ -13,11 +13,11 @@ import ./worker { Sizes }
 data Arguments { command: Command }
 
 type Command =
-  | run(folder: cli.File, Run)  // audit the pages that arrive in FOLDER/inbox
-  | status(folder: cli.File)    // print each page's verdict
-  | findings(folder: cli.File)  // print each faulty piece, with the pages that it affects
-  | sources(folder: cli.File)   // print each element to mend, with the pages that it affects
-  | split(file: cli.File)       // print one page's pieces, as a checker would get them
+  | run(folder: cli.File, Run)        // audit the pages that arrive in FOLDER/inbox
+  | status(folder: cli.File, Status)  // print each page's verdict
+  | findings(folder: cli.File)        // print each faulty piece, with the pages that it affects
+  | sources(folder: cli.File)         // print each element to mend, with the pages that it affects
+  | split(file: cli.File)             // print one page's pieces, as a checker would get them
 
 data Run {
   checkers: Checkers,     // a program that checks pieces
@@ -28,6 +28,10 @@ data Run {
   by_source: Bool,        // send notices about sources instead of findings
 }
 
+data Status {
+  accept: cli.File?,  // a list of sources' ids, whose faults then fail no page
+}
+
 type Checkers = List<cli.Setting> where it.size > 0
 type Timeout = Duration where it > 0s
 
@@ -36,6 +40,8 @@ Arguments is cli.Cli { command as "COMMAND" }
 Run is cli.Cli {
   checkers as "--checker PROGRAM", timeout as "--timeout DURATION"
 }
+
+Status is cli.Cli { accept as "--accept FILE" }
 
 const tries_before_exit = 3
 const time_to_stop = 30s
@@ -91,7 +97,7 @@ fn print_pieces(file: Path) {
 fn perform(command: Command, sizes: Sizes) -> u8 {
   match command {
     :run(folder, run) => return run_until_signal(folder.path(), run, sizes)
-    :status(folder) => reports.print_status(folder.path())
+    :status(folder, status) => reports.print_status(folder.path(), status.accept?.path())
     :findings(folder) => reports.print_findings(folder.path())
     :sources(folder) => reports.print_sources(folder.path())
     :split(file) => print_pieces(file.path())

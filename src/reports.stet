@@ -1,6 +1,8 @@
 // The commands that show what a worker has found so far. Each prints lines of JSON.
 import json { Json }
+import ./accept_list
 import ./audit { Audit, Verdict }
+import ./false_alarms
 import ./findings
 import ./journal
 import ./pieces { PieceId }
@@ -29,10 +31,17 @@ fn status_of(state: Audit, url: Str) -> PageStatus {
   status
 }
 
-pub fn print_status(folder: Path) {
+fn print_pages(state: Audit) {
+  urls = Set.of(state.pages.keys() + state.rejected.keys())
+  for url in urls.keys().sorted() { Console.print(json.encode(status_of(state, url))) }
+}
+
+pub fn print_status(folder: Path, accept_file: Path?) {
+  file = accept_file else return print_pages(journal.read(folder).audit)
+  accepted = accept_list.read(file)
   state = journal.read(folder)
-  urls = Set.of(state.audit.pages.keys() + state.audit.rejected.keys())
-  for url in urls.keys().sorted() { Console.print(json.encode(status_of(state.audit, url))) }
+  var traces = Traces.new()
+  print_pages(false_alarms.leave_out(state.audit, state.catalog, edit traces, accepted))
 }
 
 pub fn print_findings(folder: Path) {
