@@ -16,4 +16,9 @@ with open("site/inbox/page.json", "w") as page:
 command = [PROGRAM, "run", "site", "--checker", "false", "--once", "--by-source"]
 ran = subprocess.run(command, stdout=subprocess.PIPE, text=True)
 assert (ran.returncode, ran.stdout) == (1, "1 opened: input: missing-label on 1 page\n"), ran
-assert json.loads(subprocess.check_output([PROGRAM, "sources", "site"]))["pages"] == ["/"]
+source = json.loads(subprocess.check_output([PROGRAM, "sources", "site"]))
+assert source["pages"] == ["/"]
+
+Path("accepted").write_text(source["id"])
+status = json.loads(subprocess.check_output([PROGRAM, "status", "site", "--accept", "accepted"]))
+assert (status["verdict"], status["faulty"]) == ("pending", []), status

@@ -9,10 +9,10 @@ publish() {
   mv staging/*.json site/inbox/
 }
 
-# Waits until both pages have this verdict, and this notice has come.
+# Waits until both pages have this verdict, and this notice has come. Options for status may follow.
 wait_for() {
   for _ in $(seq 300); do
-    if [ -f "site/notices/$2" ] && [ "$("$PROGRAM" status site | grep -c "$1")" = 2 ]; then return; fi
+    if [ -f "site/notices/$2" ] && [ "$("$PROGRAM" status site $3 | grep -c "$1")" = 2 ]; then return; fi
     sleep 0.1
   done
   echo "the pages never became $1"
@@ -27,6 +27,10 @@ worker=$!
 trap 'kill $worker 2> /dev/null || true' EXIT
 wait_for failed 00000001.json
 "$PROGRAM" findings site | grep -qF '"pages":["/tax","/permits"]'
+
+"$PROGRAM" sources site | grep crest.png | cut -d '"' -f 4 > accepted.txt
+wait_for passed 00000001.json "--accept accepted.txt"
+wait_for failed 00000001.json
 
 publish fixed
 wait_for passed 00000002.json

@@ -63,12 +63,28 @@ def republish(edition, year, crest, stylesheet):
     return told
 
 
+def accepting(site, *rules):
+    """Returns each page's verdict and how many faulty pieces it has, with these rules accepted.
+
+    The list also has 100,000 ids of no known source."""
+    known = map(json.loads, tool("sources", site)[0])
+    ids = [source["id"] for source in known if source["rule"] in rules]
+    Path("accepted").write_text("\n".join(ids + [f"{n:064x} mended" for n in range(100_000)]))
+    lines, seconds = tool("status", site, "--accept", "accepted")
+    print(f"status --accept: {seconds:.1f} s")
+    return [(status["verdict"], len(status["faulty"])) for status in map(json.loads, lines)]
+
+
 faults = ["h3 (Help): heading-order", "img crest.png: image-alt", "input[name=q]: missing-label"]
 told = republish(1, 2026, {"src": "crest.png"}, "v1")
 assert told == [f"opened: {fault} on {PAGES:,} pages" for fault in faults], told
 assert sorted(len(json.loads(line)["pieces"]) for line in tool("sources", "site")[0]) == [
     300, PAGES, PAGES
 ]
+
+# One line covers a source in all of its pieces.
+assert accepting("plain", "image-alt", "missing-label") == [("failed", 1)] * PAGES
+assert accepting("plain", "image-alt", "missing-label", "heading-order") == [("passed", 0)] * PAGES
 
 # Neither a new year nor a new stylesheet mends anything.
 assert (told := republish(2, 2027, {"src": "crest.png"}, "v2")) == [], told
@@ -93,3 +109,4 @@ assert (told := audit("odd", "--by-source", checker="./fussy")[0]) == [
     "opened: input: missing-label on 1 page",
     "opened: span: focus on 1 page",
 ], told
+assert accepting("odd", "focus", "missing-label") == [("passed", 0), ("failed", 1)]
