@@ -83,6 +83,22 @@ pub fn Audit.record(edit self, check: Check, take faults: List<Fault>) {
 
 // Returns a copy to judge pages by. A result that loses all its faults still counts as a check.
 pub fn Audit.without_faults(self, is_left_out: fn(Str, Fault) -> Bool) -> Audit {
+  claim result.checkers == @checkers and identical(result.rejected, @rejected)
+  claim every url: Text { result.pages.has(url) == @pages.has(url) }
+  claim every url, page in @pages {
+    result.pages.get(url) is some(now)
+      and now.edition == page.edition
+      and now.pieces.keys() == page.pieces.keys()
+      and every piece, faults in page.pieces {
+        now.pieces.get(piece) == faults.filter(fault => not is_left_out(piece, fault))
+      }
+  }
+
+  claim every check: Check { result.results.has(check) == @results.has(check) }
+  claim every check, faults in @results {
+    result.results.get(check) == faults.filter(fault => not is_left_out(check.piece, fault))
+  }
+
   var pages = copy @pages, results = copy @results
   for _, edit page in pages {
     for piece, edit faults in page.pieces { faults.retain(fault => not is_left_out(piece, fault)) }

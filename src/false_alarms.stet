@@ -1,9 +1,40 @@
 // Leaves out the faults whose sources the team has accepted.
-import ./audit { Audit }
-import ./known_faults { reports_in }
+import ./audit { Audit, Check }
+import ./editions { Fault }
+import ./known_faults { has_fault, reports_in }
 import ./origins { SourceId }
 import ./pieces { Piece, PieceId }
-import ./traces { Traces }
+import ./traces { Traces, is_traced, leads_to }
+
+spec fn is_accepted(traces: Traces, accepted: Set<SourceId>, piece: Str, fault: Fault) -> Bool {
+  any id in accepted { leads_to(traces, piece, fault, id) }
+}
+
+// `after` has the same editions, pieces and checks as `before`, and the faults that aren't
+// accepted.
+spec fn lacks_just_accepted(
+  before: Audit,
+  after: Audit,
+  traces: Traces,
+  accepted: Set<SourceId>,
+) -> Bool {
+  differ_only_in_faults(before, after) and every url: Text, piece: PieceId, fault: Fault {
+    has_fault(after, url, piece, fault)
+      == (has_fault(before, url, piece, fault) and not is_accepted(traces, accepted, piece, fault))
+  }
+}
+
+spec fn differ_only_in_faults(before: Audit, after: Audit) -> Bool {
+  after.checkers == before.checkers
+    and identical(after.rejected, before.rejected)
+    and (every check: Check { after.results.has(check) == before.results.has(check) })
+    and (every url: Text { after.pages.has(url) == before.pages.has(url) })
+    and every url, page in before.pages {
+      after.pages.get(url) is some(now)
+        and now.edition == page.edition
+        and now.pieces.keys() == page.pieces.keys()
+    }
+}
 
 // Returns the audit as it would be if the accepted faults had never been found.
 pub fn leave_out(
@@ -12,10 +43,84 @@ pub fn leave_out(
   edit traces: Traces,
   accepted: Set<SourceId>,
 ) -> Audit {
-  traces.trace_all(catalog, reports_in(state))
+  // Every known fault has a source, and is left out exactly when that's listed.
+  claim every url: Text, piece: PieceId, fault: Fault {
+    if has_fault(state, url, piece, fault) { is_traced(traces, piece, fault) }
+  }
 
-  // A result for a piece that's on no page, or from a checker that isn't in use, isn't traced.
-  state.without_faults(
-    (piece, fault) => traces.origin(piece, fault) is some(origin) and accepted.has(origin.id)
-  )
+  claim lacks_just_accepted(state, result, traces, accepted)
+
+  traces.trace_all(catalog, reports_in(state))
+  state.without_faults((piece, fault) => is_listed(traces, accepted, piece, fault))
+}
+
+// A result for a piece that's on no page, or from a checker that isn't in use, hasn't been traced.
+fn is_listed(traces: Traces, accepted: Set<SourceId>, piece: Str, fault: Fault) -> Bool {
+  claim result == is_accepted(traces, accepted, piece, fault)
+
+  traces.origin(piece, fault) is some(origin) and accepted.has(origin.id)
+}
+
+proof fn affected_means_a_fault(state: Audit, url: Text, piece: PieceId) {
+  require state.pages.has(url)
+
+  claim state.is_affected(state.pages[url], piece)
+    == any fault: Fault { has_fault(state, url, piece, fault) }
+
+  prove if state.pages[url].pieces.get(piece) is some(own) and own.size > 0 {
+    has_fault(state, url, piece, own[0])
+  }
+
+  prove every checker in state.checkers {
+    if state.pages[url].pieces.has(piece)
+        and state.results.get(Check { checker, piece }) is some(found)
+        and found.size > 0 {
+      has_fault(state, url, piece, found[0])
+    }
+  }
+}
+
+// What `leave_out` means for a page's status.
+pub proof fn only_false_alarms_are_excused(
+  before: Audit,
+  after: Audit,
+  traces: Traces,
+  accepted: Set<SourceId>,
+  url: Text,
+) {
+  require lacks_just_accepted(before, after, traces, accepted), before.pages.has(url)
+
+  // A piece is faulty on the page exactly when it has a fault there that isn't accepted.
+  claim every piece: PieceId {
+    after.is_affected(after.pages[url], piece) == any fault: Fault {
+      has_fault(before, url, piece, fault) and not is_accepted(traces, accepted, piece, fault)
+    }
+  } by {
+    affected_means_a_fault(after, url, piece)
+  }
+
+  // Such a fault still fails the page if it did before.
+  claim every piece: PieceId, fault: Fault {
+    if has_fault(before, url, piece, fault) and not is_accepted(traces, accepted, piece, fault) {
+      after.standing(url) == before.standing(url)
+    }
+  }
+
+  // Only a failure can change, so a rejected page stays rejected.
+  claim if before.standing(url)?.verdict != :failed { after.standing(url) == before.standing(url) }
+
+  // A page that failed passes exactly when all its pieces are checked and all its faults accepted.
+  claim if before.standing(url)?.verdict == :failed {
+    (after.standing(url)?.verdict == :passed) == every piece, _ in before.pages[url].pieces {
+      before.is_checked(piece) and every fault: Fault {
+        if has_fault(before, url, piece, fault) { is_accepted(traces, accepted, piece, fault) }
+      }
+    }
+  }
+
+  prove every piece: PieceId {
+    if after.is_affected(after.pages[url], piece) { before.is_affected(before.pages[url], piece) }
+  } by {
+    affected_means_a_fault(after, url, piece)
+  }
 }

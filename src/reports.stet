@@ -37,6 +37,10 @@ fn print_pages(state: Audit) {
 }
 
 pub fn print_status(folder: Path, accept_file: Path?) {
+  // Accepting a fault changes nothing in the folder, or anywhere else.
+  claim never uses files except [files.read]
+  claim never uses programs
+
   file = accept_file else return print_pages(journal.read(folder).audit)
   accepted = accept_list.read(file)
   state = journal.read(folder)
