@@ -67,10 +67,6 @@ proof fn affected_means_a_fault(state: Audit, url: Text, piece: PieceId) {
   claim state.is_affected(state.pages[url], piece)
     == any fault: Fault { has_fault(state, url, piece, fault) }
 
-  prove if state.pages[url].pieces.get(piece) is some(own) and own.size > 0 {
-    has_fault(state, url, piece, own[0])
-  }
-
   prove every checker in state.checkers {
     if state.pages[url].pieces.has(piece)
         and state.results.get(Check { checker, piece }) is some(found)

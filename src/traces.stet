@@ -36,13 +36,7 @@ pub fn Traces.trace_all(edit self, catalog: Map<PieceId, Piece>, reports: [Repor
     every fault in report.faults { is_traced(self, report.piece, fault) }
   }
 
-  for at, report in reports {
-    invariant every done in reports[..at] {
-      every fault in done.faults { is_traced(self, done.piece, fault) }
-    }
-
-    @trace(catalog, report.piece, report.faults)
-  }
+  for report in reports { @trace(catalog, report.piece, report.faults) }
 }
 
 fn Traces.trace(edit self, catalog: Map<PieceId, Piece>, piece: Str, faults: [Fault]) {
