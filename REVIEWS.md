@@ -41,3 +41,42 @@ I saw each of these. The first eight follow from what README.md or NOTES.md says
 - **Only `input`, `select` and `textarea` count as fields,** so an unlabeled `<div role="textbox" contenteditable>` passes.
 - **An answer with half an emoji in a message** (`"\ud83d"`, as JavaScript leaves when it shortens text) is refused each time. The fault is never recorded, and the page stays `pending`. A page may have such text.
 - **Of two `--accept` options, only the last counts,** with no warning.
+
+## 2027-01-09, a second review, at 3dc690a
+The code is the same as above, so those findings stand, and aren't repeated. I read all of src/ but the tests and src/proofs/, and tried the built program where that review hadn't:
+- What a piece inherits from several ancestors, 45 more cases of labels, headings and ids, and extreme values for the options.
+- A reader that removes notices as they're written, a stop during delivery, an outage followed by a backlog, a crashing piece in a large batch, and steady publishing to a large portal.
+- These showed no bug: hard and symbolic links in inbox/, a linked FOLDER, `nohup`, state from the build at 2c3f566, 500 pages of 9 MB at once (13.5 GB of memory), and 10,000 rejected files. On 3,000 random pages of awkward text, all 21,223 ids of a checker's sources matched my own, and accepting every source passed every page.
+
+### Bugs, worst first
+The markup is short for a page's JSON.
+
+1. **A piece on black reuses the result of the same piece on white.**
+   - Input: let ROW be `<tr><td><nav><a href="/" style="color:#000">Home</a></nav></td></tr>`. Publish /a as `<body bgcolor="#000"><table style="background:#fff">ROW</table></body>`, and run. Then publish /b as `<body style="background:#fff"><table bgcolor="#000">ROW</table></body>`, and run again.
+   - Right: the `nav` is two pieces, each checked. It inherits a white background on /a, and a black one on /b, where its link can't be seen. Rule 1 forbids the reuse. README.md names both attributes as inherited, "outermost first", so a user has no cause to put this in `settings`.
+   - Seen: `split` prints the same id and `inherited` for both, so no checker could tell them apart. Mine was asked about the `nav` once, and both pages `passed`. The same goes for `class` around `data-theme` or `style`, against the reverse.
+2. **An ordinary stop can send hundreds of notices twice.**
+   - Input: 2,000 pages, each with an unlabeled `<input name="N">` of its own. Run, mend them all, and run without `--once`. Send SIGTERM when 300 `gone` notices are in notices/. Pass on and remove those that are there, as README.md allows, and run again.
+   - Right: only the notices that hadn't been delivered. Rule 4 promises one notice, and nothing crashed. No page tells a reader to expect a number again.
+   - Seen: all 2,000, including the 400 that I'd removed, under the same numbers. With 20,000 `opened` notices, 4,600 came twice.
+3. **A very large `--batch` panics.**
+   - Input: one page, and `--batch 9223372036854775807`, meant as "no limit". Also 1000000000000000000.
+   - Right: the page is checked, as with that number for `--jobs`, or the option is refused. The help only says "at least 1".
+   - Seen: exit code 101, and `stopped: Where at src/schedule.stet:331 (not a valid Size)`.
+
+### For the owner to decide
+I saw each of these. The first seven follow from what README.md or NOTES.md says, but could hurt.
+- **A page passes with unlabeled fields that a visitor will meet,** as in a closed accordion with `hidden="until-found"`. Under `<body aria-hidden="true">`, no heading or label is checked at all.
+- **A script that waits for inbox/ to empty can read an old pass.** With inbox/ empty, `status` still showed edition 1 `passed`, while the faulty edition 2 was in taken/. The script has to compare `edition`.
+- **One mistyped edition freezes a page.** After a clean edition 20270109, a faulty edition 2 was ignored with only a line in the log. `--once` exited with 0, and the page stayed `passed`.
+- **After an 8 s outage, the busiest page goes last.** With 1,000,000 visits, it waited 92 s behind 1,200 later pages with one visit each, though the checker was well again.
+- **One crashing piece undoes batching for many others.** With a checker that takes 1 s to start, 1,000 pieces and `--batch 1000`, one such piece made a 1 s run take 74 s.
+- **Leaving out `--by-source` once** opens a finding for each faulty piece, and later runs with it never call those gone.
+- **Checkers get names in lower case:** `baseUrl` in `settings` as `baseurl`, and SVG's `viewBox` as `viewbox`. Also, `"settings": {"dark": true}` is refused, though README.md doesn't say that values must be strings.
+- **More pieces that differ share a result.** A `nav` in a `template` or a closed `dialog` is the same piece as one that shows. So is a figure with `src="chart.png"` on /a/ and on /b/, which names two different images.
+- **Text that isn't shown can pass a page.** A label counts if it holds only a zero-width space, a `noscript`, or an icon's `<desc>` or `<metadata>`. An `h2` in a `noscript`, or under `inert`, hides a skip from `h1` to `h3`.
+- **Some sound markup fails:** a label whose only icon is named by `aria-labelledby` or a `title` attribute, and a lazy image whose `noscript` copy repeats its id.
+- **Steady publishing starves the checkers of a large portal.** I published 10 small pages a second for 30 s, with a checker that takes 0.1 s. In a new folder, one was left `pending`. With 50,000 pages already checked, 198 were.
+- **inbox/tax/index.json and inbox/T.JSON are skipped without a word,** and `--once` exits with 0.
+- **The journal's mode is 0600,** unlike the notices', so a release job under another account couldn't read it for `status`. I saw the mode, but didn't try another account.
+- **`--jobs 300` ends the worker** with "too many files are open", under the usual limit of 1,024.
