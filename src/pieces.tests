@@ -243,6 +243,51 @@ test "a footer on a dark page isn't the piece that it is on a light one" {
   expect Set.of(ids).size == 3
 }
 
+fn menu_inside(body: Str, grid: Str) -> List<Piece> {
+  menu = "<nav><a href=/ style=color:#000>Home</a></nav>"
+  pieces_of("<body {body}><table {grid}><tr><td>{menu}</td></tr></table></body>")
+}
+
+test "a menu on black isn't the piece that it is on white, and a checker can tell them apart" {
+  on_white = menu_inside("bgcolor=#000", "style=background:#fff")
+  on_black = menu_inside("style=background:#fff", "bgcolor=#000")
+  expect on_white[0].id != on_black[0].id
+  expect on_white[0].content.contains(`]},"nesting":[["bgcolor"],["style"]],"root":`)
+  expect on_black[0].content.contains(`]},"nesting":[["style"],["bgcolor"]],"root":`)
+
+  expect (on_white + on_black).map(piece => piece.id) == [
+    "5f8b39ac2725e0149d7183fb38d43889c50d97e09510a3d72d802857e97d307f",
+    "f8882d38c8bde62ac39c0214f2e36f5da67a404b34b23628e0a0ff4755dd17fa",
+    "33d5220340c084a1d64104cee3e732aceb01177f169751625b95fe6bc06d8775",
+    "5ecc2d1ea827c232408db8774c5269c0c12b6a7830e3fb662120bd534259c265",
+    "2cad5336447aeb1040a07d77043d536aee3e495b1c1407734e42ade0e46ffe76",
+    "aa41b34a3ba7db2cd63896300a432c5afc60a7dcfc1e192040866eabe6fc9e8e",
+  ]
+}
+
+test "a piece only has `nesting` if it inherits two names from two ancestors" {
+  nested = pieces_of(
+    "<body class=site><main lang=cy><div class=wide><section data-theme=dark class=card>"
+      + "<nav>Menu</nav></section></div></main></body>"
+  )
+
+  expect nested[0].content.contains(`"nesting":[["class"],["class"],["class","data-theme"]]`)
+  expect nested.map(piece => piece.id) == [
+    "e764742c762f334629c809b5abddc317662b266d482a195e6db6d77d4c809561",
+    "5d51b4a5173f1951be6612c0a383ffbb2e1dc0110f43627708122720ccdd628f",
+    "7b8f1a9b5b33daf51161e381e025c9f259accd1a04097f8cf5151ef7187d6f19",
+    "f0548cd5d69935e22b750fd8314b2c8fd9d75940b9dbabf3695445ed1153eecd",
+    "bb80aac539106e8116dbd45a46efe8e7a4bd29f4ed45e9dc78f5b64cf454c2f5",
+  ]
+
+  flat = "<body data-theme=dark class=site lang=en><main dir=rtl><nav>Menu</nav></main></body>"
+  expect pieces_of(flat).map(piece => piece.id) == [
+    "758bf703c22645f270f9441e697b3d36b4be1f9b295ae16a6091b089b27a2b21",
+    "a7d6e0d0f2f491f3b68691920b80f151468727289466b74f9b66bf6982d1d177",
+    "b5f3113dd0565648066d002b9b9eecec2d0e04441a178db192349183c6e9b7a8",
+  ]
+}
+
 test "each ancestor's theme and color is inherited, but not its id or its other data" {
   html = "<body bgcolor=black data-bs-theme=light data-track=7 id=home>"
     + "<div data-bs-theme=dark data-color-mode=auto><footer>Contact</footer></div></body>"
