@@ -69,13 +69,18 @@ test "a setting of the page's makes another piece" {
   expect split(tree_of("<nav/>"), Map.of_pairs([("css", "v2")])).pieces[0].id != first_id("<nav/>")
 }
 
-table Wrapper | attrs: Str    | lang: Str? | style: Str? {
-  plain       | ""            | none       | none
-  with_id     | "id=x"        | none       | none
-  english     | "lang=en"     | "en"       | none
-  welsh       | "lang=cy"     | "cy"       | none
-  red         | "style=red"   | none       | "red"
-  small       | "style=small" | none       | "small"
+// `look` stands for the attributes of its own that no inner element replaces.
+table Wrapper  | attrs: Str                | lang: Str? | look: Str? {
+  plain        | ""                        | none       | none
+  with_id      | "id=x"                    | none       | none
+  english      | "lang=en"                 | "en"       | none
+  welsh        | "lang=cy"                 | "cy"       | none
+  red          | "style=red"               | none       | "red"
+  small        | "style=small"             | none       | "small"
+  black        | "bgcolor=black"           | none       | "black"
+  red_on_black | "style=red bgcolor=black" | none       | "red on black"
+  dark         | "data-theme=dark"         | none       | "dark"
+  dark_welsh   | "data-theme=dark lang=cy" | "cy"       | "dark"
 }
 
 table Content | html: Str {
@@ -96,7 +101,7 @@ fn Place.id(self) -> PieceId {
 
 fn Place.meaning(self) -> Text {
   language = @wrappers.filter_map(wrapper => wrapper.lang).last() else "unknown"
-  "{@content.html} {language} {@wrappers.filter_map(wrapper => wrapper.style)}"
+  "{@content.html} {language} {@wrappers.filter_map(wrapper => wrapper.look)}"
 }
 
 test "two branches are one piece exactly when their content and inherited settings are the same" {
@@ -155,9 +160,20 @@ const layouts = Palette {
   texts: ["", " ", "Tax", "Pay your tax by the end of May", "Dŵr\n\t", `"],"hole":true}`],
 }
 
+// What a piece is told of its ancestors.
+data Ancestry { inherited: Map<Text, List<Text>>, nesting: List<List<Text>>? }
+
+fn Ancestry.read(piece: json.Node) -> Ancestry {
+  nesting = piece.at("nesting")
+  Ancestry {
+    inherited: piece.at("inherited").decode<Map<Text, List<Text>>>(),
+    nesting: if nesting.has_value() { nesting.decode<List<List<Text>>>() } else { none },
+  }
+}
+
 // A piece as a checker reads it, with its holes filled. `settings` has, for it and then for each
 // piece inside it, the piece's path from here and what it said that it inherits.
-data Rebuilt { root: Node, settings: List<(List<Size>, Map<Text, List<Text>>)> }
+data Rebuilt { root: Node, settings: List<(List<Size>, Ancestry)> }
 
 // A piece comes after those that were cut out of it, so its holes take the latest that are left.
 fn rebuild(questions: [Text]) -> Rebuilt {
@@ -165,8 +181,8 @@ fn rebuild(questions: [Text]) -> Rebuilt {
   for question in questions {
     document = json.parse(question)
     piece = document.at("piece")
-    var settings = List<(List<Size>, Map<Text, List<Text>>)>()
-    settings.push(([], piece.at("inherited").decode<Map<Text, List<Text>>>()))
+    var settings = List<(List<Size>, Ancestry)>()
+    settings.push(([], Ancestry.read(piece)))
     root = fill_holes(piece.at("root"), [], edit done, edit settings)
     done.push(Rebuilt { root, settings })
   }
@@ -179,7 +195,7 @@ fn fill_holes(
   element: json.Node,
   path: [Size],
   edit done: List<Rebuilt>,
-  edit settings: List<(List<Size>, Map<Text, List<Text>>)>,
+  edit settings: List<(List<Size>, Ancestry)>,
 ) -> Node {
   tag = element.at("tag").text()
   if element.at("hole").has_value() {
@@ -200,8 +216,8 @@ fn fill_holes(
   node
 }
 
-// Follows NOTES.md, and not the table in inherited.stet.
-fn model_inherited(page: Node, path: [Size]) -> Map<Text, List<Text>> {
+// Follows NOTES.md and README.md, and not the table in inherited.stet.
+fn model_ancestry(page: Node, path: [Size]) -> Ancestry {
   var ancestors: List<Node> = [page]
   for at in path {
     :node(inner) = ancestors[ancestors.size - 1].children[at] else panic("it's an element's path")
@@ -224,14 +240,21 @@ fn model_inherited(page: Node, path: [Size]) -> Map<Text, List<Text>> {
     found[name] = if nearest.words().has(name) { copy values.last_items(1) } else { values }
   }
 
-  found
+  kept = found.keys().filter(name => not nearest.words().has(name)).sorted()
+  levels = ancestors
+    .map(ancestor => kept.filter(name => ancestor.attrs.has(name)))
+    .filter(level => not level.is_empty())
+  Ancestry {
+    inherited: found,
+    nesting: if kept.size >= 2 and levels.size >= 2 { levels } else { none },
+  }
 }
 
 test "a drawn page can be put back together from what the checkers are sent" (seed: Int) {
   for page in layouts.draw_pages(seed) {
     rebuilt = rebuild(split(page.tree(), Map()).pieces.map(piece => checker.question(piece)))
     expect rebuilt.root == page
-    for (path, said) in rebuilt.settings { expect said == model_inherited(page, path) }
+    for (path, said) in rebuilt.settings { expect said == model_ancestry(page, path) }
   }
 }
 
@@ -314,7 +337,7 @@ test "an attribute is inherited if it's data with theme or color anywhere in its
     == if is_switch { "\{\"{name.lower_ascii()}\":[\"a\",\"b\"]}" } else { "\{}" }
 }
 
-// Returns the size of the `settings` and `inherited` objects that `split` prints, or none if the
+// Returns the size of the `settings`, `inherited` and `nesting` that `split` prints, or none if the
 // page is refused for its size.
 fn printed_context(settings: Str, root: Str) -> Int? {
   source = "\{\"url\":\"/\",\"edition\":1,\"settings\":{settings},\"root\":{root}}"
@@ -325,7 +348,10 @@ fn printed_context(settings: Str, root: Str) -> Int? {
 
   made.sum(piece => {
     printed = json.parse_with(checker.question(piece), json.Options { max_depth: 3000 })
-    ["settings", "inherited"].sum(name => printed.at("piece").at(name).as_written().size)
+    ["settings", "inherited", "nesting"].sum(name => {
+      field = printed.at("piece").at(name)
+      if field.has_value() { field.as_written().size } else { 0 }
+    })
   })
 }
 
@@ -337,7 +363,7 @@ fn split_source(source: Str) -> List<Piece> {
 test "a drawn page's pieces may be given exactly 16 MiB, and no more" {
   settings = each("null", `{"Css":"\"D\u0175r\"\n"}`)
   drawn = layouts.draw_pages(each(0..3)).map(page => page.json()).join(",")
-  twins = element_json(`<p style="ŵ\><nav/><nav/></p>`)
+  twins = element_json(`<p style="ŵ\><nav/><nav/><b data-color-"ŵ><nav/></b></p>`)
 
   // One piece inherits the padding, so each byte of it counts once.
   padded = element_json("<p class=PADDING><nav/></p>")
@@ -354,6 +380,7 @@ table Bulk          | is_refused: Bool {
   long_setting      | true
   many_names        | true
   nested_blocks     | true
+  nested_names      | true
   nested_phrases    | false
   replaced_language | false
 }
@@ -368,6 +395,10 @@ fn Bulk.html(self, long: Str) -> Text {
       "<body {names}>{"<div class=a><div/></div>".repeat(1000)}</body>"
     }
     :nested_blocks => "<div class={long[..300]}>".repeat(999) + "</div>".repeat(999)
+    :nested_names => {
+      opening = "<b data-color-{long[..300]}>".repeat(900)
+      "<p class=a>{opening}{"<nav/>".repeat(1000)}{"</b>".repeat(900)}</p>"
+    }
     :nested_phrases => "<p style={long}>{"<b class=a>".repeat(990)}<nav/>{"</b>".repeat(990)}</p>"
     :replaced_language => "<body lang={long}><p lang=cy>{blocks}</p></body>"
   }
