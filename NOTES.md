@@ -4,7 +4,7 @@
 None.
 
 ## Rules that must always hold
-1. A result is reused only for a piece with the same content and inherited settings.
+1. A result is reused only for a piece with the same content and inherited settings. Two pieces never share one if their ancestors give them the attributes that keep every value in a different order.
 2. A page never passes while one of its pieces is unchecked, whatever has been accepted.
 3. A late result, or a late copy of an old edition, never reopens a fixed finding.
 4. The team gets one finding for each faulty piece, with the pages that it affects, and one notice when it's gone. With `--by-source`, its notices are about sources in the same way.
@@ -48,5 +48,5 @@ None.
 - A failed run's pieces are tried again after 1 s, 5 s, 30 s, 2 min and then every 10 min. After any failure, that checker's retries go one at a time, and each that's answered doubles their size, up to `--batch`. But a piece whose retry failed along with other pieces goes alone next.
 - After three failures a piece waits behind all those that have failed less often, however busy its pages are, and shares no run with them. `--once` gives up on it, but if it wasn't alone in the third run, it first gets a fourth by itself.
 - `run` exits with 1 if a checker can't be started or the disk fails. With `--once` it also does if it rejected a file or left a piece unchecked. Findings don't change the exit code.
-- The 16 MiB for a page's `settings` and `inherited` objects includes their braces, and counts a piece each time that it's on the page.
+- The 16 MiB for a page's `settings`, `inherited` and `nesting` includes their braces and brackets but not those three names, and counts a piece each time that it's on the page.
 - A tree more than 1,000 elements deep is rejected, so that it can't overflow the worker's stack. So is a file of 1 GiB or more.

@@ -15,14 +15,22 @@ fn inheritance(attribute: Str) -> Inheritance {
   }
 }
 
+fn keeps_every_value(attribute: Str) -> Bool { inheritance(attribute) is :every_value }
+
 // Each CSS framework has a name of its own, such as data-bs-theme or data-color-mode.
 fn switches_theme(attribute: Str) -> Bool {
   attribute.starts_with("data-") and (attribute.contains("theme") or attribute.contains("color"))
 }
 
-// Returns what each of the `wanted` elements inherits, as JSON. It gives up as soon as those exceed
+// What one element inherits, as JSON. `nesting` says which ancestors gave which attributes, since a
+// black bgcolor around a white style doesn't look like the reverse. It's none if `values` tells.
+pub data Inherited { values: Text, nesting: Text? }
+
+fn Inherited.size(self) -> Int { @values.size + (@nesting?.size else 0) }
+
+// Returns what each of the `wanted` elements inherits. It gives up as soon as those exceed
 // `max_bytes` together, since a small page can hand a long value down to thousands of them.
-pub fn of_each(page: Tree, wanted: Set<ElementId>, max_bytes: Int) -> Map<ElementId, Text>? {
+pub fn of_each(page: Tree, wanted: Set<ElementId>, max_bytes: Int) -> Map<ElementId, Inherited>? {
   var walk = Walk { room: max_bytes }
   walk.visit(page, wanted, page.root())
   if walk.room < 0 { none } else { walk.found }
@@ -32,14 +40,15 @@ pub fn of_each(page: Tree, wanted: Set<ElementId>, max_bytes: Int) -> Map<Elemen
 type Walk {
   room: Int,                              // in bytes, for the rest of `found`
   values: Map<Text, List<Text>> = Map(),  // the ancestors', by attribute, from the outermost
-  found: Map<ElementId, Text> = Map(),
+  nesting: List<List<Text>> = [],         // their names that keep every value, if they have any
+  found: Map<ElementId, Inherited> = Map(),
 }
 
 fn Walk.visit(edit self, page: Tree, wanted: Set<ElementId>, id: ElementId) {
   if @room < 0 { return }
   if wanted.has(id) {
-    written = @values_in_force()
-    @room -= written.size
+    written = Inherited { values: @values_in_force(), nesting: @nesting_if_needed() }
+    @room -= written.size()
     @found[id] = written
   }
 
@@ -57,6 +66,10 @@ fn Walk.enter(edit self, element: Element) {
     if inheritance(attribute) is :not_inherited { continue }
     @values.get_or_insert(attribute, []).push(value)
   }
+
+  names =
+    element.attrs.filter_map((name, _) => if keeps_every_value(name) { copy name } else { none })
+  if not names.is_empty() { @nesting.push(names) }
 }
 
 fn Walk.leave(edit self, element: Element) {
@@ -65,6 +78,8 @@ fn Walk.leave(edit self, element: Element) {
     _ = values.pop()
     if values.is_empty() { @values.swap_remove(attribute) }
   }
+
+  if element.attrs.any((name, _) => keeps_every_value(name)) { _ = @nesting.pop() }
 }
 
 fn Walk.values_in_force(self) -> Text {
@@ -81,4 +96,9 @@ fn Walk.values_in_force(self) -> Text {
 
   out.close_object()
   out.finish()
+}
+
+fn Walk.nesting_if_needed(self) -> Text? {
+  if @nesting.size < 2 or @values.count((name, _) => keeps_every_value(name)) < 2 { return none }
+  json.encode(@nesting)
 }

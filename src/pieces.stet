@@ -4,7 +4,7 @@ import bytes { Bytes }
 import codec
 import json
 import sha256
-import ./inherited
+import ./inherited { Inherited }
 import ./outlines { Outline }
 import ./tree { Element, ElementId, Tree }
 
@@ -26,7 +26,7 @@ pub data Split {
   owners: SideTable<ElementId, Size>,  // for each element, where its piece is in `pieces`
 }
 
-// For the `settings` and `inherited` objects of all of a page's pieces, as they're printed.
+// For the `settings`, `inherited` and `nesting` of all of a page's pieces, as they're printed.
 const max_context_bytes = 16 << 20
 
 pub data TooMuchContext {}
@@ -38,7 +38,7 @@ pub TooMuchContext is Shown {
 }
 
 // What a page's pieces are told besides their elements, as JSON.
-data Context { settings: Text, inherited_by_root: Map<ElementId, Text> }
+data Context { settings: Text, inherited_by_root: Map<ElementId, Inherited> }
 
 fn Context.of(page: Tree, page_settings: Map<Text, Text>, parts: [Outline]) -> Context {
   settings = json.encode(page_settings)
@@ -46,6 +46,14 @@ fn Context.of(page: Tree, page_settings: Map<Text, Text>, parts: [Outline]) -> C
   room = max_context_bytes - parts.size * settings.size
   inherited_by_root = inherited.of_each(page, roots, room) else fail TooMuchContext {}
   Context { settings, inherited_by_root }
+}
+
+// Returns the fields that come before a piece's `root`.
+fn Context.fields_for(self, root: ElementId) -> Text {
+  from_ancestors = @inherited_by_root[root]
+  var fields = "\"settings\":{@settings},\"inherited\":{from_ancestors.values}"
+  if from_ancestors.nesting is some(nesting) { fields.add(",\"nesting\":{nesting}") }
+  fields
 }
 
 pub fn split(page: Tree, settings: Map<Text, Text>) -> Split {
@@ -86,9 +94,7 @@ fn write_piece(page: Tree, context: Context, outline: Outline) -> Piece {
     }
   }
 
-  settings = context.settings
-  from_ancestors = context.inherited_by_root[outline.root]
-  content = "\{\"settings\":{settings},\"inherited\":{from_ancestors},\"root\":{draft.out.text}}"
+  content = "\{{context.fields_for(outline.root)},\"root\":{draft.out.text}}"
 
   name = draft.caption.name_for(page.elements[outline.root])
   Piece { id: codec.hex(sha256.sha256(content)), name, content }

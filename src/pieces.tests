@@ -315,7 +315,7 @@ test "each ancestor's theme and color is inherited, but not its id or its other 
   html = "<body bgcolor=black data-bs-theme=light data-track=7 id=home>"
     + "<div data-bs-theme=dark data-color-mode=auto><footer>Contact</footer></div></body>"
   expect pieces_of(html).map(piece => piece.id) == [
-    "94e2f2bdf3e2473cc1544d7eb29a6fb72467f6f7a346665fa7e79ca0403e1b5a",
+    "eb12172258cae27577142395b54702dbd30e308f2f078f61ae47825e7201a3ad",
     "d8582f150b4f9cef996507a1b31c86a0dd868b349e460f1e7cd8fc2512bc2245",
     "b1238ac98b8422d25f7fb534336c28a500afbdf8462e5b815421805d0cbb1aab",
   ]
@@ -323,6 +323,7 @@ test "each ancestor's theme and color is inherited, but not its id or its other 
   expect pieces_of(html)[0].content
     == `{"settings":{},"inherited":`
       + `{"bgcolor":["black"],"data-bs-theme":["light","dark"],"data-color-mode":["auto"]},`
+      + `"nesting":[["bgcolor","data-bs-theme"],["data-bs-theme","data-color-mode"]],`
       + `"root":{"tag":"footer","attrs":{},"children":["Contact"]}}`
 }
 

@@ -11,7 +11,7 @@ pub data Printed { whole: Str, tag: Str, attrs: Str, children: List<Child> }
 pub type Child = text(Str) | hole(Str) | element(Printed)
 
 pub fn root_of(piece: Piece) -> Printed {
-  // This can't come sooner, since a setting is a string and what's inherited is a list.
+  // This can't come sooner, since a setting is a string, and `inherited` and `nesting` hold lists.
   at = piece.content.find_bytes(`"root":{"tag":`) else panic("a piece has a root")
   var reader = Reader { rest: piece.content[at..] }
   reader.pass(`"root":`)
