@@ -941,6 +941,47 @@ test "sources go by visits, which stop at the largest number, then by pages and 
   })
 }
 
+// Takes in a page for each of these, the busiest first. Returns each source's name and messages.
+fn sources_in_bodies(bodies: [Text]) -> List<Text> {
+  _ = take_in(List.filled_by(bodies.size, at => {
+    page_json("/{at}", 1, "<body>{bodies[at]}</body>", bodies.size - at)
+  }))
+
+  current_sources()
+    .flat_map(source => source.messages.map(message => "{source.name}: {source.rule}: {message}"))
+}
+
+test "each kind of broken reference fails its page, unless a script may add the target later" {
+  with_tool(() => {
+    expect sources_in_bodies([
+      "<button aria-controls=nope>Menu</button>",
+      "<div aria-owns=here+lost aria-activedescendant=first aria-details=more aria-flowto=next>"
+        + "List</div><p id=here>Here</p>",
+      "<input name=pin title=PIN aria-invalid=true aria-errormessage=error/>",
+      "<button aria-expanded=true aria-controls=panel>Less</button>",
+      "<button aria-expanded=false aria-controls=panel aria-describedby=hint>More</button>",
+      "<button aria-controls=links>Menu</button><nav id=links hidden>Links</nav>"
+        + "<button aria-selected=false aria-controls=later aria-owns=later>Tab</button>"
+        + "<input title=A aria-errormessage=later/>"
+        + "<input title=B aria-invalid=false aria-errormessage=later/>"
+        + "<p hidden aria-controls=nope>Old</p><p aria-owns>Empty</p>",
+    ])
+      == [
+        "button (Menu): broken-reference: aria-controls names nope, which isn't on the page",
+        "div (List): broken-reference: aria-activedescendant names first, which isn't on the page",
+        "div (List): broken-reference: aria-details names more, which isn't on the page",
+        "div (List): broken-reference: aria-flowto names next, which isn't on the page",
+        "div (List): broken-reference: aria-owns names lost, which isn't on the page",
+        "input[name=pin]: broken-reference: aria-errormessage names error, which isn't on the page",
+        "button (Less): broken-reference: aria-controls names panel, which isn't on the page",
+        "button (More): broken-reference: aria-describedby names hint, which isn't on the page",
+      ]
+
+    expect verdicts() == "failed failed failed failed failed pending"
+    expect verdicts(accept_all()) == "pending pending pending pending pending pending"
+  })
+}
+
 test "sources shows a running worker's results, and asks no checker" {
   with_tool(() => {
     for name in ["a", "b"] { publish(name, footer: "pale") }

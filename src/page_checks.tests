@@ -101,6 +101,10 @@ test "a reference has to lead somewhere on the page" {
   expect found("<input aria-labelledby=tip/>") == ["missing-label input", "broken-reference input"]
 }
 
+test "a button that controls nothing on the page has a broken reference" {
+  expect found("<button aria-controls=nope>Menu</button>") == ["broken-reference button"]
+}
+
 // A slow model of the checks, from NOTES.md and HTML's rules. It reads the page as it was drawn,
 // and shares nothing with the real checks, not even the Tree.
 data Spot { number: Int, node: Node, above: List<Int> }  // `above` has the ancestors' numbers
