@@ -119,7 +119,7 @@ fn Model.add(edit self, node: Node, above: [Int]) {
 }
 
 fn Spot.attribute(self, name: Str) -> Text { @node.attrs.get(name) else "" }
-fn Spot.setting(self, name: Str) -> Text { @attribute(name).replace(" ", "").lower_ascii() }
+fn Spot.setting(self, name: Str) -> Text { @attribute(name).trim().lower_ascii() }
 
 fn Spot.hides(self) -> Bool {
   @node.attrs.has("hidden")
@@ -157,6 +157,25 @@ fn Spot.level(self) -> Int? {
   if @setting("role") != "heading" and not (is_h and @setting("role") == "") { return none }
   stated = @setting("aria-level").to_int() else 0
   if stated > 0 { stated } else if is_h { Int(@node.tag[1] - '0') } else { 2 }
+}
+
+// Every attribute of WAI-ARIA 1.2 whose value is an id or a list of ids.
+const id_attributes =
+  "aria-activedescendant aria-controls aria-describedby aria-details aria-errormessage "
+    + "aria-flowto aria-labelledby aria-owns"
+
+// The attributes whose targets have to be on the page already.
+fn Spot.binding_references(self) -> List<Text> {
+  var excused = List<Text>()
+  if @setting("aria-expanded") == "false" or @setting("aria-selected") == "false" {
+    excused.extend(["aria-controls", "aria-owns"])
+  }
+
+  if @setting("aria-invalid") == "" or @setting("aria-invalid") == "false" {
+    excused.push("aria-errormessage")
+  }
+
+  @node.attrs.keys().filter(name => id_attributes.words().has(name) and not excused.has(name))
 }
 
 fn is_audible(text: Str) -> Bool { text.chars.any(c => c is not ' ' | '\u{a0}') }
@@ -223,7 +242,7 @@ fn Model.broken_rules(self, spot: Spot) -> List<Text> {
   }
 
   if spot.needs_label() and not @is_labeled(spot) { rules.push("missing-label") }
-  for name in "{spot.attribute("aria-labelledby")} {spot.attribute("aria-describedby")}".words() {
+  for name in spot.binding_references().map(one => spot.attribute(one)).join(" ").words() {
     if @with_id(name) is none { rules.push("broken-reference") }
   }
 
@@ -289,6 +308,39 @@ const forms = Palette {
     "aria-hidden=true",
   ],
   texts: ["Name", "Name", " \u{a0}"],
+}
+
+const widgets = Palette {
+  tags: ["button", "button", "div", "div", "ul", "template"],
+  attrs: [
+    "id=a", "id=b", "aria-activedescendant=a", "aria-controls=a", "aria-controls=b  a",
+    "aria-controls=", "aria-describedby=b", "aria-details=A", "aria-errormessage=a",
+    "aria-flowto=a b", "aria-labelledby=a", "aria-owns=b", "aria-expanded=false",
+    "aria-expanded=true", "aria-selected=false", "aria-invalid=true", "aria-invalid=false",
+    "hidden", "aria-hidden=true",
+  ],
+  texts: ["Menu"],
+}
+
+test "the checks agree with a model on drawn widgets" (seed: Int) {
+  for page in widgets.draw_pages(seed) { expect_same_as_model(page) }
+}
+
+test "the checks agree with the model on which references count, in each state of an element" {
+  states: List<Text?> = [none, "", " \t", "false", "\n FALSE ", "true", "spelling", "false true"]
+  for name in "{id_attributes} aria-label aria-current for".words() {
+    for expanded in states {
+      for selected in states {
+        for invalid in states {
+          var attrs = Map<Text, Text>.of_pairs([(name, "nope")])
+          if expanded is some(value) { attrs["aria-expanded"] = value }
+          if selected is some(value) { attrs["aria-selected"] = value }
+          if invalid is some(value) { attrs["aria-invalid"] = value }
+          expect_same_as_model(Node { tag: "div", attrs, children: [] })
+        }
+      }
+    }
+  }
 }
 
 test "the checks agree with a model on drawn headings" (seed: Int) {
