@@ -17,6 +17,7 @@ None.
 11. Sharing a source never spares a piece its check, or changes a verdict. Only listing that source for `status --accept` can change one.
 12. A fault that isn't accepted still fails each page that it fails without `--accept`.
 13. Accepting a fault changes nothing in FOLDER.
+14. A page with a broken reference, an unlabeled field or a skipped heading level fails, unless that fault is accepted.
 
 ## Other rules
 - A piece inherits its ancestors' `lang`, `xml:lang`, `dir` and `contenteditable` (the nearest of each), and all their `class`, `style`, `bgcolor`, `hidden`, `aria-hidden`, `inert`, `disabled` and `aria-disabled`, and `data-` attributes whose names contain `theme` or `color`. So pages that each have a class of their own on `<body>` share nothing.
@@ -25,7 +26,8 @@ None.
 - A field is labeled by a `label`, `aria-label`, `aria-labelledby` or `title` that has text. An image's `alt` and a button's caption count as text. A placeholder isn't a label. A `label` with no `for` only labels the first control inside it, even if that's a button.
 - Apart from repeated ids, the whole-page checks report nothing under `hidden`, `aria-hidden="true"`, `template`, `script` or `style`. They don't read CSS.
 - An id inside a `template` isn't on the page, so it's neither reported nor makes another a repeat. The template's own id counts.
-- A reference to an id means its first use, which may be hidden.
+- A reference to an id means its first use, which may be hidden. Each attribute is read as a list of ids, even one that ARIA gives a single id.
+- White space in a role, a list of ids or a state such as `aria-invalid` is HTML's: a space, a tab, a form feed or a line's end. A no-break space isn't.
 - A whole-page fault only affects the pages where it shows. A checker's fault affects every page with the piece.
 - A page fails as soon as one fault is known that isn't accepted. Its status doesn't cover a file that's still in inbox/.
 - In a list for `--accept`, a line ends with LF or CR LF, and a byte-order mark at the start is skipped. The white space around a line may be any of Unicode's, but only a space or a tab sets off a reason. A reason or a comment needn't be UTF-8.

@@ -189,12 +189,30 @@ fn Facts.duplicate_ids(self) -> List<Violation> {
   found
 }
 
+const reference_attributes: [Str] = [
+  "aria-labelledby", "aria-describedby", "aria-controls", "aria-owns", "aria-activedescendant",
+  "aria-details", "aria-flowto", "aria-errormessage",
+]
+
+// A script often adds a panel only when it's opened, or a message only when there's an error.
+fn may_get_target_later(element: Element, attribute: Str) -> Bool {
+  match attribute {
+    "aria-controls" | "aria-owns" => {
+      element.keyword("aria-expanded") == "false" or element.keyword("aria-selected") == "false"
+    }
+    "aria-errormessage" => element.keyword("aria-invalid") is "" | "false"
+    else => false
+  }
+}
+
 fn Facts.broken_references(self) -> List<Violation> {
   var found = List<Violation>()
   for id: ElementId, element in @page.elements {
     if @is_hidden[id] { continue }
-    for attribute in ["aria-labelledby", "aria-describedby"] {
-      for name in (element.attrs.get(attribute) else continue).words() {
+    for attribute in reference_attributes {
+      names = element.attrs.get(attribute) else continue
+      if may_get_target_later(element, attribute) { continue }
+      for name in names.words() {
         if @by_id.has(name) { continue }
         message = "{attribute} names {name}, which isn't on the page"
         found.push(Violation { element: id, rule: "broken-reference", message })
