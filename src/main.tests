@@ -982,6 +982,28 @@ test "each kind of broken reference fails its page, unless a script may add the 
   })
 }
 
+test "a page fails if a field's only label is its own content" {
+  with_tool(() => {
+    expect sources_in_bodies([
+      "<select id=c aria-labelledby=c><option>UK</option></select>",
+      "<textarea id=c aria-labelledby=c>hi</textarea>",
+      "<label><input list=l/><datalist id=l><option>Leeds</option></datalist></label>",
+      "<select name=year aria-labelledby=o><option id=o>2027</option></select>",
+      "<span id=t>Country</span><select id=c aria-labelledby=t+c><option>UK</option></select>"
+        + "<label>Town<input list=l/></label>"
+        + "<datalist id=l><select><option>Leeds</option></select></datalist>",
+    ])
+      == [
+        "select#c (UK): missing-label: the field has no label",
+        "textarea#c (hi): missing-label: the field has no label",
+        "input: missing-label: the field has no label",
+        "select[name=year] (2027): missing-label: the field has no label",
+      ]
+
+    expect verdicts() == "failed failed failed failed pending"
+  })
+}
+
 test "sources shows a running worker's results, and asks no checker" {
   with_tool(() => {
     for name in ["a", "b"] { publish(name, footer: "pale") }

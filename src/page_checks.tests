@@ -86,6 +86,14 @@ test "a template's content neither labels a field nor stands in for one" {
   expect found("<template><input id=q/></template><label for=q>Name</label><input id=q/>") == []
 }
 
+test "a field's own content isn't its label" {
+  expect found("<select id=c aria-labelledby=c><option>UK</option></select>")
+    == ["missing-label select#c"]
+  expect found("<textarea id=c aria-labelledby=c>hi</textarea>") == ["missing-label textarea#c"]
+  expect found("<label><input list=l/><datalist id=l><option>Leeds</option></datalist></label>")
+    == ["missing-label input"]
+}
+
 test "each use of a repeated id is reported" {
   expect found("<nav id=a/><p id=b/><footer id=a/>")
     == ["duplicate-id nav#a", "duplicate-id footer#a"]
