@@ -132,7 +132,7 @@ fn Spot.setting(self, name: Str) -> Text { @attribute(name).trim().lower_ascii()
 fn Spot.hides(self) -> Bool {
   @node.attrs.has("hidden")
     or @setting("aria-hidden") == "true"
-    or @node.tag is "template" | "script" | "style"
+    or @node.tag is "template" | "script" | "style" | "datalist"
 }
 
 fn Spot.needs_label(self) -> Bool {
@@ -208,14 +208,21 @@ fn Model.with_id(self, id: Str) -> Spot? {
   if id == "" { none } else { @in_page().first_where(spot => spot.attribute("id") == id) }
 }
 
+// Whether any of these elements holds what a visitor may enter or choose.
+fn Model.any_holds_answers(self, numbers: [Int]) -> Bool {
+  numbers.any(at => @spots[at].node.tag is "select" | "textarea" | "datalist")
+}
+
 fn Model.has_words(self, top: Spot) -> Bool {
   @in_page().any(spot => {
     path = spot.above + [spot.number]
     start = path.find(top.number) else return false
     is_heard = path[start + 1..].all(at => not @spots[at].hides() and not @spots[at].needs_label())
     has_own_text = spot.node.tag != "template"
+      and not @any_holds_answers(path)
       and spot.node.children.any(child => child is :text(text) and is_audible(text))
-    is_heard and (has_own_text or is_audible(spot.name_by_attributes()))
+    has_name = not @any_holds_answers(spot.above) and is_audible(spot.name_by_attributes())
+    is_heard and (has_own_text or has_name)
   })
 }
 
@@ -318,6 +325,28 @@ const forms = Palette {
   texts: ["Name", "Name", " \u{a0}"],
 }
 
+const choices = Palette {
+  tags: [
+    "form", "label", "label", "input", "input", "select", "textarea", "datalist", "option", "img",
+    "h3",
+  ],
+  attrs: [
+    "id=a",
+    "id=a",
+    "id=b",
+    "for=a",
+    "for=b",
+    "aria-labelledby=a",
+    "aria-labelledby=a",
+    "aria-labelledby=b a",
+    "aria-label=Name",
+    "title=Name",
+    "alt=Name",
+    "type=submit",
+  ],
+  texts: ["Leeds"],
+}
+
 const widgets = Palette {
   tags: ["button", "button", "div", "div", "ul", "template"],
   attrs: [
@@ -328,6 +357,28 @@ const widgets = Palette {
     "hidden", "aria-hidden=true",
   ],
   texts: ["Menu"],
+}
+
+test "the checks agree with a model on drawn lists and text areas" (seed: Int) {
+  for page in choices.draw_pages(seed) { expect_same_as_model(page) }
+}
+
+test "words that would label a field in a div don't in a select, a textarea or a datalist" {
+  words =
+    each("Year", "<b>Year</b>", "<b aria-label=Year/>", "<img alt=Year/>", "<input type=reset/>")
+  route = each(
+    "<input id=q aria-labelledby=a/><BOX id=a>{words}</BOX>",
+    "<input id=q aria-labelledby=a/><p id=a><BOX>{words}</BOX></p>",
+    "<input id=q aria-labelledby=a/><BOX><option id=a>{words}</option></BOX>",
+    "<input id=q aria-labelledby=a/><BOX><optgroup><option id=a>{words}</option></optgroup></BOX>",
+    "<input id=q aria-labelledby=a/><BOX><option id=a aria-label=Year/></BOX>",
+    "<input id=q/><label for=q><BOX>{words}</BOX></label>",
+    "<input id=q/><BOX><label for=q>{words}</label></BOX>",
+    "<label><input id=q/><BOX>{words}</BOX></label>",
+  )
+
+  box = each("div", "select", "textarea", "datalist")
+  expect found(route.replace("BOX", box)).has("missing-label input#q") == (box != "div")
 }
 
 test "the checks agree with a model on drawn widgets" (seed: Int) {
@@ -364,7 +415,7 @@ test "the checks agree with a model on drawn forms" (seed: Int) {
 }
 
 test "the checks agree with the model on which attributes give an element words" {
-  for tag in forms.tags + ["area", "i"] {
+  for tag in forms.tags + ["area", "datalist", "i"] {
     for kind in ["", "text", "hidden", "Submit", "reset", "button", "image"] {
       for (name, value) in [
         ("alt", "Go"),
