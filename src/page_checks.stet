@@ -23,10 +23,13 @@ fn Facts.of(page: Tree) -> Facts {
   var by_id = Map<Text, List<ElementId>>()
   var is_hidden = SideTable<ElementId, Bool>.filled(page.elements, false)
   var in_template = SideTable<ElementId, Bool>.filled(page.elements, false)
+  var in_answer = SideTable<ElementId, Bool>.filled(page.elements, false)
   for id: ElementId, element in page.elements {
     is_hidden[id] = hides_itself(element) or (element.parent is some(parent) and is_hidden[parent])
     in_template[id] = element.parent is some(parent)
       and (in_template[parent] or page.elements[parent].tag == "template")
+    in_answer[id] =
+      element.parent is some(parent) and (in_answer[parent] or holds_answers(page.elements[parent]))
     if element.attrs.get("id") is some(name) and not name.is_empty() and not in_template[id] {
       by_id.get_or_insert(name, []).push(id)
     }
@@ -34,11 +37,13 @@ fn Facts.of(page: Tree) -> Facts {
 
   var has_text = SideTable<ElementId, Bool>.filled(page.elements, false)
   for id: ElementId, element in reverse page.elements {
+    if in_answer[id] { continue }
+    has_readable_content = element.tag != "template" and not holds_answers(element)
     has_text[id] = says(element, "aria-label")
       or has_native_text(element)
-      or (element.tag != "template" and element.children.any(child => match child {
+      or (has_readable_content and element.children.any(child => match child {
         :text(text) => not is_blank(text)
-        // A list's options don't name the list.
+        // A field's own name doesn't give text to the label around it.
         :element(inner) => has_text[inner]
           and not hides_itself(page.elements[inner])
           and not is_field(page.elements[inner])
@@ -47,6 +52,9 @@ fn Facts.of(page: Tree) -> Facts {
 
   Facts { page, by_id, is_hidden, has_text }
 }
+
+// What's inside these is a field's value or its options, and never says what the field is for.
+fn holds_answers(element: Element) -> Bool { element.tag is "select" | "textarea" | "datalist" }
 
 fn is_blank(text: Str) -> Bool { unicode.trim(text).is_empty() }
 
@@ -72,7 +80,7 @@ fn has_native_text(element: Element) -> Bool {
 fn hides_itself(element: Element) -> Bool {
   element.attrs.has("hidden")
     or element.keyword("aria-hidden") == "true"
-    or element.tag is "template" | "script" | "style"
+    or element.tag is "template" | "script" | "style" | "datalist"
 }
 
 fn Facts.find(self, id: Str) -> ElementId? { @by_id.get(id)?.first() }
