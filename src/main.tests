@@ -1004,6 +1004,23 @@ test "a page fails if a field's only label is its own content" {
   })
 }
 
+test "a page fails if it skips a level, by the first role that a screen reader knows" {
+  with_tool(() => {
+    expect sources_in_bodies([
+      "<h1>a</h1><h4 role=title>b</h4>",
+      "<h1>a</h1><p role=title+heading+none aria-level=3>b</p>",
+      "<h1>a</h1><h4 role=doc-subtitle>s</h4><h2 role=title>b</h2><h3>c</h3>"
+        + "<h6 role=none+heading>d</h6>",
+    ])
+      == [
+        "h4 (b): heading-order: a heading of level 4 skips level 2",
+        "p (b): heading-order: a heading of level 3 skips level 2",
+      ]
+
+    expect verdicts() == "failed failed pending"
+  })
+}
+
 test "sources shows a running worker's results, and asks no checker" {
   with_tool(() => {
     for name in ["a", "b"] { publish(name, footer: "pale") }

@@ -19,6 +19,11 @@ test "a heading is what a screen reader takes for one" {
   expect found("<h1 aria-level={Int.max_value()}/><h6/>") == ["heading-order h1"]
 }
 
+test "a heading with an unknown role, or a list of roles, keeps its place in the order" {
+  expect found("<h1>a</h1><h4 role={each("title", "heading+none")}>b</h4>") == ["heading-order h4"]
+  expect found("<h1/><h2 role=title/><h3/>") == []
+}
+
 test "after a closed dialog, the headings go on from the level before it" {
   expect found("<h1/><dialog><h2/></dialog><h3/>") == ["heading-order h3"]
   expect found("<h1/><h2/><h3/><dialog><h2/></dialog><h4/>") == []
