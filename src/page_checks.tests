@@ -165,9 +165,37 @@ fn Spot.name_by_attributes(self) -> Text {
   @attribute("aria-label") + native
 }
 
+// The roles of WAI-ARIA 1.2, in the groups of its section 5.3.
+const abstract_roles = "command composite input landmark range roletype section sectionhead select "
+  + "structure widget window"
+
+const widget_roles = "button checkbox gridcell link menuitem menuitemcheckbox menuitemradio option "
+  + "progressbar radio scrollbar searchbox separator slider spinbutton switch tab tabpanel textbox "
+  + "treeitem combobox grid listbox menu menubar radiogroup tablist tree treegrid"
+
+const structure_roles = "application article blockquote caption cell code columnheader definition "
+  + "deletion directory document emphasis feed figure generic group heading img insertion list "
+  + "listitem math meter none note paragraph presentation row rowgroup rowheader strong subscript "
+  + "superscript table term time toolbar tooltip"
+
+const landmark_roles = "banner complementary contentinfo form main navigation region search"
+const live_and_window_roles = "alert log marquee status timer alertdialog dialog"
+const usable_roles = "{widget_roles} {structure_roles} {landmark_roles} {live_and_window_roles}"
+
+// It's empty if a screen reader knows none of the element's roles.
+fn Spot.role(self) -> Text {
+  for word in @setting("role").words() {
+    if usable_roles.words().has(word) or word.cut('-') is ("doc" | "graphics", some(_)) {
+      return word
+    }
+  }
+
+  ""
+}
+
 fn Spot.level(self) -> Int? {
   is_h = @node.tag.size == 2 and @node.tag[0] == 'h' and '1' <= @node.tag[1] <= '6'
-  if @setting("role") != "heading" and not (is_h and @setting("role") == "") { return none }
+  if @role() != "heading" and not (is_h and @role() == "") { return none }
   stated = @setting("aria-level").to_int() else 0
   if stated > 0 { stated } else if is_h { Int(@node.tag[1] - '0') } else { 2 }
 }
@@ -282,7 +310,8 @@ const outlines = Palette {
   attrs: [
     "role=heading", "role= Heading", "role=none", "role=", "aria-level=1", "aria-level= 3",
     "aria-level=7", "aria-level=0", "aria-level=x", "hidden", "aria-hidden=True",
-    "aria-hidden=false", "id=a", "id=A", "id=", "aria-describedby=a",
+    "aria-hidden=false", "id=a", "id=A", "id=", "aria-describedby=a", "role=title",
+    "role=heading none", "role=none heading", "role=section\tHEADING", "role=doc-subtitle",
   ],
   texts: ["Tax"],
 }
@@ -409,6 +438,22 @@ test "the checks agree with the model on which references count, in each state o
 
 test "the checks agree with a model on drawn headings" (seed: Int) {
   for page in outlines.draw_pages(seed) { expect_same_as_model(page) }
+}
+
+test "the checks agree with the model on each role, alone and in a list" {
+  // The first few came after WAI-ARIA 1.2.
+  others =
+    "comment image mark sectionheader title h2 doc docs-tip doc- doc-tip graphics graphics-symbol"
+  for role in "{usable_roles} {abstract_roles} {others}".words() {
+    for form in ["ROLE", " ROLE\n", "ROLE heading", "heading ROLE", "title\tROLE  none", "x-ROLE"] {
+      for written in [form.replace("ROLE", role), form.replace("ROLE", role).upper_ascii()] {
+        for tag in ["h4", "p"] {
+          attrs = Map<Text, Text>.of_pairs([("aria-level", "3"), ("role", written)])
+          expect_same_as_model(Node { tag, attrs, children: [] })
+        }
+      }
+    }
+  }
 }
 
 test "the checks agree with a model on drawn dialogs and templates" (seed: Int) {
