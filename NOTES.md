@@ -23,6 +23,7 @@ None.
 - A piece inherits its ancestors' `lang`, `xml:lang`, `dir` and `contenteditable` (the nearest of each), and all their `class`, `style`, `bgcolor`, `hidden`, `aria-hidden`, `inert`, `disabled` and `aria-disabled`, and `data-` attributes whose names contain `theme` or `color`. So pages that each have a class of their own on `<body>` share nothing.
 - The order of attributes, and the case of tags and names, don't make another piece. Any other difference does, even in spaces.
 - A page may begin with a heading of level 1 or 2, and then go down one level at a time. After a `dialog` with no `open` attribute, the order goes on from the level before it. What's inside it is checked like the rest.
+- For heading order, an element's role is the first word of `role`, in any case, that's a non-abstract role of WAI-ARIA 1.2 or begins with `doc-` or `graphics-`. If there's none, its tag decides. Where a page is cut goes by the whole of `role`.
 - A field is labeled by a `label`, `aria-label`, `aria-labelledby` or `title` that has text. An image's `alt` and a button's caption count as text. A placeholder isn't a label. A `label` with no `for` only labels the first control inside it, even if that's a button or is hidden.
 - Nothing inside a `select`, `textarea` or `datalist` labels a field, however it's reached. Their own `aria-label` isn't inside them, so it counts. So does a field's own `aria-label` or `title`, wherever the field is.
 - Apart from repeated ids, the whole-page checks report nothing under `hidden`, `aria-hidden="true"`, `template`, `datalist`, `script` or `style`. They don't read CSS.

@@ -85,10 +85,35 @@ fn hides_itself(element: Element) -> Bool {
 
 fn Facts.find(self, id: Str) -> ElementId? { @by_id.get(id)?.first() }
 
+// Those of WAI-ARIA 1.2 that aren't abstract.
+const aria_roles: [Str] = [
+  "alert", "alertdialog", "application", "article", "banner", "blockquote", "button", "caption",
+  "cell", "checkbox", "code", "columnheader", "combobox", "complementary", "contentinfo",
+  "definition", "deletion", "dialog", "directory", "document", "emphasis", "feed", "figure", "form",
+  "generic", "grid", "gridcell", "group", "heading", "img", "insertion", "link", "list", "listbox",
+  "listitem", "log", "main", "marquee", "math", "menu", "menubar", "menuitem", "menuitemcheckbox",
+  "menuitemradio", "meter", "navigation", "none", "note", "option", "paragraph", "presentation",
+  "progressbar", "radio", "radiogroup", "region", "row", "rowgroup", "rowheader", "scrollbar",
+  "search", "searchbox", "separator", "slider", "spinbutton", "status", "strong", "subscript",
+  "superscript", "switch", "tab", "table", "tablist", "tabpanel", "term", "textbox", "time",
+  "timer", "toolbar", "tooltip", "tree", "treegrid", "treeitem",
+]
+
+fn is_known_role(word: Str) -> Bool {
+  aria_roles.has(word) or word.starts_with("doc-") or word.starts_with("graphics-")
+}
+
 fn heading_level(element: Element) -> Int? {
   by_tag = ["h1", "h2", "h3", "h4", "h5", "h6"].find(element.tag).map(at => at + 1)
-  role = element.keyword("role")
-  if role != "heading" and (role != "" or by_tag is none) { return none }
+
+  // As in a browser, the first role that's known counts, or else the tag's.
+  roles = element.keyword("role")
+  is_heading = match roles.words().first_where(is_known_role) {
+    some(role) => role == "heading"
+    none => by_tag is not none
+  }
+
+  if not is_heading { return none }
   if element.keyword("aria-level").to_int() is some(level) and level >= 1 { return level }
   by_tag else 2  // This is ARIA's default.
 }
