@@ -1,0 +1,57 @@
+#!/usr/bin/env python3
+"""Stops the built program, $PROGRAM, while it's delivering thousands of notices."""
+import json
+import os
+import signal
+import subprocess
+import sys
+import tempfile
+from pathlib import Path
+
+PAGES = int(sys.argv[1]) if len(sys.argv) > 1 else 2000
+CHECKER = Path(__file__).resolve().parent.parent / "example" / "checker"
+
+
+def publish(site, edition, **attrs):
+    (site / "inbox").mkdir(exist_ok=True)
+    for number in range(PAGES):
+        root = {"tag": "input", "attrs": {"name": str(number), **attrs}}
+        page = {"url": f"/{number}", "edition": edition, "root": root}
+        (site / f"inbox/{number}.json").write_text(json.dumps(page))
+
+
+def pass_on(site):
+    """Removes the notices, and returns their numbers and events."""
+    found = []
+    for file in sorted((site / "notices").iterdir()):
+        notice = json.loads(file.read_text())
+        found.append((notice["number"], notice["event"]))
+        file.unlink()
+    return found
+
+
+def stop_during_delivery(stop):
+    site = Path(tempfile.mkdtemp(dir="."))
+    command = [os.environ["PROGRAM"], "run", site, "--checker", CHECKER, "--batch", "1000"]
+    publish(site, 1)
+    subprocess.run([*command, "--once"], stdout=subprocess.DEVNULL, check=True)
+    assert pass_on(site) == [(number, "opened") for number in range(1, PAGES + 1)]
+
+    publish(site, 2, title="Name")
+    with open("console", "w") as console:
+        worker = subprocess.Popen(command, stdout=console)
+        while not (site / f"notices/{PAGES + 300:08}.json").exists():
+            assert worker.poll() is None
+        worker.send_signal(stop)
+        assert worker.wait() == -stop
+        before = pass_on(site)
+        subprocess.run([*command, "--once"], stdout=console, check=True)
+        after = pass_on(site)
+
+    due = [(number, "gone") for number in range(PAGES + 1, 2 * PAGES + 1)]
+    assert before + after == due, f"{len(before)} notices came before the stop, and {len(after)} after"
+    printed = [line.split(":")[0] for line in Path("console").read_text().splitlines()]
+    assert printed == [f"{number} {event}" for number, event in due], len(printed)
+
+
+stop_during_delivery(signal.SIGTERM)
