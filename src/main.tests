@@ -2,9 +2,10 @@
 import exec
 import json { Json }
 import sim
+import unix
 import server/scenarios {
-  CommandResult, count_files_containing, main_host, read_file, read_file_bytes, run_command,
-  start_command, wait, write_file,
+  CommandResult, HostProcess, becomes_true, count_files_containing, main_host, read_file,
+  read_file_bytes, remove_file, run_command, set_disk_fault, start_command, wait, write_file,
 }
 import ./findings { Event, Finding }
 import ./samples { page_json }
@@ -1155,6 +1156,66 @@ test "whatever fails, each notice about a source comes once, even if a run witho
 
 test "whatever fails, each notice about a finding comes once, even if a run by source is next" {
   fail_and_change_kind("finding", "", "source", "--by-source")
+}
+
+// Removes what's in notices/, as the team does, and returns each notice's number and event.
+fn pass_on_notices() -> List<Text> {
+  files_in("notices").map(file => {
+    notice = json.parse(read_file("site/notices/{file}") else "")
+    remove_file("site/notices/{file}")
+    "{notice.at("number").int()} {notice.at("event").text()}"
+  })
+}
+
+// Takes the notices that a stopped worker delivered, and then those of the next one. Each has to
+// come once, as a file and on the console.
+fn expect_each_notice_once(stopped: HostProcess, options: Str, due: [Text]) {
+  main_host().power_loss()
+  before = pass_on_notices()
+  next = run_once(options)
+  expect next.exit_code == 0 and before + pass_on_notices() == due
+  expect (stopped.stdout() + next.stdout).lines().map(line => copy line.cut(':').0) == due
+}
+
+const last_operation = 500
+
+test "whenever an ordinary stop comes, each notice is delivered once" {
+  options = "--batch 5 {each("", "--by-source")}"
+  signal: unix.SignalKind = each(:term, :int, :hup)
+  operation = each(1..=last_operation)
+  with_small_sizes(() => {
+    publish("a", footer: "pale")
+    _ = run_once(options)
+    expect pass_on_notices() == ["1 opened"]
+    publish("a", edition: 2, text: "pale")
+    for name in ["b", "c"] { publish(name, text: "pale") }
+
+    process = start_command("run site --checker axe --once {options}")
+    (exit_code, signaled) = sim.pause_at_file_operation(
+      operation,
+      1s,
+      () => process.wait_for_exit(1m),
+      _ => process.signal(signal),
+    )
+
+    if operation == last_operation { expect signaled is none }  // So no operation was left out.
+    expect exit_code == if signaled is none { 0 } else { signal.exit_code() }
+    expect_each_notice_once(process, options, ["2 gone", "3 opened", "4 opened", "5 opened"])
+  })
+}
+
+test "a stop doesn't wait for the end of a long delivery, which might outlast its 30 s" {
+  with_tool(() => {
+    publish("a", text: List.filled_by(2000, number => "<div>pale {number}</div>").join(""))
+    process = start_command("run site --checker axe --batch 5000")
+    wait(5s)
+    set_disk_fault(:slow(50ms))
+    expect becomes_true(1h, () => read_file("site/notices/00000001.json") is not none)
+    process.signal(:term)
+    expect process.wait_for_exit(29s) == 143
+    set_disk_fault(:ok)
+    expect_each_notice_once(process, "", List.filled_by(2000, at => "{at + 1} opened"))
+  })
 }
 
 fn status_accepting(list: [u8]) -> CommandResult {
