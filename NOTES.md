@@ -18,6 +18,7 @@ None.
 12. A fault that isn't accepted still fails each page that it fails without `--accept`.
 13. Accepting a fault changes nothing in FOLDER.
 14. A page with a broken reference, an unlabeled field or a skipped heading level fails, unless that fault is accepted.
+15. An ordinary stop, by SIGTERM, SIGINT or SIGHUP, neither repeats nor loses a notice.
 
 ## Other rules
 - A piece inherits its ancestors' `lang`, `xml:lang`, `dir` and `contenteditable` (the nearest of each), and all their `class`, `style`, `bgcolor`, `hidden`, `aria-hidden`, `inert`, `disabled` and `aria-disabled`, and `data-` attributes whose names contain `theme` or `color`. So pages that each have a class of their own on `<body>` share nothing.

@@ -383,8 +383,12 @@ pub fn Ledger.skip_past(edit self, number: Int) {
   @last_number = max(@last_number, number)
 }
 
-pub fn Ledger.mark_sent(edit self) {
-  claim identical(self, Ledger { ..old self, unsent: [] })
+pub fn Ledger.mark_sent(edit self, count: Size) {
+  require count <= @unsent.size
 
-  @unsent.clear()
+  // The rest still wait, in their order.
+  claim @unsent == (old @unsent)[count..]
+  claim identical(self, Ledger { ..old self, unsent: @unsent })
+
+  @unsent.remove_range(0, count)
 }

@@ -39,6 +39,23 @@ test "compacting the log drops old pieces' content, and keeps the rest" {
   expect journal.state.catalog.size < 15 and journal.state.audit.results.size == 30
 }
 
+test "only the notices that were recorded as sent stop waiting, by this build or an earlier one" {
+  var journal = Journal.open("site")
+  journal.compact_after(each(1, 1 << 20))
+  for number in 1..=3 {
+    subject = Finding { piece: "p{number}", name: "nav" }
+    journal.apply(:notice(Notice { number, event: :opened, subject: :finding(subject) }))
+  }
+
+  journal.apply(:first_notices_sent(1))
+  journal.save()
+  expect read("site").ledger.unsent.map(notice => notice.number) == [2, 3]
+
+  journal.apply(:notices_sent)
+  journal.save()
+  expect read("site").ledger.unsent == []
+}
+
 test "notices that were saved before there were sources are still open, and still to be sent" {
   // A compacted ledger with one unsent notice, and then another notice.
   saved = codec.from_hex(

@@ -68,10 +68,11 @@ fn with_tool(scene: fn()) {
   })
 }
 
-// The same program, but it takes in two files at a time, and compacts its log whenever it can.
+// The same program, but it takes in files and delivers notices two at a time, and compacts its log
+// whenever it can.
 fn with_small_sizes(scene: fn()) {
   scenarios.run(
-    () => run_tool(Sizes { files_per_round: 2, compact_after_bytes: 1 }),
+    () => run_tool(Sizes { files_per_round: 2, notices_per_batch: 2, compact_after_bytes: 1 }),
     autostart: false,
     other_programs: program => fake_checker(program),
     () => {
@@ -1177,7 +1178,7 @@ fn expect_each_notice_once(stopped: HostProcess, options: Str, due: [Text]) {
   expect (stopped.stdout() + next.stdout).lines().map(line => copy line.cut(':').0) == due
 }
 
-const last_operation = 500
+const last_operation = 450
 
 test "whenever an ordinary stop comes, each notice is delivered once" {
   options = "--batch 5 {each("", "--by-source")}"
@@ -1215,6 +1216,23 @@ test "a stop doesn't wait for the end of a long delivery, which might outlast it
     expect process.wait_for_exit(29s) == 143
     set_disk_fault(:ok)
     expect_each_notice_once(process, "", List.filled_by(2000, at => "{at + 1} opened"))
+  })
+}
+
+test "whatever fails, a notice that comes again has the same number and content" {
+  options = "--batch 5 {each("", "--by-source")}"
+  with_small_sizes(() => {
+    for name in ["a", "b", "c"] { publish(name, text: "pale") }
+    _ = simulate(() => run_once(options))
+    var seen = contents_of("notices")
+    seen.retain((name, _) => not name.starts_with("."))
+    remove("site/notices")
+
+    // A notice that was worked out afresh would now list this page too.
+    write_file("site/inbox/d.json", page_json("/d", 1, "<main id=a>pale<footer/></main>"))
+    expect run_once(options).exit_code == 0
+    for name, notice in contents_of("notices") { expect seen.get_or_insert(name, notice) == notice }
+    expect seen.keys().sorted() == ["00000001.json", "00000002.json", "00000003.json"]
   })
 }
 

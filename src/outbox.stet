@@ -3,6 +3,7 @@ import file_changes
 import io
 import json
 import printf
+import tasks
 import ./findings { Notice }
 
 fn notices_folder(top: Path) -> Path { "{top}/notices" }
@@ -21,8 +22,30 @@ pub fn highest_number(top: Path) -> Int? {
   numbers.max()
 }
 
-pub fn deliver(top: Path, notices: [Notice]) {
+// Returns how many it delivered, from the first. A stop takes effect between two batches, since
+// nothing tells which files of an interrupted one have appeared, once the team has removed them.
+pub fn deliver(top: Path, notices: [Notice], batch_size: Size) -> Size {
+  require batch_size > 0
+
+  // Only a stop leaves any for later.
+  claim if succeeds { result == notices.size or is_stopping returned true }
+
   folder = io.Folder.open_or_create(notices_folder(top))
+  var count = 0
+  while count < notices.size and not is_stopping() {
+    batch = notices[count..].first_items(batch_size)
+    tasks.uncanceled(forever, () => save_files(folder, batch))
+    count += batch.size
+  }
+
+  for notice in notices[..count] { Console.print(printf.replace_control_chars(summary(notice))) }
+  count
+}
+
+// This is for the claim above, which can't name the library's function.
+fn is_stopping() -> Bool { tasks.is_canceled() }
+
+fn save_files(folder: io.Folder, notices: [Notice]) {
   file_changes.save_many(
     (edit batch) => for notice in notices {
       batch.stage(
@@ -33,8 +56,6 @@ pub fn deliver(top: Path, notices: [Notice]) {
       )
     }
   )
-
-  for notice in notices { Console.print(printf.replace_control_chars(summary(notice))) }
 }
 
 fn file_content(notice: Notice) -> Text {

@@ -19,10 +19,11 @@ pub type Change =
   | page(url: Text, Page)
   | result(Check, List<Fault>)
   | notice(Notice)
-  | notices_sent
+  | notices_sent    // all of them, as earlier builds saved it
   | ledger(Ledger)  // stands for all the notices so far
   | rejected(url: Text, edition: Count)
   | number_taken(Int)  // by a notice that this state may not know of
+  | first_notices_sent(count: Size)
 
 pub fn State.new() -> State {
   State { audit: Audit.new(), catalog: Map(), ledger: Ledger.new() }
@@ -35,10 +36,11 @@ pub fn State.apply(edit self, take change: Change) {
     :page(url, page) => @audit.publish(url, page)
     :result(check, faults) => @audit.record(check, faults)
     :notice(notice) => @ledger.add(notice)
-    :notices_sent => @ledger.mark_sent()
+    :notices_sent => @ledger.mark_sent(@ledger.unsent.size)
     :ledger(ledger) => @ledger = ledger
     :rejected(url, edition) => @audit.reject(url, edition)
     :number_taken(number) => @ledger.skip_past(number)
+    :first_notices_sent(count) => @ledger.mark_sent(count)
   }
 }
 

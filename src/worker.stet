@@ -32,7 +32,11 @@ pub data Options {
 }
 
 // Tests make these small, so that a few pages make a backlog and have the log compacted.
-pub data Sizes { files_per_round: Size = 500, compact_after_bytes: Int = 4 << 20 }
+pub data Sizes {
+  files_per_round: Size = 500,
+  notices_per_batch: Size = 200,  // as many as file_changes syncs at once
+  compact_after_bytes: Int = 4 << 20,
+}
 
 // `checker` is a position among the options' checkers, and among the worker's schedules.
 data Run { checker: Size, batch: List<Piece> }
@@ -239,18 +243,26 @@ fn Worker.is_review_due(self, now: MonotonicTime) -> Bool {
 
 fn Worker.tell_team(edit self) {
   // A notice is saved before it's delivered, so a crash can't give its number to another.
-  claim before outbox.deliver(_, _) { Journal.save returned _ }
-  claim before outbox.deliver(_, _) {
+  claim before outbox.deliver(_, _, _) { Journal.save returned _ }
+  claim before outbox.deliver(_, _, _) {
     after Journal.apply(_, _) returned _ { Journal.save returned _ }
   }
 
   // It only counts as sent once it has been delivered.
   claim before Journal.apply(_, change) {
-    if change is :notices_sent { outbox.deliver returned _ }
+    change is not :notices_sent
+      and if change is :first_notices_sent(count) { outbox.deliver returned count }
+  }
+
+  // Whatever was delivered then counts as sent, and that's saved.
+  claim if succeeds {
+    after outbox.deliver(_, _, _) returned count {
+      Journal.apply(_, :first_notices_sent(count)) returned _ and Journal.save returned _
+    }
   }
 
   // The team gets what an earlier run didn't deliver, and then exactly what's due.
-  claim before outbox.deliver(_, notices) {
+  claim before outbox.deliver(_, notices, _) {
     (old @options).by_source
       or notices == (old @journal.state).ledger.unsent + (old @journal.state).due_notices()
   }
@@ -262,7 +274,7 @@ fn Worker.tell_team(edit self) {
   }
 
   // By source too, it gets what an earlier run didn't deliver, and then exactly what's due.
-  claim before outbox.deliver(_, notices) {
+  claim before outbox.deliver(_, notices, _) {
     not (old @options).by_source
       or any State.due_by_source returned due {
         notices == (old @journal.state).ledger.unsent + due
@@ -284,9 +296,11 @@ fn Worker.tell_team(edit self) {
   @journal.save()
 
   if not @journal.state.ledger.unsent.is_empty() {
-    outbox.deliver(@folder, @journal.state.ledger.unsent)
-    @journal.apply(:notices_sent)
-    @journal.save()
+    count = outbox.deliver(@folder, @journal.state.ledger.unsent, @options.sizes.notices_per_batch)
+    @journal.apply(:first_notices_sent(count))
+
+    // A stop has to wait for this, or the next worker would deliver them again.
+    tasks.uncanceled(forever, () => @journal.save())
   }
 
   @has_news = false
