@@ -27,6 +27,8 @@ pub fn highest_number(top: Path) -> Int? {
 pub fn deliver(top: Path, notices: [Notice], batch_size: Size) -> Size {
   require batch_size > 0
 
+  claim if succeeds { result <= notices.size }
+
   // Only a stop leaves any for later.
   claim if succeeds { result == notices.size or is_stopping returned true }
 

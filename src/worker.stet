@@ -254,11 +254,15 @@ fn Worker.tell_team(edit self) {
       and if change is :first_notices_sent(count) { outbox.deliver returned count }
   }
 
-  // Whatever was delivered then counts as sent, and that's saved.
+  // Just those that weren't delivered still wait, and that's saved.
   claim if succeeds {
-    after outbox.deliver(_, _, _) returned count {
-      Journal.apply(_, :first_notices_sent(count)) returned _ and Journal.save returned _
+    every outbox.deliver(_, notices, _) returned count {
+      count <= notices.size and @journal.state.ledger.unsent == notices[count..]
     }
+  }
+
+  claim if succeeds {
+    after Journal.apply(_, _) returned _ { Journal.save returned _ }
   }
 
   // The team gets what an earlier run didn't deliver, and then exactly what's due.
