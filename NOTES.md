@@ -5,20 +5,15 @@ None.
 
 ## Rules that must always hold
 1. A result is reused only for a piece with the same content and inherited settings. Two pieces never share one if their ancestors give them the attributes that keep every value in a different order.
-2. A page never passes while one of its pieces is unchecked, whatever has been accepted.
-3. A late result, or a late copy of an old edition, never reopens a fixed finding.
+2. A page never passes while one of its pieces is unchecked, or while a newer edition of it is known to have been rejected, whatever has been accepted.
+3. A late result, or a late copy of an old edition, never reopens a fixed finding or a source that has been called gone. Only a newly published edition or a change of checkers can reopen a source.
 4. The team gets one finding for each faulty piece, with the pages that it affects, and one notice when it's gone. With `--by-source`, its notices are about sources in the same way.
 5. A checker isn't asked about a piece that it has answered or is working on, and the busiest pages go first. But a piece that crashes the checker, or keeps failing, never keeps another unchecked.
-6. A crash or a power cut loses no published page and no notice.
-7. A page never passes while a newer edition of it is known to have been rejected, whatever has been accepted.
-8. A rejected file never opens a finding or a source, or has one called gone.
-9. Every known fault belongs to exactly one source, which lists exactly the pages that have it.
-10. Once a source is called gone, only a newly published edition or a change of checkers can reopen it.
-11. Sharing a source never spares a piece its check, or changes a verdict. Only listing that source for `status --accept` can change one.
-12. A fault that isn't accepted still fails each page that it fails without `--accept`.
-13. Accepting a fault changes nothing in FOLDER.
-14. A page with a broken reference, an unlabeled field or a skipped heading level fails, unless that fault is accepted.
-15. An ordinary stop, by SIGTERM, SIGINT or SIGHUP, neither repeats nor loses a notice.
+6. A crash or a power cut loses no published page and no notice. An ordinary stop, by SIGTERM, SIGINT or SIGHUP, neither loses a notice nor repeats one.
+7. A rejected file never opens a finding or a source, or has one called gone.
+8. Every known fault belongs to exactly one source, which lists exactly the pages that have it. Sharing a source never spares a piece its check, or changes a verdict.
+9. A fault fails each page that has it, whether it's a checker's, a broken reference, an unlabeled field or a skipped heading level. Only listing its source for `status --accept` excuses it.
+10. Accepting a fault changes nothing in FOLDER.
 
 ## Other rules
 - A piece inherits its ancestors' `lang`, `xml:lang`, `dir` and `contenteditable` (the nearest of each), and all their `class`, `style`, `bgcolor`, `hidden`, `aria-hidden`, `inert`, `disabled` and `aria-disabled`, and `data-` attributes whose names contain `theme` or `color`. So pages that each have a class of their own on `<body>` share nothing.
@@ -50,8 +45,7 @@ None.
 - An open source that no page has isn't listed by `sources`, even while a piece that awaits a checker keeps it from being called gone. A piece that `--once` gave up on still awaits one.
 - What a checker leaves running is killed 1 s after it exits, and its answers still count.
 - A run fails if its checker prints more than 128 MiB of answers, or of errors.
-- A failed run's pieces are tried again after 1 s, 5 s, 30 s, 2 min and then every 10 min. After any failure, that checker's retries go one at a time, and each that's answered doubles their size, up to `--batch`. But a piece whose retry failed along with other pieces goes alone next.
-- After three failures a piece waits behind all those that have failed less often, however busy its pages are, and shares no run with them. `--once` gives up on it, but if it wasn't alone in the third run, it first gets a fourth by itself.
+- A failed run's pieces are tried again after 1 s, 5 s, 30 s, 2 min and then every 10 min. Any failure sets that checker's retries back to one piece, and each that's answered doubles their size, but a piece whose retry failed along with others goes alone next. After three failures a piece waits behind all those that have failed less often, however busy its pages are, and shares no run with them. `--once` then gives up on it, after a fourth run by itself if it wasn't alone in the third.
 - `run` exits with 1 if a checker can't be started or the disk fails. With `--once` it also does if it rejected a file or left a piece unchecked. Findings don't change the exit code.
 - The 16 MiB for a page's `settings`, `inherited` and `nesting` includes their braces and brackets but not those three names, and counts a piece each time that it's on the page.
 - A tree more than 1,000 elements deep is rejected, so that it can't overflow the worker's stack. So is a file of 1 GiB or more.
