@@ -9,54 +9,12 @@ import server/scenarios {
 }
 import ./findings { Event, Finding }
 import ./samples { page_json }
+import ./scenes/lab { Bench, Lab, asked, fake_checker }
+import ./scenes/site {
+  FindingFile, SourceFile, accept_all, contents_of, current_sources, files_in, misprinted, notices,
+  publish, remove, run_once, source_lines, standings, status, status_line, take_in, verdicts,
+}
 import ./sources { Source }
-
-// What the simulated checkers have seen. They know a piece by its root's id attribute.
-type Lab {
-  asked: List<Text> = [],
-  runs: Int = 0,
-  running: Int = 0,
-  most_running: Int = 0,
-  is_down: Bool = false,
-  failing_runs: Int = 0,  // this many of the first runs fail
-}
-
-fn Lab.begin(edit self, names: [Text]) -> Bool {
-  @asked.extend(names)
-  @running += 1
-  @most_running = max(@most_running, @running)
-  @runs += 1
-  not @is_down and @runs > @failing_runs
-}
-
-fn Lab.end(edit self) { @running -= 1 }
-fn Lab.set_down(edit self, is_down: Bool) { @is_down = is_down }
-fn Lab.fail_first(edit self, runs: Int) { @failing_runs = runs }
-fn Lab.forget(edit self) { @asked.clear() }
-fn Lab.seen(self) -> Lab { self }
-
-shared port Bench = Lab { begin, end, fail_first, forget, set_down, seen }
-
-// Takes 10 s, or 2 minutes if it's called "slow". It finds a fault in a piece that says "pale",
-// crashes on "poison", hangs on "hang", and prints nonsense for "garble".
-fn fake_checker(program: Str) -> u8 {
-  input = io.read_stdin() catch _ { return 1 }
-  text = input.utf8_lossy()
-  questions = text.lines().map(line => json.parse(line)) catch _ { return 1 }
-  is_up = Bench.begin(
-    questions.filter_map(one => copy one.at("piece").at("root").at("attrs").at("id").as_text())
-  )
-  _ = tasks.sleep(if text.contains("hang") { 24h } else if program == "slow" { 2m } else { 10s })
-  Bench.end()
-
-  for question in questions {
-    faults = if question.json().contains("pale") { `[{"rule":"contrast"}]` } else { "[]" }
-    Console.print("\{\"id\":{question.at("id").json()},\"faults\":{faults}}")
-  }
-
-  if text.contains("garble") { Console.print("all done") }
-  if is_up and not text.contains("poison") { 0 } else { 3 }
-}
 
 with scenarios, Bench = Lab {}
 
@@ -81,17 +39,6 @@ fn with_small_sizes(scene: fn()) {
     },
   )
 }
-
-fn publish(name: Str, edition: Int = 1, text: Str = "", footer: Str = "", visits: Int = 0) {
-  html = "<main id={name}>{text}<footer id=footer>{footer}</footer></main>"
-  write_file("site/inbox/{name}.json", page_json("/{name}", edition, html, visits))
-}
-
-fn run_once(options: Str = "") -> CommandResult {
-  run_command("run site --checker axe --once {options}")
-}
-
-fn asked() -> Text { Bench.seen().asked.join(" ") }
 
 test "each piece is checked once, busiest first, even across a restart" {
   with_tool(() => {
@@ -126,19 +73,6 @@ test "a busy page that arrives during a check goes next, and shares that check" 
   })
 }
 
-data FindingFile is Json { number: Int, event: Event, finding: Finding }
-
-// Returns the delivered notices, each as its event and its pages.
-fn notices() -> List<Text> {
-  var found = List<Text>()
-  while read_file("site/notices/{(found.size + 1).zero_pad(8)}.json") is some(text) {
-    notice = json.try_decode<FindingFile>(text) else panic("a notice is damaged")
-    found.push("{notice.event} {notice.finding.pages.join(" ")}".trim())
-  }
-
-  found
-}
-
 test "a shared fault gets one notice when it's found, and one when it's gone" {
   with_tool(() => {
     for name in ["a", "b"] { publish(name, footer: "pale") }
@@ -165,13 +99,6 @@ test "neither a late result nor a late edition reopens a fixed finding" {
     wait(3m)
     expect notices() == ["opened /a", "gone"] and Bench.seen().running == 0
   })
-}
-
-fn verdicts(options: Str = "") -> Text {
-  lines = run_command("status site {options}").stdout
-  lines.lines().map(line => json.parse(line).at("verdict").text()).join(" ") catch e {
-    panic("bad status: {e}")
-  }
 }
 
 test "a running worker's pages are pending until the slowest checker has answered" {
@@ -364,12 +291,6 @@ test "a bad file is set aside, and the others are audited" {
   })
 }
 
-fn files_in(folder: Str) -> List<Text> {
-  main_host().run_function(() => io.list_names("site/{folder}") catch e {
-    if e.reason is :missing { [] } else { panic("can't list: {e}") }
-  })
-}
-
 test "whatever fails, a bad file ends up in rejected/, and the pages around it are audited" {
   with_small_sizes(() => {
     publish("a", text: "pale")
@@ -533,13 +454,6 @@ fn model_standings(readable: [Release], rejected: [Release]) -> List<Text> {
   })
 }
 
-fn standings() -> List<Text> {
-  status().map(line => {
-    page = json.parse(line)
-    "{page.at("url").text()} {page.at("edition").int()} {page.at("verdict").text()}"
-  })
-}
-
 // Returns the pieces whose findings or sources are open, to a team that has read every notice. The
 // checker's faults have no `at`, so a source is named as its piece is.
 fn open_by_notices(by_source: Bool) -> Set<Text> {
@@ -610,41 +524,12 @@ fn compare_with_model(history: History, by_source: Bool) {
   })
 }
 
-// The worker takes in the inbox, and then stops, so every piece stays unchecked.
-fn take_in(files: [Text]) -> CommandResult {
-  Exec.only_scripts = true
-  for at, text in files { write_file("site/inbox/{at}.json", text) }
-  ran = run_once()
-  expect ran.exit_code == 1 and ran.stdout == ""
-  ran
-}
-
-fn status_line(
-  url: Str,
-  edition: Int,
-  verdict: Str,
-  unchecked: [Text] = [],
-  faulty: [Text] = [],
-) -> Text {
-  "\{\"url\":\"{url}\",\"edition\":{edition},\"verdict\":\"{verdict}\","
-    + "\"unchecked\":{json.encode(copy unchecked)},\"faulty\":{json.encode(copy faulty)}}"
-}
-
-fn status() -> List<Text> {
-  run_command("status site").stdout.lines().map(line => copy line)
-}
-
 fn titled(url: Str, edition: Int, title: Str) -> Text {
   page_json(url, edition, "<main><h1>{title}</h1></main>")
 }
 
 fn withdrawn(url: Str, edition: Int) -> Text {
   "\{\"url\":\"{url}\",\"edition\":{edition},\"withdrawn\":true}"
-}
-
-// An attribute has to be a string.
-fn misprinted(url: Str, edition: Int) -> Text {
-  page_json(url, edition, "<main><input tabindex=0/></main>").replace(`"0"`, "0")
 }
 
 test "a page that passed is rejected along with its next edition" {
@@ -741,10 +626,6 @@ test "a page whose pieces would inherit more than 16 MiB is rejected" {
   })
 }
 
-fn remove(path: Path) {
-  main_host().run_function(() => io.remove_tree(path) catch e { panic("can't remove: {e}") })
-}
-
 test "after state/ is removed, a new notice doesn't replace an old one" {
   with_tool(() => {
     publish("a", text: "pale")
@@ -768,13 +649,6 @@ test "a first run has nothing to complain of" {
 
 type Upkeep = find_fault | idle_run | pass_on_first | pass_on_last | lose_state | back_up | restore
 type Upkeeps = List<Upkeep> where it.size <= 12
-
-fn contents_of(folder: Str) -> Map<Text, List<u8>> {
-  Map.of(
-    files_in(folder),
-    name => (name, read_file_bytes("site/{folder}/{name}") else panic("it was listed")),
-  )
-}
 
 test "no notice is replaced, whatever becomes of the state" (steps: Upkeeps) {
   with_tool(() => {
@@ -834,14 +708,6 @@ test "whatever fails in a fresh start, numbers go on from the highest notice" {
     expect others.all(name => read_file("site/notices/{name}") == "kept")
   })
 }
-
-fn source_lines() -> List<Text> {
-  ran = run_command("sources site")
-  expect ran.exit_code == 0 and ran.stderr == ""
-  ran.stdout.lines().map(line => copy line)
-}
-
-fn current_sources() -> List<Source> { source_lines().map(line => json.decode<Source>(line)) }
 
 test "a source gathers its element's faults from every piece, and the pages where they show" {
   search = "<input type=hidden name=csrf value=TOKEN/><input name=q/></form>"
@@ -1035,8 +901,6 @@ test "sources shows a running worker's results, and asks no checker" {
     expect source.messages == [] and source.pages == ["/a", "/b"] and Bench.seen().runs == 6
   })
 }
-
-data SourceFile is Json { number: Int, event: Event, source: Source }
 
 // Has the worker take in these files. Its checker never answers.
 fn told_by_source(files: [Text]) -> (Int, Text) {
@@ -1239,12 +1103,6 @@ test "whatever fails, a notice that comes again has the same number and content"
 fn status_accepting(list: [u8]) -> CommandResult {
   write_file("accepted.txt", list)
   run_command("status site --accept accepted.txt")
-}
-
-// Lists the sources that are known now, and returns the option that accepts them.
-fn accept_all() -> Str {
-  write_file("accepted.txt", current_sources().map(source => source.id).join("\n"))
-  "--accept accepted.txt"
 }
 
 const search_box = "dee42d8d2be910ebe17941b56e24c0c0db70d9f62a4a97a8264578763e476b40"
