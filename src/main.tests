@@ -8,11 +8,12 @@ import server/scenarios {
   read_file_bytes, remove_file, run_command, set_disk_fault, start_command, wait, write_file,
 }
 import ./findings { Event, Finding }
-import ./samples { page_json }
+import ./samples { page_json, withdrawn_json }
 import ./scenes/lab { Bench, Lab, asked, fake_checker }
 import ./scenes/site {
-  FindingFile, SourceFile, accept_all, contents_of, current_sources, files_in, misprinted, notices,
-  publish, remove, run_once, source_lines, standings, status, status_line, take_in, verdicts,
+  accept_all, all_notices, notice_name, waiting_notices, contents_of, current_sources, files_in,
+  misprinted, notices, publish, remove, run_once, source_lines, standings, status, status_line,
+  take_in, verdicts,
 }
 import ./sources { Source }
 
@@ -80,7 +81,7 @@ test "a shared fault gets one notice when it's found, and one when it's gone" {
       == CommandResult { stdout: "1 opened: footer#footer (pale): contrast on 2 pages\n" }
     publish("a", edition: 2)
     expect run_once() == CommandResult {}
-    write_file("site/inbox/b.json", `{"url":"/b","edition":2,"withdrawn":true}`)
+    write_file("site/inbox/b.json", withdrawn_json("/b", 2))
     expect run_once() == CommandResult { stdout: "2 gone: footer#footer (pale)\n" }
     expect notices() == ["opened /a /b", "gone"]
   })
@@ -397,9 +398,7 @@ fn Release.pieces(self) -> List<Text> {
 }
 
 fn Release.json(self) -> Text {
-  [main_id, footer_id] =
-    @pieces() else return "\{\"url\":\"/{@address}\",\"edition\":{@edition},\"withdrawn\":true}"
-
+  [main_id, footer_id] = @pieces() else return withdrawn_json("/{@address}", @edition)
   page_json("/{@address}", @edition, "<main id={main_id}><footer id={footer_id}/></main>")
 }
 
@@ -458,19 +457,11 @@ fn model_standings(readable: [Release], rejected: [Release]) -> List<Text> {
 // checker's faults have no `at`, so a source is named as its piece is.
 fn open_by_notices(by_source: Bool) -> Set<Text> {
   var open = Set<Text>()
-  for at, file in files_in("notices").filter(name => not name.starts_with(".")) {
-    text = read_file("site/notices/{file}") else ""
-    (number, event, name) = if by_source {
-      notice = json.decode<SourceFile>(text)
-      (notice.number, notice.event, notice.source.name)
-    } else {
-      notice = json.decode<FindingFile>(text)
-      (notice.number, notice.event, notice.finding.name)
-    }
-
+  for notice in all_notices() {
+    name = notice.name()
     id = name.cut('#').1 else panic("each piece has an id")
-    expect number == at + 1 and open.has(id) == (event is :gone)
-    if event is :gone { open.swap_remove(id) } else { open.add(id) }
+    expect (notice.kind() == "source") == by_source and open.has(id) == (notice.event is :gone)
+    if notice.event is :gone { open.swap_remove(id) } else { open.add(id) }
   }
 
   open
@@ -528,10 +519,6 @@ fn titled(url: Str, edition: Int, title: Str) -> Text {
   page_json(url, edition, "<main><h1>{title}</h1></main>")
 }
 
-fn withdrawn(url: Str, edition: Int) -> Text {
-  "\{\"url\":\"{url}\",\"edition\":{edition},\"withdrawn\":true}"
-}
-
 test "a page that passed is rejected along with its next edition" {
   with_tool(() => {
     publish("tax")
@@ -555,7 +542,7 @@ test "a page is rejected until a readable file has that edition or a higher one"
       titled("/old", 3, "Old"),
       misprinted("/old", 3),
       `{"url":"/old","edition":9,"root":`,
-      withdrawn("/shut", 1),
+      withdrawn_json("/shut", 1),
       misprinted("/shut", 2),
     ])
 
@@ -567,7 +554,11 @@ test "a page is rejected until a readable file has that edition or a higher one"
       status_line("/tax", 2, "rejected", [tax]),
     ]
 
-    _ = take_in([titled("/tax", 2, "Tax rates"), titled("/new", 4, "New"), withdrawn("/shut", 3)])
+    _ = take_in([
+      titled("/tax", 2, "Tax rates"),
+      titled("/new", 4, "New"),
+      withdrawn_json("/shut", 3),
+    ])
     expect status() == [
       status_line("/new", 5, "rejected", [later]),
       status_line("/old", 3, "pending", [earlier]),
@@ -669,11 +660,11 @@ test "no notice is replaced, whatever becomes of the state" (steps: Upkeeps) {
             waiting.push(last_saved)
           }
 
-          expect after.keys() == waiting.map(one => "{one.zero_pad(8)}.json")
+          expect after.keys() == waiting.map(one => notice_name(one))
         }
         :pass_on_first | :pass_on_last => if not waiting.is_empty() {
           passed_on = waiting.remove(if step is :pass_on_first { 0 } else { waiting.size - 1 })
-          remove("site/notices/{passed_on.zero_pad(8)}.json")
+          remove("site/notices/{notice_name(passed_on)}")
         }
         :back_up => {
           backup = contents_of("state")
@@ -937,12 +928,11 @@ test "a source outlasts its pieces, and is gone once no unchecked piece holds it
           + "4 opened: h4 (More): heading-order on 1 page\n",
       )
     was = json.decode<Source>(lines[1])
-    expect json.decode<SourceFile>(read_file("site/notices/00000003.json") else "").source
-      == Source { id: was.id, rule: was.rule, name: was.name }
+    expect all_notices()[2].source == Source { id: was.id, rule: was.rule, name: was.name }
 
     expect told_by_source([page_json("/tax", 3, "<footer>Copyright 2027{labeled}</footer>", 900)])
       == (1, "")
-    expect told_by_source([withdrawn("/tax", 4), withdrawn("/visas", 3)])
+    expect told_by_source([withdrawn_json("/tax", 4), withdrawn_json("/visas", 3)])
       == (0, "5 gone: h4 (More): heading-order\n6 gone: input[name=q]: missing-label\n")
   })
 }
@@ -976,17 +966,8 @@ test "a new stylesheet has each piece checked again, but sends no notice about i
   })
 }
 
-// Returns each delivered notice's event, kind and name. No number may be missing.
 fn notices_of_both_kinds() -> List<Text> {
-  var found = List<Text>()
-  for at, file in files_in("notices").filter(name => not name.starts_with(".")) {
-    notice = json.parse(read_file("site/notices/{file}") else "")
-    kind = if notice.at("source").has_value() { "source" } else { "finding" }
-    expect notice.at("number").int() == at + 1 and file == "{(at + 1).zero_pad(8)}.json"
-    found.push("{notice.at("event").text()} {kind} {notice.at(kind).at("name").text()}")
-  }
-
-  found
+  all_notices().map(notice => "{notice.event} {notice.kind()} {notice.name()}")
 }
 
 // A run of one kind meets with faults, and the next is of the other kind.
@@ -1025,11 +1006,10 @@ test "whatever fails, each notice about a finding comes once, even if a run by s
 
 // Removes what's in notices/, as the team does, and returns each notice's number and event.
 fn pass_on_notices() -> List<Text> {
-  files_in("notices").map(file => {
-    notice = json.parse(read_file("site/notices/{file}") else "")
-    remove_file("site/notices/{file}")
-    "{notice.at("number").int()} {notice.at("event").text()}"
-  })
+  found = waiting_notices()
+  for notice in found { remove_file("site/notices/{notice_name(notice.number)}") }
+  expect files_in("notices") == []
+  found.map(notice => "{notice.number} {notice.event}")
 }
 
 // Takes the notices that a stopped worker delivered, and then those of the next one. Each has to
@@ -1155,7 +1135,7 @@ test "a piece is left out of `faulty` once every fault that it has on the page i
         40,
       ),
       page_json("/login", 1, "<body><main><h1>Sign in</h1></main><form>{pin}</form></body>", 7),
-      withdrawn("/old", 3),
+      withdrawn_json("/old", 3),
     ])
 
     expect status_accepting("{search_box} a script labels the search box\n")

@@ -44,6 +44,10 @@ pub fn page_json(url: Str, edition: Int, html: Str, visits: Int = 0) -> Text {
   "\{\"url\":{json.quote(url)},\"edition\":{edition},\"visits\":{visits},\"root\":{element_json(html)}}"
 }
 
+pub fn withdrawn_json(url: Str, edition: Int) -> Text {
+  "\{\"url\":{json.quote(url)},\"edition\":{edition},\"withdrawn\":true}"
+}
+
 pub fn tree_of(html: Str) -> Tree {
   Publication.parse(page_json("/", 1, html)).tree else panic("the page isn't withdrawn")
 }

@@ -13,7 +13,7 @@ pub data Lab {
   failing_runs: Int = 0,  // this many of the first runs fail
 }
 
-pub fn Lab.begin(edit self, names: [Text]) -> Bool {
+fn Lab.begin(edit self, names: [Text]) -> Bool {
   @asked.extend(names)
   @running += 1
   @most_running = max(@most_running, @running)
@@ -21,11 +21,11 @@ pub fn Lab.begin(edit self, names: [Text]) -> Bool {
   not @is_down and @runs > @failing_runs
 }
 
-pub fn Lab.end(edit self) { @running -= 1 }
-pub fn Lab.set_down(edit self, is_down: Bool) { @is_down = is_down }
-pub fn Lab.fail_first(edit self, runs: Int) { @failing_runs = runs }
-pub fn Lab.forget(edit self) { @asked.clear() }
-pub fn Lab.seen(self) -> Lab { self }
+fn Lab.end(edit self) { @running -= 1 }
+fn Lab.set_down(edit self, is_down: Bool) { @is_down = is_down }
+fn Lab.fail_first(edit self, runs: Int) { @failing_runs = runs }
+fn Lab.forget(edit self) { @asked.clear() }
+fn Lab.seen(self) -> Lab { self }
 
 pub shared port Bench = Lab { begin, end, fail_first, forget, set_down, seen }
 

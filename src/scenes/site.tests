@@ -52,8 +52,8 @@ pub fn remove(path: Path) {
   main_host().run_function(() => io.remove_tree(path) catch e { panic("can't remove: {e}") })
 }
 
-pub fn status() -> List<Text> {
-  run_command("status site").stdout.lines().map(line => copy line)
+pub fn status(options: Str = "") -> List<Text> {
+  run_command("status site {options}").stdout.lines().map(line => copy line)
 }
 
 pub fn status_line(
@@ -67,18 +67,24 @@ pub fn status_line(
     + "\"unchecked\":{json.encode(copy unchecked)},\"faulty\":{json.encode(copy faulty)}}"
 }
 
+data ShownPage is Json {
+  url: Text,
+  edition: Int,
+  verdict: Text,
+  unchecked: List<Text>,
+  faulty: List<Text>,
+}
+
+fn shown_pages(options: Str) -> List<ShownPage> {
+  status(options).map(line => json.try_decode<ShownPage>(line) else panic("bad status: {line}"))
+}
+
 pub fn verdicts(options: Str = "") -> Text {
-  lines = run_command("status site {options}").stdout
-  lines.lines().map(line => json.parse(line).at("verdict").text()).join(" ") catch e {
-    panic("bad status: {e}")
-  }
+  shown_pages(options).map(page => page.verdict).join(" ")
 }
 
 pub fn standings() -> List<Text> {
-  status().map(line => {
-    page = json.parse(line)
-    "{page.at("url").text()} {page.at("edition").int()} {page.at("verdict").text()}"
-  })
+  shown_pages("").map(page => "{page.url} {page.edition} {page.verdict}")
 }
 
 pub fn source_lines() -> List<Text> {
@@ -95,17 +101,38 @@ pub fn accept_all() -> Str {
   "--accept accepted.txt"
 }
 
-pub data FindingFile is Json { number: Int, event: Event, finding: Finding }
+pub data NoticeFile is Json { number: Int, event: Event, finding: Finding?, source: Source? }
+  where (finding is none) != (source is none)
 
-pub data SourceFile is Json { number: Int, event: Event, source: Source }
+pub fn NoticeFile.kind(self) -> Str {
+  if @source is none { "finding" } else { "source" }
+}
 
-// Returns the delivered notices, each as its event and its pages.
-pub fn notices() -> List<Text> {
-  var found = List<Text>()
-  while read_file("site/notices/{(found.size + 1).zero_pad(8)}.json") is some(text) {
-    notice = json.try_decode<FindingFile>(text) else panic("a notice is damaged")
-    found.push("{notice.event} {notice.finding.pages.join(" ")}".trim())
-  }
+pub fn NoticeFile.name(self) -> Text { @finding?.name else @source?.name else panic("it has one") }
 
+pub fn notice_name(number: Int) -> Text { "{number.zero_pad(8)}.json" }
+
+// Returns those in notices/, in order. A name that begins with a dot is a save that was cut short.
+pub fn waiting_notices() -> List<NoticeFile> {
+  files_in("notices").filter(name => not name.starts_with(".")).map(name => {
+    text = read_file("site/notices/{name}") else panic("it was listed")
+    notice = json.try_decode<NoticeFile>(text) else panic("a notice is damaged")
+    expect name == notice_name(notice.number)
+    notice
+  })
+}
+
+// The same, for a team that has removed none, so no number may be missing.
+pub fn all_notices() -> List<NoticeFile> {
+  found = waiting_notices()
+  for at, notice in found { expect notice.number == at + 1 }
   found
+}
+
+// Returns all the notices, which have to be about findings, each as its event and its pages.
+pub fn notices() -> List<Text> {
+  all_notices().map(notice => {
+    finding = notice.finding else panic("the notice is about a source")
+    "{notice.event} {finding.pages.join(" ")}".trim()
+  })
 }
