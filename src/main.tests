@@ -1,25 +1,23 @@
 // These tests run the real main on a simulated machine, with simulated checkers.
-import exec
-import json { Json }
+import io
 import sim
 import unix
 import server/scenarios {
   CommandResult, HostProcess, becomes_true, count_files_containing, main_host, read_file,
-  read_file_bytes, remove_file, run_command, set_disk_fault, start_command, wait, write_file,
+  remove_file, run_command, set_disk_fault, start_command, wait, write_file,
 }
-import ./findings { Event, Finding }
 import ./samples { page_json, withdrawn_json }
+import ./sources { Source }
 import ./scenes/lab { Bench, Lab, asked, fake_checker }
 import ./scenes/site {
-  accept_all, all_notices, notice_name, waiting_notices, contents_of, current_sources, files_in,
-  misprinted, notices, publish, remove, run_once, source_lines, standings, status, status_line,
-  take_in, verdicts,
+  accept_all, all_notices, contents_of, current_sources, files_in, misprinted, notice_name, notices,
+  publish, remove, run_once, source_lines, standings, status, status_line, take_in, verdicts,
+  waiting_notices,
 }
-import ./sources { Source }
 
 with scenarios, Bench = Lab {}
 
-fn with_tool(scene: fn()) {
+pub fn with_tool(scene: fn()) {
   scenarios.run(main, autostart: false, other_programs: program => fake_checker(program), () => {
     // The first run sets up the folder.
     expect run_once() == CommandResult {}
@@ -29,7 +27,7 @@ fn with_tool(scene: fn()) {
 
 // The same program, but it takes in files and delivers notices two at a time, and compacts its log
 // whenever it can.
-fn with_small_sizes(scene: fn()) {
+pub fn with_small_sizes(scene: fn()) {
   scenarios.run(
     () => run_tool(Sizes { files_per_round: 2, notices_per_batch: 2, compact_after_bytes: 1 }),
     autostart: false,
@@ -41,173 +39,10 @@ fn with_small_sizes(scene: fn()) {
   )
 }
 
-test "each piece is checked once, busiest first, even across a restart" {
-  with_tool(() => {
-    publish("quiet", visits: 1)
-    publish("busy", visits: 9)
-    expect run_once("--jobs 1") == CommandResult {}
-    expect asked() == "footer busy quiet"
-
-    publish("busy", edition: 2)
-    publish("new")
-    expect run_once() == CommandResult {}
-    expect asked() == "footer busy quiet new"
-  })
-}
-
-test "checks run side by side, up to the limit for each checker" {
-  with_tool(() => {
-    for number in 0..7 { publish("p{number}") }
-    expect run_once("--checker slow --jobs 3") == CommandResult {}
-    expect Bench.seen().most_running == 6 and Bench.seen().asked.size == 16
-  })
-}
-
-test "a busy page that arrives during a check goes next, and shares that check" {
-  with_tool(() => {
-    for name in ["a", "b"] { publish(name) }
-    _ = start_command("run site --checker axe --jobs 1")
-    wait(5s)
-    publish("busy", visits: 9)
-    wait(40s)
-    expect asked() == "footer busy b a"
-  })
-}
-
-test "a shared fault gets one notice when it's found, and one when it's gone" {
-  with_tool(() => {
-    for name in ["a", "b"] { publish(name, footer: "pale") }
-    expect run_once()
-      == CommandResult { stdout: "1 opened: footer#footer (pale): contrast on 2 pages\n" }
-    publish("a", edition: 2)
-    expect run_once() == CommandResult {}
-    write_file("site/inbox/b.json", withdrawn_json("/b", 2))
-    expect run_once() == CommandResult { stdout: "2 gone: footer#footer (pale)\n" }
-    expect notices() == ["opened /a /b", "gone"]
-  })
-}
-
-test "neither a late result nor a late edition reopens a fixed finding" {
-  with_tool(() => {
-    publish("a", footer: "pale")
-    _ = start_command("run site --checker axe --checker slow")
-    wait(20s)
-    publish("a", edition: 2)
-    wait(20s)
-    expect notices() == ["opened /a", "gone"] and Bench.seen().running == 3
-
-    publish("a", edition: 1, footer: "pale")
-    wait(3m)
-    expect notices() == ["opened /a", "gone"] and Bench.seen().running == 0
-  })
-}
-
-test "a running worker's pages are pending until the slowest checker has answered" {
-  with_tool(() => {
-    publish("a")
-    publish("b", text: "pale")
-    _ = start_command("run site --checker axe --checker slow")
-    wait(5s)
-    expect verdicts() == "pending pending"
-    wait(1m)
-    expect verdicts() == "pending failed"
-    wait(1m)
-    expect verdicts() == "passed failed"
-    publish("a", edition: 2, text: "news")
-    wait(1s)
-    expect verdicts() == "pending failed"
-  })
-}
-
-test "a finding lists the pages that it affects now" {
-  with_tool(() => {
-    for name in ["a", "b"] { publish(name, footer: "pale") }
-    _ = run_once()
-    publish("a", edition: 2)
-    publish("c", footer: "pale", visits: 9)
-    expect run_once() == CommandResult {}
-    expect json.try_decode<Finding>(run_command("findings site").stdout)?.pages == ["/c", "/b"]
-    expect run_command("status site").stdout.lines()[0]
-      == `{"url":"/a","edition":2,"verdict":"passed","unchecked":[],"faulty":[]}`
-  })
-}
-
 test "a folder that no worker has used isn't reported as clean" {
   with_tool(() => {
     expect run_command("{each("status", "findings", "sources")} typo")
       == CommandResult { exit_code: 1, stderr: "fragment-audit: no worker has used typo\n" }
-  })
-}
-
-test "a piece that its checker can't answer for never passes, and doesn't hold up its batch" {
-  with_tool(() => {
-    publish("a", text: each("poison", "hang", "garble"))
-    publish("b")
-    ran = run_once("--batch 5 --timeout 20s")
-    expect ran.exit_code == 1 and ran.stderr.ends_with("pieces unchecked: 1\n")
-    expect verdicts() == "pending passed"
-    expect Bench.seen().asked.count(name => name == "a") == 3
-  })
-}
-
-test "busy pages that hang the checker don't keep a quiet page unchecked" {
-  with_tool(() => {
-    for number in 0..4 { publish("busy{number}", text: "hang", visits: 9) }
-    publish("quiet")
-    _ = start_command("run site --checker axe --jobs 1")
-    wait(2h)
-    expect verdicts() == "pending pending pending pending passed"
-  })
-}
-
-test "a worker keeps trying until its checker is back" {
-  with_tool(() => {
-    Bench.set_down(true)
-    publish("a")
-    _ = start_command("run site --checker axe")
-    wait(2m)
-    expect verdicts() == "pending" and Bench.seen().asked.size == 8
-    Bench.set_down(false)
-    wait(2m)
-    expect verdicts() == "passed"
-  })
-}
-
-// With its main and its footer, the page has 400 pieces.
-fn publish_long_page() {
-  publish("long", text: List.filled_by(398, number => "<div>{number}</div>").join(""))
-}
-
-test "after a short outage, retries grow back to full batches" {
-  with_tool(() => {
-    Bench.fail_first(4)
-    publish_long_page()
-    expect run_once("--batch 100 --jobs {each(1, 4)}").exit_code == 0
-    expect verdicts() == "passed" and Bench.seen().runs <= 40
-  })
-}
-
-test "a piece that crashes the checker leaves no other unchecked, even after an outage" {
-  with_tool(() => {
-    Bench.fail_first(4)
-    publish("bad", text: "poison")
-    publish_long_page()
-    ran = run_once("--batch 100")
-    expect ran.exit_code == 1 and ran.stderr.ends_with("pieces unchecked: 1\n")
-    expect verdicts() == "pending passed"
-  })
-}
-
-test "a checker that's missing stops the worker, and loses no page" {
-  with_tool(() => {
-    Exec.only_scripts = true
-    publish("a")
-    expect run_once() == CommandResult {
-      exit_code: 1,
-      stderr: "fragment-audit: can't run a checker: \"axe\": no such file or folder\n",
-    }
-
-    expect verdicts() == "pending"
   })
 }
 
@@ -617,17 +452,6 @@ test "a page whose pieces would inherit more than 16 MiB is rejected" {
   })
 }
 
-test "after state/ is removed, a new notice doesn't replace an old one" {
-  with_tool(() => {
-    publish("a", text: "pale")
-    _ = run_once()
-    remove("site/state")
-    publish("b", text: "pale")
-    _ = run_once()
-    expect notices() == ["opened /a", "opened /b"]
-  })
-}
-
 test "a first run has nothing to complain of" {
   with_tool(() => {
     if each(false, true) {
@@ -635,68 +459,6 @@ test "a first run has nothing to complain of" {
     }
 
     expect run_command("run new --checker axe --once") == CommandResult {}
-  })
-}
-
-type Upkeep = find_fault | idle_run | pass_on_first | pass_on_last | lose_state | back_up | restore
-type Upkeeps = List<Upkeep> where it.size <= 12
-
-test "no notice is replaced, whatever becomes of the state" (steps: Upkeeps) {
-  with_tool(() => {
-    var backup = contents_of("state"), last_backed_up = 0
-    var last_saved = 0, waiting = List<Int>()
-    for number, step in [:find_fault] + steps + [:find_fault] {
-      match step {
-        :find_fault | :idle_run => {
-          before = contents_of("notices")
-          if step is :find_fault { publish("p{number}", text: "pale") }
-          expect run_once().exit_code == 0
-          after = contents_of("notices")
-          expect before.all((name, notice) => after.get(name) == notice)
-
-          last_saved = max(last_saved, waiting.last() else 0)
-          if step is :find_fault {
-            last_saved += 1
-            waiting.push(last_saved)
-          }
-
-          expect after.keys() == waiting.map(one => notice_name(one))
-        }
-        :pass_on_first | :pass_on_last => if not waiting.is_empty() {
-          passed_on = waiting.remove(if step is :pass_on_first { 0 } else { waiting.size - 1 })
-          remove("site/notices/{notice_name(passed_on)}")
-        }
-        :back_up => {
-          backup = contents_of("state")
-          last_backed_up = last_saved
-        }
-        :lose_state => {
-          remove("site/state")
-          last_saved = 0
-        }
-        :restore => {
-          remove("site/state")
-          for name, saved in backup { write_file("site/state/{name}", saved) }
-          last_saved = last_backed_up
-        }
-      }
-    }
-  })
-}
-
-test "whatever fails in a fresh start, numbers go on from the highest notice" {
-  with_tool(() => {
-    remove("site/state")
-    others: List<Text> = ["00000041.json", "00000099.json.sent", "2027.json", "read-me.txt"]
-    for name in others { write_file("site/notices/{name}", "kept") }
-    publish("a", text: "pale")
-    _ = simulate(() => run_once())
-
-    expect run_once().exit_code == 0
-    main_host().power_loss()
-    expect files_in("notices").filter(name => not name.starts_with("."))
-      == (others + ["00000042.json"]).sorted()
-    expect others.all(name => read_file("site/notices/{name}") == "kept")
   })
 }
 
@@ -890,79 +652,6 @@ test "sources shows a running worker's results, and asks no checker" {
     [source] = current_sources() else panic("expected one source")
     expect (source.name, source.rule) == ("footer#footer (pale)", "contrast")
     expect source.messages == [] and source.pages == ["/a", "/b"] and Bench.seen().runs == 6
-  })
-}
-
-// Has the worker take in these files. Its checker never answers.
-fn told_by_source(files: [Text]) -> (Int, Text) {
-  Bench.set_down(true)
-  for at, text in files { write_file("site/inbox/{at}.json", text) }
-  ran = run_once("--by-source")
-  (ran.exit_code, ran.stdout)
-}
-
-test "a source outlasts its pieces, and is gone once no unchecked piece holds its element" {
-  labeled = "<label>Search<input name=q/></label>"
-  with_tool(() => {
-    expect told_by_source([
-      page_json("/tax", 1, "<footer>Copyright 2026<input name=q/><input name=mail/></footer>", 900),
-      page_json("/visas", 1, "<footer>Copyright 2025<input name=q/></footer>", 50),
-    ])
-      == (
-        1,
-        "1 opened: input[name=q]: missing-label on 2 pages\n"
-          + "2 opened: input[name=mail]: missing-label on 1 page\n",
-      )
-    lines = source_lines()
-    expect read_file("site/notices/00000001.json")
-      == "\{\"number\":1,\"event\":\"opened\",\"source\":{lines[0]}}\n"
-
-    mail = "<input name=mail title=Email/>"
-    expect told_by_source([
-      page_json("/tax", 2, "<footer>Copyright 2027<input name=q/>{mail}</footer>", 900),
-      page_json("/visas", 2, "<footer>Copyright 2027{labeled}<h4>More</h4></footer>", 50),
-    ])
-      == (
-        1,
-        "3 gone: input[name=mail]: missing-label\n"
-          + "4 opened: h4 (More): heading-order on 1 page\n",
-      )
-    was = json.decode<Source>(lines[1])
-    expect all_notices()[2].source == Source { id: was.id, rule: was.rule, name: was.name }
-
-    expect told_by_source([page_json("/tax", 3, "<footer>Copyright 2027{labeled}</footer>", 900)])
-      == (1, "")
-    expect told_by_source([withdrawn_json("/tax", 4), withdrawn_json("/visas", 3)])
-      == (0, "5 gone: h4 (More): heading-order\n6 gone: input[name=q]: missing-label\n")
-  })
-}
-
-test "findings and sources each remember what's open, and share one numbering" {
-  with_tool(() => {
-    publish("a", footer: "pale")
-    expect run_once().stdout == "1 opened: footer#footer (pale): contrast on 1 page\n"
-    expect run_once("--by-source").stdout == "2 opened: footer#footer (pale): contrast on 1 page\n"
-    expect run_once() == CommandResult {} and run_once("--by-source") == CommandResult {}
-
-    publish("a", edition: 2)
-    expect run_once("--by-source").stdout == "3 gone: footer#footer (pale): contrast\n"
-    expect run_once().stdout == "4 gone: footer#footer (pale)\n"
-    expect asked() == "footer a footer"
-  })
-}
-
-test "a new stylesheet has each piece checked again, but sends no notice about its sources" {
-  with_tool(() => {
-    publish("a", footer: "pale")
-    _ = start_command("run site --checker axe --by-source")
-    wait(20s)
-    page = page_json("/a", 2, "<main id=a><footer id=footer>pale</footer></main>")
-    write_file("site/inbox/a.json", page.replace(`"root"`, `"settings":{"css":"v2"},"root"`))
-    wait(5s)
-    expect source_lines() == [] and verdicts() == "pending"
-    wait(20s)
-    expect source_lines().size == 1 and verdicts() == "failed" and Bench.seen().runs == 4
-    expect files_in("notices") == ["00000001.json"]
   })
 }
 
