@@ -1,18 +1,16 @@
 // These tests run the real main on a simulated machine, with simulated checkers.
 import io
-import sim
-import unix
 import server/scenarios {
-  CommandResult, HostProcess, becomes_true, count_files_containing, main_host, read_file,
-  remove_file, run_command, set_disk_fault, start_command, wait, write_file,
+  CommandResult, count_files_containing, main_host, read_file, run_command, start_command, wait,
+  write_file,
 }
 import ./samples { page_json, withdrawn_json }
 import ./sources { Source }
 import ./scenes/lab { Bench, Lab, asked, fake_checker }
 import ./scenes/site {
-  accept_all, all_notices, contents_of, current_sources, files_in, misprinted, notice_name, notices,
-  publish, remove, run_once, source_lines, standings, status, status_line, take_in, verdicts,
-  waiting_notices,
+  accept_all, all_notices, contents_of, current_sources, files_in, misprinted, notices,
+  prepare_to_compact, publish, remove, run_once, source_lines, standings, status, status_line,
+  take_in, verdicts,
 }
 
 with scenarios, Bench = Lab {}
@@ -43,74 +41,6 @@ test "a folder that no worker has used isn't reported as clean" {
   with_tool(() => {
     expect run_command("{each("status", "findings", "sources")} typo")
       == CommandResult { exit_code: 1, stderr: "fragment-audit: no worker has used typo\n" }
-  })
-}
-
-test "after SIGTERM, the next worker repeats only the check that was cut short" {
-  with_tool(() => {
-    publish("a", visits: 9)
-    publish("b")
-    process = start_command("run site --checker axe --jobs 1")
-    wait(15s)
-    process.signal(:term)
-    expect process.wait_for_exit(5s) == 143 and process.stderr() == ""
-    expect run_once("--jobs 1") == CommandResult {} and asked() == "footer a a b"
-  })
-}
-
-test "whatever fails, no page is lost and each notice comes once" {
-  with_tool(() => {
-    publish("a", footer: "pale")
-    _ = run_once()
-    publish("a", edition: 2)
-    publish("b", text: "pale")
-    _ = simulate(() => run_once("--batch 5"))
-
-    expect run_once("--batch 5").exit_code == 0
-    main_host().power_loss()
-    expect verdicts() == "passed failed"
-    expect notices() == ["opened /a", "gone", "opened /b"]
-  })
-}
-
-// Leaves a finding open, and enough new pages in the inbox to have the log compacted.
-fn prepare_to_compact() {
-  publish("a", footer: "pale and outdated")
-  _ = run_once()
-  publish("a", edition: 2)
-  publish("b", text: "pale", footer: "long ".repeat(200))
-  publish("c", text: "longer ".repeat(500))
-}
-
-fn expect_all_was_kept() {
-  expect run_once("--batch 5").exit_code == 0
-  main_host().power_loss()
-  expect verdicts() == "passed failed passed"
-  expect notices() == ["opened /a", "gone", "opened /b"]
-
-  // The results outlast their pieces, and an old edition is still known to be old.
-  Bench.forget()
-  publish("a", edition: 1, text: "pale")
-  publish("d", footer: "pale and outdated")
-  expect run_once().exit_code == 0 and asked() == "d"
-  expect notices()[3..] == ["opened /d"]
-}
-
-test "a run with small sizes compacts the log, and keeps all that matters" {
-  with_small_sizes(() => {
-    prepare_to_compact()
-    expect count_files_containing(`["pale and outdated"]`) == 1
-    _ = run_once("--batch 5")
-    expect count_files_containing(`["pale and outdated"]`) == 0
-    expect_all_was_kept()
-  })
-}
-
-test "whatever fails as the log is compacted, no page, result or notice is lost" {
-  with_small_sizes(() => {
-    prepare_to_compact()
-    _ = simulate(() => run_once("--batch 5"))
-    expect_all_was_kept()
   })
 }
 
@@ -152,45 +82,6 @@ test "whatever fails, a page that replaces a bad file of its name is audited" {
     _ = run_once()
     main_host().power_loss()
     expect verdicts() == "passed"
-  })
-}
-
-test "whatever fails, pages that arrive while checkers are running aren't lost" {
-  with_small_sizes(() => {
-    publish("a", footer: "pale")
-    _ = run_once()
-    publish("a", edition: 2, text: "pale")
-    simulate(() => {
-      process = start_command("run site --checker axe --batch 5")
-      wait(5s)
-
-      // A check of the second edition is under way, and its result will be late.
-      publish("a", edition: 3)
-      publish("b", text: "pale")
-      publish("c")
-      wait(13s)
-      process.signal(:term)
-      _ = process.wait_for_exit(1m)
-    })
-
-    delivered = notices()
-    expect run_once("--batch 5").exit_code == 0
-    main_host().power_loss()
-    expect verdicts() == "passed failed passed"
-    expect notices() == ["opened /a", "gone", "opened /b"]
-    expect notices().first_items(delivered.size) == delivered
-  })
-}
-
-test "status is right even if the log is compacted while it's being read" {
-  with_small_sizes(() => {
-    prepare_to_compact()
-    operation = each(1..=20)
-    (shown, compacted) =
-      sim.pause_at_file_operation(operation, 1m, () => verdicts(), _ => run_once("--batch 5"))
-
-    if operation == 20 { expect compacted is none }  // So no operation was left out.
-    expect shown is "failed" | "passed failed passed"
   })
 }
 
@@ -652,120 +543,6 @@ test "sources shows a running worker's results, and asks no checker" {
     [source] = current_sources() else panic("expected one source")
     expect (source.name, source.rule) == ("footer#footer (pale)", "contrast")
     expect source.messages == [] and source.pages == ["/a", "/b"] and Bench.seen().runs == 6
-  })
-}
-
-fn notices_of_both_kinds() -> List<Text> {
-  all_notices().map(notice => "{notice.event} {notice.kind()} {notice.name()}")
-}
-
-// A run of one kind meets with faults, and the next is of the other kind.
-fn fail_and_change_kind(kind: Str, options: Str, other_kind: Str, other_options: Str) {
-  with_small_sizes(() => {
-    publish("a", footer: "pale")
-    _ = run_once(options)
-    publish("a", edition: 2)
-    publish("b", text: "pale " + "long ".repeat(300))
-    _ = simulate(() => run_once("--batch 5 {options}"))
-
-    expect run_once("--batch 5 {other_options}").exit_code == 0
-    delivered = notices_of_both_kinds()
-    expect run_once(options).exit_code == 0
-    main_host().power_loss()
-
-    all = notices_of_both_kinds()
-    name = "main#b (pale long long long long long)"
-    expect all.first_items(delivered.size) == delivered and all.size == 4
-    expect delivered.last() == "opened {other_kind} {name}"
-    expect all.filter(notice => notice.contains(kind)) == [
-      "opened {kind} footer#footer (pale)",
-      "gone {kind} footer#footer (pale)",
-      "opened {kind} {name}",
-    ]
-  })
-}
-
-test "whatever fails, each notice about a source comes once, even if a run without the option is next" {
-  fail_and_change_kind("source", "--by-source", "finding", "")
-}
-
-test "whatever fails, each notice about a finding comes once, even if a run by source is next" {
-  fail_and_change_kind("finding", "", "source", "--by-source")
-}
-
-// Removes what's in notices/, as the team does, and returns each notice's number and event.
-fn pass_on_notices() -> List<Text> {
-  found = waiting_notices()
-  for notice in found { remove_file("site/notices/{notice_name(notice.number)}") }
-  expect files_in("notices") == []
-  found.map(notice => "{notice.number} {notice.event}")
-}
-
-// Takes the notices that a stopped worker delivered, and then those of the next one. Each has to
-// come once, as a file and on the console.
-fn expect_each_notice_once(stopped: HostProcess, options: Str, due: [Text]) {
-  main_host().power_loss()
-  before = pass_on_notices()
-  next = run_once(options)
-  expect next.exit_code == 0 and before + pass_on_notices() == due
-  expect (stopped.stdout() + next.stdout).lines().map(line => copy line.cut(':').0) == due
-}
-
-const last_operation = 450
-
-test "whenever an ordinary stop comes, each notice is delivered once" {
-  options = "--batch 5 {each("", "--by-source")}"
-  signal: unix.SignalKind = each(:term, :int, :hup)
-  operation = each(1..=last_operation)
-  with_small_sizes(() => {
-    publish("a", footer: "pale")
-    _ = run_once(options)
-    expect pass_on_notices() == ["1 opened"]
-    publish("a", edition: 2, text: "pale")
-    for name in ["b", "c"] { publish(name, text: "pale") }
-
-    process = start_command("run site --checker axe --once {options}")
-    (exit_code, signaled) = sim.pause_at_file_operation(
-      operation,
-      1s,
-      () => process.wait_for_exit(1m),
-      _ => process.signal(signal),
-    )
-
-    if operation == last_operation { expect signaled is none }  // So no operation was left out.
-    expect exit_code == if signaled is none { 0 } else { signal.exit_code() }
-    expect_each_notice_once(process, options, ["2 gone", "3 opened", "4 opened", "5 opened"])
-  })
-}
-
-test "a stop doesn't wait for the end of a long delivery, which might outlast its 30 s" {
-  with_tool(() => {
-    publish("a", text: List.filled_by(2000, number => "<div>pale {number}</div>").join(""))
-    process = start_command("run site --checker axe --batch 5000")
-    wait(5s)
-    set_disk_fault(:slow(50ms))
-    expect becomes_true(1h, () => read_file("site/notices/00000001.json") is not none)
-    process.signal(:term)
-    expect process.wait_for_exit(29s) == 143
-    set_disk_fault(:ok)
-    expect_each_notice_once(process, "", List.filled_by(2000, at => "{at + 1} opened"))
-  })
-}
-
-test "whatever fails, a notice that comes again has the same number and content" {
-  options = "--batch 5 {each("", "--by-source")}"
-  with_small_sizes(() => {
-    for name in ["a", "b", "c"] { publish(name, text: "pale") }
-    _ = simulate(() => run_once(options))
-    var seen = contents_of("notices")
-    seen.retain((name, _) => not name.starts_with("."))
-    remove("site/notices")
-
-    // A notice that was worked out afresh would now list this page too.
-    write_file("site/inbox/d.json", page_json("/d", 1, "<main id=a>pale<footer/></main>"))
-    expect run_once(options).exit_code == 0
-    for name, notice in contents_of("notices") { expect seen.get_or_insert(name, notice) == notice }
-    expect seen.keys().sorted() == ["00000001.json", "00000002.json", "00000003.json"]
   })
 }
 

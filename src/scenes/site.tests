@@ -26,6 +26,15 @@ pub fn run_once(options: Str = "") -> CommandResult {
   run_command("run site --checker axe --once {options}")
 }
 
+// Leaves a finding open, and enough new pages in the inbox to have the log compacted.
+pub fn prepare_to_compact() {
+  publish("a", footer: "pale and outdated")
+  _ = run_once()
+  publish("a", edition: 2)
+  publish("b", text: "pale", footer: "long ".repeat(200))
+  publish("c", text: "longer ".repeat(500))
+}
+
 // The worker takes in the inbox, and then stops, so every piece stays unchecked.
 pub fn take_in(files: [Text]) -> CommandResult {
   Exec.only_scripts = true
