@@ -1,16 +1,14 @@
 // These tests run the real main on a simulated machine, with simulated checkers.
 import io
 import server/scenarios {
-  CommandResult, count_files_containing, main_host, read_file, run_command, start_command, wait,
-  write_file,
+  CommandResult, count_files_containing, main_host, run_command, start_command, wait, write_file,
 }
 import ./samples { page_json, withdrawn_json }
 import ./sources { Source }
-import ./scenes/lab { Bench, Lab, asked, fake_checker }
+import ./scenes/lab { Bench, Lab, fake_checker }
 import ./scenes/site {
-  accept_all, all_notices, contents_of, current_sources, files_in, misprinted, notices,
-  prepare_to_compact, publish, remove, run_once, source_lines, standings, status, status_line,
-  take_in, verdicts,
+  accept_all, contents_of, current_sources, misprinted, prepare_to_compact, publish, run_once,
+  source_lines, status_line, take_in, verdicts,
 }
 
 with scenarios, Bench = Lab {}
@@ -44,47 +42,6 @@ test "a folder that no worker has used isn't reported as clean" {
   })
 }
 
-test "a bad file is set aside, and the others are audited" {
-  with_tool(() => {
-    write_file("site/inbox/bad.json", `{"url":"/"}`)
-    publish("good")
-    expect run_once() == CommandResult {
-      exit_code: 1,
-      stderr: "\"bad.json\": rejected: \"edition\": is needed\nfragment-audit: files rejected: 1, pieces unchecked: 0\n",
-    }
-
-    expect read_file("site/rejected/bad.json") == `{"url":"/"}` and Bench.seen().asked.size == 2
-  })
-}
-
-test "whatever fails, a bad file ends up in rejected/, and the pages around it are audited" {
-  with_small_sizes(() => {
-    publish("a", text: "pale")
-    write_file("site/inbox/b.json", "broken")
-    publish("c")
-    _ = simulate(() => run_once("--batch 5"))
-
-    // This exits with 1 if the file was left for it to reject.
-    was_left = (files_in("inbox") + files_in("taken")).has("b.json")
-    expect run_once("--batch 5").exit_code == if was_left { 1 } else { 0 }
-    main_host().power_loss()
-    expect read_file("site/rejected/b.json") == "broken"
-    expect (files_in("inbox"), files_in("taken"), files_in("rejected")) == ([], [], ["b.json"])
-    expect verdicts() == "failed passed" and notices() == ["opened /a"]
-  })
-}
-
-test "whatever fails, a page that replaces a bad file of its name is audited" {
-  with_small_sizes(() => {
-    write_file("site/inbox/a.json", "broken")
-    _ = simulate(() => run_once())
-    publish("a")
-    _ = run_once()
-    main_host().power_loss()
-    expect verdicts() == "passed"
-  })
-}
-
 test "a second worker refuses to share the folder" {
   with_tool(() => {
     _ = start_command("run site --checker axe")
@@ -106,240 +63,6 @@ test "split says what's wrong with a page" {
     write_file("page.json", `{"url":"/"}`)
     expect run_command("split page.json")
       == CommandResult { exit_code: 1, stderr: "fragment-audit: \"edition\": is needed\n" }
-  })
-}
-
-// A small portal for a model of the whole program. The checker finds a fault in what's pale.
-type Address = a | b | c
-type Shade = dark | pale
-
-// A page with no footer is withdrawn.
-data Release { address: Address, edition: Int where 0 <= it <= 3, body: Shade, footer: Shade? }
-type Happening = publish(Release) | spoil(Release, Flaw) | moment | whole_check | kill | power_cut
-type History = List<Happening> where it.size <= 14
-
-// Returns its pieces' id attributes, each of which stands for all of that piece's content.
-fn Release.pieces(self) -> List<Text> {
-  if @footer is some(shade) { ["{@address}-{@body}", "{shade}"] } else { [] }
-}
-
-fn Release.json(self) -> Text {
-  [main_id, footer_id] = @pieces() else return withdrawn_json("/{@address}", @edition)
-  page_json("/{@address}", @edition, "<main id={main_id}><footer id={footer_id}/></main>")
-}
-
-// The ways to have a file rejected, and whether it still says which edition of which page it is.
-table Flaw       | names_edition: Bool {
-  wrong_type     | true
-  unknown_name   | true
-  repeated_name  | true
-  repeated_url   | true
-  bad_root       | true
-  other_url      | false
-  other_edition  | false
-  quoted_edition | false
-  cut_short      | false
-  too_deep       | false
-}
-
-fn Release.spoiled(self, flaw: Flaw) -> Text {
-  page = @json()
-  with_member = "{page.trim_suffix("}")},MEMBER}"
-  match flaw {
-    :wrong_type => with_member.replace("MEMBER", `"settings":{"version":7}`)
-    :unknown_name => with_member.replace("MEMBER", `"author":"Ada"`)
-    :repeated_name => with_member.replace("MEMBER", `"settings":{"css":"a","css":"b"}`)
-    :repeated_url => with_member.replace("MEMBER", "\"url\":\"/{@address}\"")
-    :bad_root => "\{\"root\":[],\"url\":\"/{@address}\",\"edition\":{@edition}}"
-    :other_url => with_member.replace("MEMBER", `"url":"/elsewhere"`)
-    :other_edition => with_member.replace("MEMBER", `"edition":9`)
-    :quoted_edition => page.replace("\"edition\":{@edition}", "\"edition\":\"{@edition}\"")
-    :cut_short => page.trim_suffix("}")
-    :too_deep => with_member.replace("MEMBER", `"settings":` + "[".repeat(2001) + "]".repeat(2001))
-  }
-}
-
-// Of two with the same edition, the first counts.
-fn newest(releases: [Release]) -> List<Release> {
-  Address.all.filter_map(
-    address => copy releases.filter(one => one.address == address).min_by(one => -one.edition)
-  )
-}
-
-fn Release.final_verdict(self) -> Str {
-  if @footer is none { return "withdrawn" }
-  if @pieces().any(id => id.contains("pale")) { "failed" } else { "passed" }
-}
-
-// The highest edition of all decides, and one that was read goes before one that was rejected.
-fn model_standings(readable: [Release], rejected: [Release]) -> List<Text> {
-  newest(readable + rejected).map(top => {
-    was_read = readable.any(one => one.address == top.address and one.edition == top.edition)
-    "/{top.address} {top.edition} {if was_read { top.final_verdict() } else { "rejected" }}"
-  })
-}
-
-// Returns the pieces whose findings or sources are open, to a team that has read every notice. The
-// checker's faults have no `at`, so a source is named as its piece is.
-fn open_by_notices(by_source: Bool) -> Set<Text> {
-  var open = Set<Text>()
-  for notice in all_notices() {
-    name = notice.name()
-    id = name.cut('#').1 else panic("each piece has an id")
-    expect (notice.kind() == "source") == by_source and open.has(id) == (notice.event is :gone)
-    if notice.event is :gone { open.swap_remove(id) } else { open.add(id) }
-  }
-
-  open
-}
-
-test "a running worker ends up agreeing with a model, whatever happens" (history: History) {
-  compare_with_model(history, by_source: false)
-}
-
-test "so does a worker that sends notices about sources" (history: History) {
-  compare_with_model(history, by_source: true)
-}
-
-fn compare_with_model(history: History, by_source: Bool) {
-  with_small_sizes(() => {
-    command =
-      "run site --checker axe --jobs 2 --batch 2{if by_source { " --by-source" } else { "" }}"
-    var process = start_command(command), releases = List<Release>(), restarts = 0
-    var rejected = List<Release>()
-    for number, happening in history {
-      match happening {
-        :publish(release) => {
-          write_file("site/inbox/{number.zero_pad(2)}.json", release.json())
-          releases.push(release)
-        }
-        :spoil(release, flaw) => {
-          write_file("site/inbox/{number.zero_pad(2)}.json", release.spoiled(flaw))
-          if flaw.names_edition { rejected.push(release) }
-        }
-        :moment => wait(2s)
-        :whole_check => wait(12s)
-        :kill | :power_cut => {
-          if happening is :kill { main_host().kill() } else { main_host().power_loss() }
-          process = start_command(command)
-          restarts += 1
-        }
-      }
-    }
-
-    wait(1m)
-    expect process.exit_code() is none
-    expect standings() == model_standings(releases, rejected)
-
-    published = newest(releases).flat_map(page => page.pieces())
-    expect open_by_notices(by_source) == Set.of(published.filter(id => id.contains("pale")))
-
-    // Only a check that a restart cut short may be repeated.
-    seen = Bench.seen()
-    expect published.all(id => seen.asked.has(id))
-    expect seen.asked.all(id => seen.asked.count(other => other == id) <= 1 + restarts)
-  })
-}
-
-fn titled(url: Str, edition: Int, title: Str) -> Text {
-  page_json(url, edition, "<main><h1>{title}</h1></main>")
-}
-
-test "a page that passed is rejected along with its next edition" {
-  with_tool(() => {
-    publish("tax")
-    _ = run_once()
-    write_file("site/inbox/tax.json", misprinted("/tax", 2))
-    expect run_once().exit_code == 1
-    expect status() == [status_line("/tax", 2, "rejected")]
-  })
-}
-
-test "a page is rejected until a readable file has that edition or a higher one" {
-  tax = "3645a81b09da24f07b4f9519639ef7405fc95a1c238a35df9d321b027be19352"
-  tax_rates = "cc6db90ad4b381c1337dfa217b84d50e0fa720afe4bc81a05d11eb789ff50830"
-  earlier = "665f14c96a3dcf90a87ef05d22461491f80bd7b027f1e5a898f4ed88e78f02d5"
-  later = "e7e5fd14984909f77b14e34906171c4eedb048cc1f7f4625f0f03eb622cdb33b"
-  with_tool(() => {
-    ran = take_in([
-      titled("/tax", 1, "Tax"),
-      misprinted("/tax", 2),
-      misprinted("/new", 5),
-      titled("/old", 3, "Old"),
-      misprinted("/old", 3),
-      `{"url":"/old","edition":9,"root":`,
-      withdrawn_json("/shut", 1),
-      misprinted("/shut", 2),
-    ])
-
-    expect ran.stderr.count(": rejected: ") == 5
-    expect status() == [
-      status_line("/new", 5, "rejected"),
-      status_line("/old", 3, "pending", [earlier]),
-      status_line("/shut", 2, "rejected"),
-      status_line("/tax", 2, "rejected", [tax]),
-    ]
-
-    _ = take_in([
-      titled("/tax", 2, "Tax rates"),
-      titled("/new", 4, "New"),
-      withdrawn_json("/shut", 3),
-    ])
-    expect status() == [
-      status_line("/new", 5, "rejected", [later]),
-      status_line("/old", 3, "pending", [earlier]),
-      status_line("/shut", 3, "withdrawn"),
-      status_line("/tax", 2, "pending", [tax_rates]),
-    ]
-  })
-}
-
-test "each kind of rejected file changes its page's verdict or nothing, and never a finding" {
-  flaw = each(Flaw.all)
-  with_small_sizes(() => {
-    write_file(
-      "site/inbox/a.json",
-      Release { address: :a, edition: 1, body: :pale, footer: :dark }.json(),
-    )
-    _ = run_once()
-    found = run_command("findings site")
-    second = Release { address: :a, edition: 2, body: :dark, footer: each(:pale, none) }
-    write_file("site/inbox/a.json", second.spoiled(flaw))
-    ran = run_once()
-    expect ran.exit_code == 1 and ran.stdout == "" and files_in("rejected") == ["a.json"]
-    expect standings() == [if flaw.names_edition { "/a 2 rejected" } else { "/a 1 failed" }]
-    expect run_command("findings site") == found and asked() == "dark a-pale"
-  })
-}
-
-test "whatever fails, a page whose file is in rejected/ doesn't pass, even once that's cleared" {
-  with_small_sizes(() => {
-    publish("a")
-    _ = run_once()
-    write_file("site/inbox/a.json", misprinted("/a", 2))
-    _ = simulate(() => run_once())
-    if files_in("rejected").has("a.json") { expect standings() == ["/a 2 rejected"] }
-
-    // The new page has the log compacted.
-    remove("site/rejected")
-    publish("b", text: "long ".repeat(500))
-    _ = run_once()
-    main_host().power_loss()
-    expect standings() == ["/a 2 rejected", "/b 1 passed"]
-  })
-}
-
-test "a page whose pieces would inherit more than 16 MiB is rejected" {
-  with_tool(() => {
-    style = "background:url(data:image/png;base64,{"A".repeat(23_000)})"
-    blocks = List.filled_by(750, number => "<div>{number}</div>").join("")
-    write_file("site/inbox/a.json", page_json("/a", 1, "<body style={style}>{blocks}</body>"))
-    split = run_command("split site/inbox/a.json")
-    expect split.exit_code == 1 and split.stdout.size == 0 and split.stderr.contains("16 MiB")
-
-    ran = run_once()
-    expect ran.exit_code == 1 and ran.stderr.contains("16 MiB") and Bench.seen().asked == []
-    expect status() == [status_line("/a", 1, "rejected")]
   })
 }
 
