@@ -51,6 +51,58 @@ test "a finding lists the pages that it affects now" {
   })
 }
 
+test "whole-page faults are told without a checker's answer, and go when their pages are withdrawn" {
+  footer = "<footer><h3>Contact us</h3></footer>"
+  form = "<form name=apply><p>Passport<input aria-describedby=hint/></p></form>"
+  with_tool(() => {
+    Bench.set_down(true)
+    for at, page in [
+      page_json("/jobs", 1, "<body><h1>Jobs</h1><h2>Open posts</h2>{footer}</body>", 5000),
+      page_json("/tax", 1, "<body><h1>Tax</h1>{footer}</body>", 900),
+      page_json("/tax", 1, "<body><h1>Tax</h1><h2>Rates</h2>{footer}</body>", 900),
+      page_json("/visas", 1, "<body><h1>Visas</h1>{form}{footer}</body>", 50),
+    ] {
+      write_file("site/inbox/{at}.json", page)
+    }
+
+    ran = run_once("--jobs 8")
+    expect ran.exit_code == 1 and ran.stderr.contains(`"2.json": ignored`)
+    expect ran.stdout
+      == "1 opened: footer (Contact us): heading-order on 2 pages\n"
+        + "2 opened: form[name=apply] (Passport): missing-label, broken-reference on 1 page\n"
+
+    field = `"at":"form > p:nth-child(1) > input:nth-child(1)"`
+    expect run_command("findings site") == CommandResult {
+      stdout: `{"piece":"4fe5b1a1a51bff2c4f309f1a240fa36e5824602c2ca099bd3b908bd0dc39e259",`
+        + `"name":"footer (Contact us)","faults":[{"rule":"heading-order",`
+        + `"message":"a heading of level 3 skips level 2","at":"footer > h3:nth-child(1)"}],`
+        + `"pages":["/tax","/visas"]}`
+        + "\n"
+        + `{"piece":"8b7a920d00f77c1b57d212c2ce29c0777ef605a2101719039ebeb72ca6a27b6a",`
+        + `"name":"form[name=apply] (Passport)","faults":[`
+        + `{"rule":"missing-label","message":"the field has no label",`
+        + field
+        + "},"
+        + `{"rule":"broken-reference",`
+        + `"message":"aria-describedby names hint, which isn't on the page",`
+        + field
+        + "}],"
+        + `"pages":["/visas"]}`
+        + "\n",
+    }
+
+    for name in ["jobs", "tax", "visas"] {
+      write_file("site/inbox/{name}.json", withdrawn_json("/{name}", 2))
+    }
+
+    expect run_once() == CommandResult {
+      stdout: "3 gone: footer (Contact us)\n4 gone: form[name=apply] (Passport)\n",
+    }
+
+    expect run_command("findings site") == CommandResult {}
+  })
+}
+
 // Has the worker take in these files. Its checker never answers.
 fn told_by_source(files: [Text]) -> (Int, Text) {
   Bench.set_down(true)
