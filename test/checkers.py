@@ -8,8 +8,9 @@ import tempfile
 from concurrent.futures import ThreadPoolExecutor
 from pathlib import Path
 
-PROGRAM = os.environ["PROGRAM"]
-ANSWER = f'"{Path(__file__).resolve().parent.parent}/example/checker"'
+from helpers import CHECKER, PROGRAM
+
+ANSWER = f'"{CHECKER}"'
 
 
 def audit(script):

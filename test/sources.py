@@ -1,60 +1,30 @@
 #!/usr/bin/env python3
 """Runs the built program, $PROGRAM, on a portal whose faulty pieces differ from page to page."""
 import json
-import os
-import subprocess
 import sys
-import time
 from pathlib import Path
 
+from helpers import audit, element, page, publish, tool
+
 PAGES = int(sys.argv[1]) if len(sys.argv) > 1 else 1000
-CHECKER = Path(__file__).resolve().parent.parent / "example" / "checker"
 
 
-def element(tag, *children, **attrs):
-    return {"tag": tag, "attrs": attrs, "children": list(children)}
-
-
-def page(number, year, crest):
-    links = [element("li", element("a", f"Topic {n}", href=f"/{n}")) for n in range(60)]
-    prose = [element("p", f"Paragraph {n} of page {number}. " * 5) for n in range(20)]
+def varying_page(number, year, crest):
     token = element("input", type="hidden", value=f"{year}-{number}")
-    return element(
-        "body",
-        element("nav", element("ul", *links)),
-        element("form", token, element("input", name="q")),
-        element("main", element("h1", f"Page {number}"), *prose, element("h3", "Help")),
-        element("footer", f"Day {number % 300} of {year}", element("img", **crest)),
+    return page(
+        number,
+        form=[token, element("input", name="q")],
+        footer=[f"Day {number % 300} of {year}", element("img", **crest)],
+        after_prose=[element("h3", "Help")],
     )
-
-
-def publish(site, name, edition, root_json, stylesheet="v1"):
-    Path(f"{site}/inbox").mkdir(parents=True, exist_ok=True)
-    Path(f"{site}/inbox/{name}.json").write_text(
-        f'{{"url": "/{name}", "edition": {edition}, "settings": {{"css": "{stylesheet}"}},'
-        f' "root": {root_json}}}'
-    )
-
-
-def tool(*arguments):
-    """Returns the lines that it printed, and how many seconds it took."""
-    started = time.time()
-    output = subprocess.check_output([os.environ["PROGRAM"], *arguments], text=True)
-    return output.splitlines(), time.time() - started
-
-
-def audit(site, *options, checker=CHECKER):
-    """Returns the new notices, without their numbers, and the time."""
-    told, seconds = tool("run", site, "--checker", checker, "--batch", "100", "--once", *options)
-    return sorted(line.split(" ", 1)[1] for line in told), seconds
 
 
 def republish(edition, year, crest, stylesheet):
     """Returns the notices about sources. Another site is told about findings, to compare times."""
     for number in range(PAGES):
-        root_json = json.dumps(page(number, year, crest))
+        root_json = varying_page(number, year, crest)
         for site in "site", "plain":
-            publish(site, number, edition, root_json, stylesheet)
+            publish(site, number, edition, root_json, css=stylesheet)
     told, seconds = audit("site", "--by-source")
     _, plain_seconds = audit("plain")
     print(f"edition {edition}: {seconds:.1f} s by source, and {plain_seconds:.1f} s without")

@@ -9,17 +9,15 @@ import tempfile
 import time
 from pathlib import Path
 
+from helpers import CHECKER, PROGRAM, element, publish
+
 PAGES = int(sys.argv[1]) if len(sys.argv) > 1 else 2000
-CHECKER = Path(__file__).resolve().parent.parent / "example" / "checker"
 DUE = [(number, "gone") for number in range(PAGES + 1, 2 * PAGES + 1)]
 
 
-def publish(site, edition, **attrs):
-    (site / "inbox").mkdir(exist_ok=True)
+def publish_fields(site, edition, **attrs):
     for number in range(PAGES):
-        root = {"tag": "input", "attrs": {"name": str(number), **attrs}}
-        page = {"url": f"/{number}", "edition": edition, "root": root}
-        (site / f"inbox/{number}.json").write_text(json.dumps(page))
+        publish(site, number, edition, json.dumps(element("input", name=str(number), **attrs)))
 
 
 def pass_on(site):
@@ -35,12 +33,12 @@ def pass_on(site):
 def stop_during_delivery(stop, console, *options, reader=None):
     """If the console has a `reader`, that goes away just before the signal comes."""
     site = Path(tempfile.mkdtemp(dir="."))
-    command = [os.environ["PROGRAM"], "run", site, "--checker", CHECKER, "--batch", "1000", *options]
-    publish(site, 1)
+    command = [PROGRAM, "run", site, "--checker", CHECKER, "--batch", "1000", *options]
+    publish_fields(site, 1)
     subprocess.run([*command, "--once"], stdout=subprocess.DEVNULL, check=True)
     assert pass_on(site) == [(number, "opened") for number in range(1, PAGES + 1)]
 
-    publish(site, 2, title="Name")
+    publish_fields(site, 2, title="Name")
     worker = subprocess.Popen(command, stdout=console)
     while not (site / f"notices/{PAGES + 300:08}.json").exists():
         assert worker.poll() is None
