@@ -1,13 +1,9 @@
-// What the team is told.
-import bytes { Bytes }
+// Gathers the known faults by their piece. sources.stet does the same by their element.
 import json { Json }
 import ./audit { Audit, Check }
 import ./editions { Fault }
-import ./origins { Digest, Origin, SourceId }
 import ./pieces { Piece, PieceId }
-import ./review { Review, is_faulty, is_published }
-import ./sources { Source, is_known, is_mended, lists_its_pages }
-import ./traces { Traces }
+import ./review { is_faulty, is_published }
 
 // `pages` has the affected pages' URLs, with the busiest first.
 pub data Finding is Json {
@@ -15,29 +11,6 @@ pub data Finding is Json {
   name: Text,
   faults: List<Fault> = [],
   pages: List<Text> = [],
-}
-
-pub type Event = opened | gone
-pub type Subject = finding(Finding) | source(Source, element: Digest)
-pub data Notice { number: Int, event: Event, subject: Subject }
-
-pub Notice is Bytes {
-  version = 2
-  fn upgrade(take old: NoticeV1) -> Notice {
-    Notice { number: old.number, event: old.event, subject: :finding(old.finding) }
-  }
-}
-
-// A notice as it was saved before there were sources.
-data NoticeV1 { number: Int, event: Event, finding: Finding }
-pub NoticeV1 is Bytes
-
-// Of the finding's piece, or of the source.
-pub spec fn id_of(subject: Subject) -> Text {
-  match subject {
-    :finding(finding) => finding.piece
-    :source(source, _) => source.id
-  }
 }
 
 spec fn affects(state: Audit, piece: PieceId, url: Text) -> Bool {
@@ -212,183 +185,7 @@ fn all_faults(state: Audit, piece: PieceId, page_faults: Set<Fault>) -> List<Fau
   faults.keys()
 }
 
-// The findings and the sources that are open, and the notices that haven't been delivered yet.
-pub type Ledger {
-  // Each is kept with its piece's name, which outlasts the piece.
-  pub readonly open: Map<PieceId, Text> = Map(),
-  pub readonly open_sources: Map<SourceId, Origin> = Map(),
-  pub readonly last_number: Int = 0,
-  pub readonly unsent: List<Notice> = [],
-}
-
-pub Ledger is Bytes { is_saved = true }
-
-pub fn Ledger.new() -> Ledger { Ledger {} }
-
 // No page has the piece, or every checker has answered for it and it's faulty on no page.
 pub spec fn is_fixed(state: Audit, piece: PieceId) -> Bool {
   not is_published(state, piece) or (state.is_checked(piece) and not is_faulty(state, piece))
-}
-
-pub spec fn tells(notices: [Notice], event: Event, piece: PieceId) -> Bool {
-  any notice in notices {
-    notice.event == event and notice.subject is :finding(finding) and finding.piece == piece
-  }
-}
-
-// Returns the notices that would bring the team up to date.
-pub fn Ledger.due(self, state: Audit, catalog: Map<PieceId, Piece>) -> List<Notice> {
-  // The team hears once of each faulty piece that has no finding, and of each finding that's fixed.
-  claim every piece: PieceId {
-    tells(result, :opened, piece) == (is_faulty(state, piece) and not @open.has(piece))
-      and tells(result, :gone, piece) == (is_fixed(state, piece) and @open.has(piece))
-  }
-
-  claim result.all_distinct(notice => id_of(notice.subject))
-
-  claim every notice in result {
-    notice.subject is :finding(finding) and match notice.event {
-      :opened => is_accurate(state, finding)
-      :gone => @open.get(finding.piece) == finding.name
-    }
-  }
-
-  // The numbers go on from the last, so no notice's file replaces another's.
-  claim every at, notice in result { notice.number == @last_number + at + 1 }
-
-  changes = Review.of(state, Set.of(@open.keys()))
-  gone = changes.gone.map(piece => Subject.finding(Finding { piece, name: @open[piece] }))
-  opened = describe(state, catalog, changes.opened).map(finding => Subject.finding(finding))
-  first = announce(:gone, gone, @last_number)
-  second = announce(:opened, opened, @last_number + gone.size)
-  prove every piece: PieceId { tells(first, :gone, piece) == changes.gone.has(piece) }
-  prove every piece: PieceId { tells(second, :opened, piece) == changes.opened.has(piece) }
-  prove first.all_distinct(notice => id_of(notice.subject))
-  prove second.all_distinct(notice => id_of(notice.subject))
-  prove every a in first {
-    every b in second { id_of(a.subject) != id_of(b.subject) }
-  }
-
-  first + second
-}
-
-pub spec fn tells_of_source(notices: [Notice], event: Event, id: SourceId) -> Bool {
-  any notice in notices {
-    notice.event == event and notice.subject is :source(source, _) and source.id == id
-  }
-}
-
-// The same, for a team that's told about sources.
-pub fn Ledger.due_by_source(
-  self,
-  state: Audit,
-  catalog: Map<PieceId, Piece>,
-  edit traces: Traces,
-) -> List<Notice> {
-  // The team hears once of each known source that isn't open, and of each open one that's mended.
-  claim every id: SourceId {
-    tells_of_source(result, :opened, id)
-        == (is_known(state, traces, id) and not @open_sources.has(id))
-      and tells_of_source(result, :gone, id)
-        == (@open_sources.get(id) is some(origin) and is_mended(state, traces, id, origin.element))
-  }
-
-  claim result.all_distinct(notice => id_of(notice.subject))
-
-  claim every notice in result {
-    notice.subject is :source(source, _)
-      and (notice.event is :gone or lists_its_pages(state, traces, source))
-  }
-
-  claim every at, notice in result { notice.number == @last_number + at + 1 }
-
-  changes = sources.changes(state, catalog, edit traces, @open_sources)
-  gone = changes.gone.map(id => {
-    origin = @open_sources[id]
-    Subject.source(Source { id, rule: origin.rule, name: origin.name }, origin.element)
-  })
-
-  opened = changes.opened.map(((source, element)) => Subject.source(source, element))
-  first = announce(:gone, gone, @last_number)
-  second = announce(:opened, opened, @last_number + gone.size)
-  prove every id: SourceId {
-    tells_of_source(second, :opened, id) == changes.opened.any(((source, _)) => source.id == id)
-  }
-
-  first + second
-}
-
-fn announce(event: Event, take subjects: List<Subject>, last_number: Int) -> List<Notice> {
-  claim result.size == (old subjects).size
-  claim every at, notice in result {
-    notice.number == last_number + at + 1
-      and notice.event == event
-      and notice.subject == (old subjects)[at]
-  }
-
-  var notices = List<Notice>()
-  for subject in take subjects {
-    notices.push(Notice { number: last_number + notices.size + 1, event, subject })
-  }
-
-  notices
-}
-
-pub fn Ledger.add(edit self, take notice: Notice) {
-  // A notice opens or closes its own finding or source and no other, and waits its turn to be
-  // delivered.
-  claim every piece: PieceId {
-    @open.get(piece)
-      == if (old notice).subject is :finding(finding) and finding.piece == piece {
-        if (old notice).event is :opened { finding.name } else { none }
-      } else {
-        (old @open).get(piece)
-      }
-  }
-
-  claim every id: SourceId {
-    if (old notice).subject is :source(source, element) and source.id == id {
-      @open_sources.get(id)?.element == if (old notice).event is :opened { element } else { none }
-    } else {
-      @open_sources.get(id) == (old @open_sources).get(id)
-    }
-  }
-
-  claim @last_number == (old notice).number and @unsent == old @unsent + [old notice]
-
-  match notice.subject {
-    :finding(finding) => match notice.event {
-      :opened => @open[finding.piece] = finding.name
-      :gone => @open.swap_remove(finding.piece)
-    }
-    :source(source, element) => match notice.event {
-      :opened => @open_sources[source.id] = Origin {
-        id: source.id,
-        rule: source.rule,
-        name: source.name,
-        element,
-      }
-      :gone => @open_sources.swap_remove(source.id)
-    }
-  }
-
-  @last_number = notice.number
-  @unsent.push(notice)
-}
-
-// No later notice gets this number or a lower one.
-pub fn Ledger.skip_past(edit self, number: Int) {
-  claim identical(self, Ledger { ..old self, last_number: max(old @last_number, number) })
-
-  @last_number = max(@last_number, number)
-}
-
-pub fn Ledger.mark_sent(edit self, count: Size) {
-  require count <= @unsent.size
-
-  // The rest still wait, in their order.
-  claim @unsent == (old @unsent)[count..]
-  claim identical(self, Ledger { ..old self, unsent: @unsent })
-
-  @unsent.remove_range(0, count)
 }

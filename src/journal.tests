@@ -2,7 +2,8 @@ import clock { FakeRandom }
 import codec
 import system { Disks, FakeDisk, FakeLog }
 import ./audit { Check }
-import ./findings { Finding, Notice }
+import ./findings { Finding }
+import ./notices { Notice }
 import ./samples { edition_of, low_contrast }
 
 with Fs, Disk, Disks, FileInfo, FileControl = FakeDisk.new(),

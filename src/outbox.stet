@@ -4,7 +4,7 @@ import io
 import json
 import printf
 import tasks
-import ./findings { Notice }
+import ./notices { Notice }
 
 fn notices_folder(top: Path) -> Path { "{top}/notices" }
 

@@ -1,4 +1,5 @@
-import ./findings { Event, Finding }
+import ./findings { Finding }
+import ./notices { Event }
 import ./sources { Source }
 
 test "a notice about a finding has the finding" {

@@ -1,7 +1,9 @@
 // All that outlasts a restart, and the changes that can be made to it.
 import ./audit { Audit, Check }
 import ./editions { Edition, Fault, Page }
-import ./findings { Event, Ledger, Notice, is_fixed, tells }
+import ./findings { is_fixed }
+import ./ledger { Ledger }
+import ./notices { Event, Notice, tells }
 import ./pieces { Piece, PieceId }
 import ./publication { Count }
 import ./review { LateArrival }

@@ -9,9 +9,10 @@ import tasks
 import ./audit { Check }
 import ./checker { Outcome }
 import ./editions { Edition }
-import ./findings { is_fixed, tells, tells_of_source }
+import ./findings { is_fixed }
 import ./inbox { Inbox }
 import ./journal { Journal }
+import ./notices { tells, tells_of_source }
 import ./origins { SourceId }
 import ./outbox
 import ./pieces { Piece, PieceId }

@@ -5,7 +5,8 @@ import json { Json }
 import server/scenarios {
   CommandResult, main_host, read_file, read_file_bytes, run_command, write_file,
 }
-import ../findings { Event, Finding }
+import ../findings { Finding }
+import ../notices { Event }
 import ../samples { page_json }
 import ../sources { Source }
 import ./lab { Bench, Lab }
