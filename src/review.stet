@@ -1,6 +1,5 @@
 // Decides which findings to open, and which to call gone.
-import ./audit { Audit, Check }
-import ./editions { Fault, Page }
+import ./audit { Audit }
 import ./pieces { PieceId }
 
 pub data Review { opened: Set<PieceId>, gone: Set<PieceId> }
@@ -59,36 +58,3 @@ pub fn faulty_pieces(state: Audit) -> Set<PieceId> {
 
   found
 }
-
-// Whatever results have come in, and whenever they came, a piece that only old editions had never
-// gets a finding, and doesn't keep one.
-pub proof fn old_editions_open_nothing(state: Audit, open: Set<PieceId>, piece: PieceId) {
-  require every _, page in state.pages { not page.pieces.has(piece) }
-
-  claim not Review.of(state, open).opened.has(piece)
-  claim if open.has(piece) { Review.of(state, open).gone.has(piece) }
-}
-
-// Once a finding has been called gone, no result and no copy of an old edition opens it again, or
-// even stops it from counting as gone, so the same holds for the next. Only the prover uses this.
-pub fn late_arrivals_reopen_nothing(
-  take state: Audit,
-  open: Set<PieceId>,
-  piece: PieceId,
-  late: LateArrival,
-) -> Bool {
-  claim result
-
-  if not Review.of(state, open).gone.has(piece) { return true }
-  match late {
-    :result(check, faults) => state.record(check, faults)
-    :edition(url, page) => if state.pages.get(url) is some(known)
-        and page.edition <= known.edition {
-      state.publish(url, page)
-    }
-  }
-
-  Review.of(state, open).gone.has(piece) and not Review.of(state, Set()).opened.has(piece)
-}
-
-pub type LateArrival = result(Check, List<Fault>) | edition(url: Text, Page)

@@ -1,4 +1,6 @@
 // Gathers the known faults by their source, which is one rule broken by one element.
+part proofs/sources
+
 import bytes { Bytes }
 import json { Json }
 import ./audit { Audit, Check }
@@ -6,8 +8,7 @@ import ./editions { Fault }
 import ./known_faults { Report, are_all_reports, has_fault, reports_in }
 import ./origins { Digest, Origin, SourceId }
 import ./pieces { Piece, PieceId }
-import ./publication { Count }
-import ./review { LateArrival }
+import ./review
 import ./traces { Traces, is_traced, leads_to, may_hold }
 
 // `pages` has the affected pages' URLs, with the busiest first.
@@ -72,16 +73,6 @@ spec fn mentions(traces: Traces, report: Report, id: Str) -> Bool {
 
 spec fn reaches_page(reports: [Report], traces: Traces, id: Str, url: Str) -> Bool {
   any report in reports { mentions(traces, report, id) and report.pages.has(url) }
-}
-
-proof fn reports_stand_for_faults(state: Audit, reports: [Report], traces: Traces, id: Str) {
-  require are_all_reports(state, reports)
-
-  claim every url: Text {
-    shows_on(state, traces, id, url) == reaches_page(reports, traces, id, url)
-  }
-
-  claim is_known(state, traces, id) == any report in reports { mentions(traces, report, id) }
 }
 
 // Returns the sources of all the known faults, each with its element.
@@ -207,52 +198,6 @@ fn unawaited(
   }
 
   absent.filter((_, origin) => not held.has(origin.element)).keys().sorted()
-}
-
-// Once a source has been called gone, no result and no copy of an old edition makes it known again,
-// or stops it from counting as mended, so the same holds for the next. Only the prover uses this.
-pub fn late_arrivals_reopen_no_source(
-  take state: Audit,
-  traces: Traces,
-  gone: Origin,
-  late: LateArrival,
-) -> ProofOnly<Bool> {
-  proved require is_mended(state, traces, gone.id, gone.element)
-
-  // A fault is only traced to an element that its piece holds. origins.tests tries that.
-  proved require every piece: PieceId, fault: Fault {
-    if leads_to(traces, piece, fault, gone.id) { may_hold(traces, piece, gone.element) }
-  }
-
-  claim result
-
-  match late {
-    :result(check, faults) => state.record(check, faults)
-    :edition(url, page) => if state.pages.get(url) is some(known)
-        and page.edition <= known.edition {
-      state.publish(url, page)
-    }
-  }
-
-  proof_only(is_mended(state, traces, gone.id, gone.element))
-}
-
-// A rejected file never opens a source, or has one called gone. Only the prover uses this.
-pub fn rejections_change_no_source(
-  take state: Audit,
-  traces: Traces,
-  url: Text,
-  edition: Count,
-  origin: Origin,
-) -> ProofOnly<Bool> {
-  claim result
-
-  spec before = state
-  state.reject(url, edition)
-  proof_only(
-    is_known(state, traces, origin.id) == is_known(before, traces, origin.id)
-      and is_awaited(state, traces, origin.element) == is_awaited(before, traces, origin.element)
-  )
 }
 
 // Where a source's faults are, and what's said of them.

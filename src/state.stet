@@ -1,13 +1,17 @@
 // All that outlasts a restart, and the changes that can be made to it.
+part proofs/late_arrivals, proofs/rejections
+
 import ./audit { Audit, Check }
 import ./editions { Edition, Fault, Page }
 import ./findings { is_fixed }
 import ./ledger { Ledger }
 import ./notices { Event, Notice, tells }
+import ./origins { Origin }
 import ./pieces { Piece, PieceId }
 import ./publication { Count }
-import ./review { LateArrival }
-import ./traces { Traces }
+import ./review { Review }
+import ./sources { is_awaited, is_known, is_mended }
+import ./traces { Traces, leads_to, may_hold }
 
 pub type State {
   pub readonly audit: Audit,
@@ -85,45 +89,4 @@ pub fn State.each_change_to_rebuild(self, visit: fn(take Change)) {
   for url, edition in @audit.rejected { visit(:rejected(url, edition)) }
   for check, faults in @audit.results { visit(:result(check, faults)) }
   visit(:ledger(@ledger))
-}
-
-// Once the team has been told that a finding is gone, no result and no copy of an old edition leads
-// to another notice about it. It stays fixed, so the same holds for the next. Only the prover uses
-// this.
-pub fn late_arrivals_send_no_notice(
-  take state: State,
-  piece: PieceId,
-  late: LateArrival,
-) -> ProofOnly<Bool> {
-  proved require is_fixed(state.audit, piece) and not state.ledger.open.has(piece)
-
-  claim result
-
-  match late {
-    :result(check, faults) => state.apply(:result(check, faults))
-    :edition(url, page) => if state.audit.pages.get(url) is some(known)
-        and page.edition <= known.edition {
-      state.apply(:page(url, page))
-    }
-  }
-
-  is_quiet = state.due_notices()
-    .all(notice => notice.subject is :finding(finding) and finding.piece != piece)
-  proof_only(is_quiet and is_fixed(state.audit, piece) and not state.ledger.open.has(piece))
-}
-
-// A rejected file never opens a finding, or has one called gone. Only the prover uses this.
-pub fn rejections_change_no_finding(
-  take state: State,
-  url: Text,
-  edition: Count,
-  event: Event,
-  piece: PieceId,
-) -> ProofOnly<Bool> {
-  claim result
-
-  before = state.due_notices()
-  state.apply(:rejected(url, edition))
-  after = state.due_notices()
-  proof_only(tells(after, event, piece) == tells(before, event, piece))
 }
