@@ -16,7 +16,7 @@ fn Journal.republish(edit self, number: Int) {
   @apply(:checkers(["axe"]))
   for change in @state.changes_to_publish(edition) else panic("it's newer") { @apply(change) }
   @apply(:result(Check { checker: "axe", piece: edition.pieces[0].id }, [low_contrast]))
-  @apply(:notices_sent)
+  @apply(:first_notices_sent(@state.ledger.unsent.size))
   for notice in @state.due_notices() { @apply(:notice(notice)) }
 }
 
@@ -40,7 +40,7 @@ test "compacting the log drops old pieces' content, and keeps the rest" {
   expect journal.state.catalog.size < 15 and journal.state.audit.results.size == 30
 }
 
-test "only the notices that were recorded as sent stop waiting, by this build or an earlier one" {
+test "only the notices that were recorded as sent stop waiting, whether by a count or all at once" {
   var journal = Journal.open("site")
   journal.compact_after(each(1, 1 << 20))
   for number in 1..=3 {

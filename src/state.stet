@@ -25,7 +25,7 @@ pub type Change =
   | page(url: Text, Page)
   | result(Check, List<Fault>)
   | notice(Notice)
-  | notices_sent    // all of them, as earlier builds saved it
+  | notices_sent    // all of them. This is no longer written, but old journals have it
   | ledger(Ledger)  // stands for all the notices so far
   | rejected(url: Text, edition: Count)
   | number_taken(Int)  // by a notice that this state may not know of
