@@ -177,3 +177,35 @@ pub fn Audit.is_affected(self, page: Page, piece: PieceId) -> Bool {
   faults = page.pieces.get(piece) else return false
   not faults.is_empty() or @failed_a_checker(piece)
 }
+
+pub spec fn Audit.is_published(self, piece: PieceId) -> Bool {
+  any _, page in @pages { page.pieces.has(piece) }
+}
+
+pub spec fn Audit.is_faulty(self, piece: PieceId) -> Bool {
+  any _, page in @pages { page.pieces.has(piece) and @is_affected(page, piece) }
+}
+
+pub fn Audit.published_pieces(self) -> Set<PieceId> {
+  claim every piece: PieceId { result.has(piece) == @is_published(piece) }
+
+  var found = Set<PieceId>()
+  for _, page in @pages {
+    for piece, _ in page.pieces { found.add(piece) }
+  }
+
+  found
+}
+
+pub fn Audit.faulty_pieces(self) -> Set<PieceId> {
+  claim every piece: PieceId { result.has(piece) == @is_faulty(piece) }
+
+  var found = Set<PieceId>()
+  for _, page in @pages {
+    for piece, _ in page.pieces {
+      if @is_affected(page, piece) { found.add(piece) }
+    }
+  }
+
+  found
+}

@@ -3,7 +3,6 @@ import json { Json }
 import ./audit { Audit, Check }
 import ./editions { Fault }
 import ./pieces { Piece, PieceId }
-import ./review { is_faulty, is_published }
 
 // `pages` has the affected pages' URLs, with the busiest first.
 pub data Finding is Json {
@@ -36,10 +35,37 @@ pub spec fn is_accurate(state: Audit, finding: Finding) -> Bool {
     }
 }
 
+// No page has the piece, or every checker has answered for it and it's faulty on no page.
+pub spec fn is_fixed(state: Audit, piece: PieceId) -> Bool {
+  not state.is_published(piece) or (state.is_checked(piece) and not state.is_faulty(piece))
+}
+
+// The findings to open, and those to call gone.
+pub data Changes { opened: Set<PieceId>, gone: Set<PieceId> }
+
+// `open` has the pieces whose findings are open.
+pub fn changes(state: Audit, open: Set<PieceId>) -> Changes {
+  // Each faulty piece gets a finding, unless it has one.
+  claim every piece: PieceId {
+    result.opened.has(piece) == (state.is_faulty(piece) and not open.has(piece))
+  }
+
+  // If one went any sooner, a result that was still on its way could reopen it.
+  claim every piece: PieceId {
+    result.gone.has(piece) == (open.has(piece) and is_fixed(state, piece))
+  }
+
+  faulty = state.faulty_pieces()
+  published = state.published_pieces()
+  var gone = open.difference(faulty)
+  gone.retain(piece => not published.has(piece) or state.is_checked(piece))
+  Changes { opened: faulty.difference(open), gone }
+}
+
 // Returns a finding for each of the `faulty` pieces, with those on the busiest pages first.
 pub fn describe(state: Audit, catalog: Map<PieceId, Piece>, faulty: Set<PieceId>) -> List<Finding> {
   claim every piece in faulty {
-    if is_faulty(state, piece) {
+    if state.is_faulty(piece) {
       any finding in result { finding.piece == piece }
     }
   }
@@ -58,7 +84,7 @@ pub fn describe(state: Audit, catalog: Map<PieceId, Piece>, faulty: Set<PieceId>
   })
 
   prove every piece in faulty {
-    if is_faulty(state, piece) { reaches.has(piece) }
+    if state.is_faulty(piece) { reaches.has(piece) }
   }
 
   prove every piece, _ in reaches {
@@ -183,9 +209,4 @@ fn all_faults(state: Audit, piece: PieceId, page_faults: Set<Fault>) -> List<Fau
   }
 
   faults.keys()
-}
-
-// No page has the piece, or every checker has answered for it and it's faulty on no page.
-pub spec fn is_fixed(state: Audit, piece: PieceId) -> Bool {
-  not is_published(state, piece) or (state.is_checked(piece) and not is_faulty(state, piece))
 }

@@ -1,11 +1,10 @@
 // Remembers what the team has been told, and works out which notices are due.
 import bytes { Bytes }
 import ./audit { Audit }
-import ./findings { Finding, describe, is_accurate, is_fixed }
+import ./findings { Finding, is_accurate, is_fixed }
 import ./notices { Notice, Subject, announce, id_of, tells, tells_of_source }
 import ./origins { Origin, SourceId }
 import ./pieces { Piece, PieceId }
-import ./review { Review, is_faulty }
 import ./sources { Source, is_known, is_mended, lists_its_pages }
 import ./traces { Traces }
 
@@ -26,7 +25,7 @@ pub fn Ledger.new() -> Ledger { Ledger {} }
 pub fn Ledger.due(self, state: Audit, catalog: Map<PieceId, Piece>) -> List<Notice> {
   // The team hears once of each faulty piece that has no finding, and of each finding that's fixed.
   claim every piece: PieceId {
-    tells(result, :opened, piece) == (is_faulty(state, piece) and not @open.has(piece))
+    tells(result, :opened, piece) == (state.is_faulty(piece) and not @open.has(piece))
       and tells(result, :gone, piece) == (is_fixed(state, piece) and @open.has(piece))
   }
 
@@ -42,9 +41,10 @@ pub fn Ledger.due(self, state: Audit, catalog: Map<PieceId, Piece>) -> List<Noti
   // The numbers go on from the last, so no notice's file replaces another's.
   claim every at, notice in result { notice.number == @last_number + at + 1 }
 
-  changes = Review.of(state, Set.of(@open.keys()))
+  changes = findings.changes(state, Set.of(@open.keys()))
   gone = changes.gone.map(piece => Subject.finding(Finding { piece, name: @open[piece] }))
-  opened = describe(state, catalog, changes.opened).map(finding => Subject.finding(finding))
+  opened =
+    findings.describe(state, catalog, changes.opened).map(finding => Subject.finding(finding))
   first = announce(:gone, gone, @last_number)
   second = announce(:opened, opened, @last_number + gone.size)
   prove every piece: PieceId { tells(first, :gone, piece) == changes.gone.has(piece) }

@@ -6,7 +6,6 @@ import ./false_alarms
 import ./findings
 import ./journal
 import ./pieces { PieceId }
-import ./review
 import ./sources
 import ./traces { Traces }
 
@@ -50,7 +49,7 @@ pub fn print_status(folder: Path, accept_file: Path?) {
 
 pub fn print_findings(folder: Path) {
   state = journal.read(folder)
-  faulty = review.faulty_pieces(state.audit)
+  faulty = state.audit.faulty_pieces()
   for finding in findings.describe(state.audit, state.catalog, faulty) {
     Console.print(json.encode(finding))
   }

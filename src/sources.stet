@@ -8,7 +8,6 @@ import ./editions { Fault }
 import ./known_faults { Report, are_all_reports, has_fault, reports_in }
 import ./origins { Digest, Origin, SourceId }
 import ./pieces { Piece, PieceId }
-import ./review
 import ./traces { Traces, is_traced, leads_to, may_hold }
 
 // `pages` has the affected pages' URLs, with the busiest first.
@@ -126,7 +125,7 @@ pub spec fn is_awaited(state: Audit, traces: Traces, element: Digest) -> Bool {
 }
 
 spec fn awaits_checker(state: Audit, piece: PieceId) -> Bool {
-  review.is_published(state, piece)
+  state.is_published(piece)
     and any checker in state.checkers { not state.results.has(Check { checker, piece }) }
 }
 
@@ -134,9 +133,10 @@ pub spec fn is_mended(state: Audit, traces: Traces, id: Str, element: Digest) ->
   not is_known(state, traces, id) and not is_awaited(state, traces, element)
 }
 
-// `opened` has the most visited first, and `gone` is in order of id.
+// The sources to open, with the most visited first, and those to call gone, in order of id.
 pub data Changes { opened: List<(Source, Digest)>, gone: List<SourceId> }
 
+// `open` has the sources that are open.
 pub fn changes(
   state: Audit,
   catalog: Map<PieceId, Piece>,
@@ -188,7 +188,7 @@ fn unawaited(
   // Most reviews end here, so the unchecked pieces aren't read.
   if absent.is_empty() { return [] }
 
-  var awaiting = review.published_pieces(state)
+  var awaiting = state.published_pieces()
   awaiting.retain(piece => not state.is_checked(piece))
   held = traces.held_by(catalog, awaiting, Set.of(absent.map((_, origin) => origin.element)))
   prove every piece: PieceId { awaiting.has(piece) == awaits_checker(state, piece) }

@@ -9,7 +9,6 @@ import ./notices { Event, Notice, tells }
 import ./origins { Origin }
 import ./pieces { Piece, PieceId }
 import ./publication { Count }
-import ./review { Review }
 import ./sources { is_awaited, is_known, is_mended }
 import ./traces { Traces, leads_to, may_hold }
 
@@ -73,12 +72,12 @@ pub fn State.due_by_source(self, edit traces: Traces) -> List<Notice> {
 pub fn State.forget_unpublished_pieces(edit self) {
   // A checker can still be sent any piece that's on a page.
   claim every id, piece in old @catalog {
-    if review.is_published(@audit, id) { @catalog.get(id) == piece }
+    if @audit.is_published(id) { @catalog.get(id) == piece }
   }
 
   claim identical(@audit, old @audit) and identical(@ledger, old @ledger)
 
-  published = review.published_pieces(@audit)
+  published = @audit.published_pieces()
   @catalog.retain((id, _) => published.has(id))
 }
 

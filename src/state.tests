@@ -1,5 +1,4 @@
 import ./findings { Finding }
-import ./review
 import ./samples { edition_of, low_contrast, page_with }
 
 fn State.publish(edit self, edition: Edition) {
@@ -107,7 +106,7 @@ test "the notices and the findings agree with a model, whatever the order" (step
       }
     }
 
-    current = findings.describe(state.audit, state.catalog, review.faulty_pieces(state.audit))
+    current = findings.describe(state.audit, state.catalog, state.audit.faulty_pieces())
     for footer in Footer.all {
       name = "footer#{footer.name}"
       affected = model_affected_pages(steps[..at + 1], footer)

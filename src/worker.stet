@@ -17,7 +17,6 @@ import ./origins { SourceId }
 import ./outbox
 import ./pieces { Piece, PieceId }
 import ./publication { Identity, Publication }
-import ./review { is_faulty }
 import ./schedule { Limits, Schedule }
 import ./sources { is_known, is_mended }
 import ./state { State }
@@ -322,7 +321,7 @@ fn add_due_notices(edit journal: Journal) {
   // Afterward every faulty piece has an open finding, and no fixed piece has one.
   claim every piece: PieceId {
     journal.state.ledger.open.has(piece)
-      == (is_faulty(journal.state.audit, piece)
+      == (journal.state.audit.is_faulty(piece)
         or ((old journal.state).ledger.open.has(piece)
           and not is_fixed(journal.state.audit, piece)))
   }

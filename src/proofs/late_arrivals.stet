@@ -19,8 +19,8 @@ fn State.receive(edit self, late: LateArrival) {
 pub proof fn old_editions_open_nothing(state: Audit, open: Set<PieceId>, piece: PieceId) {
   require every _, page in state.pages { not page.pieces.has(piece) }
 
-  claim not Review.of(state, open).opened.has(piece)
-  claim if open.has(piece) { Review.of(state, open).gone.has(piece) }
+  claim not findings.changes(state, open).opened.has(piece)
+  claim if open.has(piece) { findings.changes(state, open).gone.has(piece) }
 }
 
 // A fixed piece stays fixed after any result or any copy of an old edition, so the same holds for

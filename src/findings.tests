@@ -1,9 +1,8 @@
-import ./audit { Check }
 import ./samples { audit_by, low_contrast, page_with }
 
 fn outcome(state: Audit, open: [Text]) -> Text {
-  review = Review.of(state, Set.of(open))
-  (review.opened.map(piece => "+{piece}") + review.gone.map(piece => "-{piece}")).join(" ")
+  due = changes(state, Set.of(open))
+  (due.opened.map(piece => "+{piece}") + due.gone.map(piece => "-{piece}")).join(" ")
 }
 
 fn with_faulty_menu() -> Audit {
