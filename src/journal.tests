@@ -17,7 +17,7 @@ fn Journal.republish(edit self, number: Int) {
   for change in @state.changes_to_publish(edition) else panic("it's newer") { @apply(change) }
   @apply(:result(Check { checker: "axe", piece: edition.pieces[0].id }, [low_contrast]))
   @apply(:first_notices_sent(@state.ledger.unsent.size))
-  for notice in @state.due_notices() { @apply(:notice(notice)) }
+  for notice in @state.due_finding_notices() { @apply(:notice(notice)) }
 }
 
 test "a reader sees what was saved, and nothing more" {
@@ -74,5 +74,6 @@ test "notices that were saved before there were sources are still open, and stil
     Notice { number: 2, event: :opened, subject: :finding(Finding { piece: "p2", name: "form" }) },
   ]
 
-  expect restored.ledger.open.keys() == ["p1", "p2"] and restored.ledger.open_sources.is_empty()
+  expect restored.ledger.open_findings.keys() == ["p1", "p2"]
+    and restored.ledger.open_sources.is_empty()
 }

@@ -2,7 +2,7 @@
 import bytes { Bytes }
 import ./audit { Audit }
 import ./findings { Finding, is_accurate, is_fixed }
-import ./notices { Notice, Subject, announce, id_of, tells, tells_of_source }
+import ./notices { Notice, Subject, announce, id_of, tells_of_finding, tells_of_source }
 import ./origins { Origin, SourceId }
 import ./pieces { Piece, PieceId }
 import ./sources { Source, is_known, is_mended, lists_its_pages }
@@ -11,22 +11,31 @@ import ./traces { Traces }
 // The findings and the sources that are open, and the notices that haven't been delivered yet.
 pub type Ledger {
   // Each is kept with its piece's name, which outlasts the piece.
-  pub readonly open: Map<PieceId, Text> = Map(),
+  pub readonly open_findings: Map<PieceId, Text> = Map(),
   pub readonly open_sources: Map<SourceId, Origin> = Map(),
   pub readonly last_number: Int = 0,
   pub readonly unsent: List<Notice> = [],
 }
 
-pub Ledger is Bytes { is_saved = true }
+pub Ledger is Bytes {
+  is_saved = true
+  open_findings as "open"
+}
 
 pub fn Ledger.new() -> Ledger { Ledger {} }
 
-// Returns the notices that would bring the team up to date.
-pub fn Ledger.due(self, state: Audit, catalog: Map<PieceId, Piece>) -> List<Notice> {
+// Returns the notices that would bring a team up to date, if it's told about findings.
+pub fn Ledger.due_finding_notices(
+  self,
+  state: Audit,
+  catalog: Map<PieceId, Piece>,
+) -> List<Notice> {
   // The team hears once of each faulty piece that has no finding, and of each finding that's fixed.
   claim every piece: PieceId {
-    tells(result, :opened, piece) == (state.is_faulty(piece) and not @open.has(piece))
-      and tells(result, :gone, piece) == (is_fixed(state, piece) and @open.has(piece))
+    tells_of_finding(result, :opened, piece)
+        == (state.is_faulty(piece) and not @open_findings.has(piece))
+      and tells_of_finding(result, :gone, piece)
+        == (is_fixed(state, piece) and @open_findings.has(piece))
   }
 
   claim result.all_distinct(notice => id_of(notice.subject))
@@ -34,21 +43,27 @@ pub fn Ledger.due(self, state: Audit, catalog: Map<PieceId, Piece>) -> List<Noti
   claim every notice in result {
     notice.subject is :finding(finding) and match notice.event {
       :opened => is_accurate(state, finding)
-      :gone => @open.get(finding.piece) == finding.name
+      :gone => @open_findings.get(finding.piece) == finding.name
     }
   }
 
   // The numbers go on from the last, so no notice's file replaces another's.
   claim every at, notice in result { notice.number == @last_number + at + 1 }
 
-  changes = findings.changes(state, Set.of(@open.keys()))
-  gone = changes.gone.map(piece => Subject.finding(Finding { piece, name: @open[piece] }))
+  changes = findings.changes(state, Set.of(@open_findings.keys()))
+  gone = changes.gone.map(piece => Subject.finding(Finding { piece, name: @open_findings[piece] }))
   opened =
     findings.describe(state, catalog, changes.opened).map(finding => Subject.finding(finding))
   first = announce(:gone, gone, @last_number)
   second = announce(:opened, opened, @last_number + gone.size)
-  prove every piece: PieceId { tells(first, :gone, piece) == changes.gone.has(piece) }
-  prove every piece: PieceId { tells(second, :opened, piece) == changes.opened.has(piece) }
+  prove every piece: PieceId {
+    tells_of_finding(first, :gone, piece) == changes.gone.has(piece)
+  }
+
+  prove every piece: PieceId {
+    tells_of_finding(second, :opened, piece) == changes.opened.has(piece)
+  }
+
   prove first.all_distinct(notice => id_of(notice.subject))
   prove second.all_distinct(notice => id_of(notice.subject))
   prove every a in first {
@@ -58,8 +73,8 @@ pub fn Ledger.due(self, state: Audit, catalog: Map<PieceId, Piece>) -> List<Noti
   first + second
 }
 
-// The same, for a team that's told about sources.
-pub fn Ledger.due_by_source(
+// Returns the notices that would bring a team up to date, if it's told about sources.
+pub fn Ledger.due_source_notices(
   self,
   state: Audit,
   catalog: Map<PieceId, Piece>,
@@ -102,11 +117,11 @@ pub fn Ledger.add(edit self, take notice: Notice) {
   // A notice opens or closes its own finding or source and no other, and waits its turn to be
   // delivered.
   claim every piece: PieceId {
-    @open.get(piece)
+    @open_findings.get(piece)
       == if (old notice).subject is :finding(finding) and finding.piece == piece {
         if (old notice).event is :opened { finding.name } else { none }
       } else {
-        (old @open).get(piece)
+        (old @open_findings).get(piece)
       }
   }
 
@@ -122,8 +137,8 @@ pub fn Ledger.add(edit self, take notice: Notice) {
 
   match notice.subject {
     :finding(finding) => match notice.event {
-      :opened => @open[finding.piece] = finding.name
-      :gone => @open.swap_remove(finding.piece)
+      :opened => @open_findings[finding.piece] = finding.name
+      :gone => @open_findings.swap_remove(finding.piece)
     }
     :source(source, element) => match notice.event {
       :opened => @open_sources[source.id] = Origin {

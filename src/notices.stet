@@ -28,7 +28,7 @@ pub spec fn id_of(subject: Subject) -> Text {
   }
 }
 
-pub spec fn tells(notices: [Notice], event: Event, piece: PieceId) -> Bool {
+pub spec fn tells_of_finding(notices: [Notice], event: Event, piece: PieceId) -> Bool {
   any notice in notices {
     notice.event == event and notice.subject is :finding(finding) and finding.piece == piece
   }

@@ -189,14 +189,14 @@ fn Portal.take_step(edit self, step: Step) {
       @state = rebuilt
     }
     :restart => @traces = Traces.new()
-    :tell_findings => for notice in @state.due_notices() { @state.apply(:notice(notice)) }
+    :tell_findings => for notice in @state.due_finding_notices() { @state.apply(:notice(notice)) }
   }
 }
 
 // Returns the sources that were called gone, and those that were opened.
 fn Portal.tell_team(edit self) -> (List<Source>, List<Source>) {
   var gone = List<Source>(), opened = List<Source>()
-  for notice in @state.due_by_source(edit @traces) {
+  for notice in @state.due_source_notices(edit @traces) {
     :source(source, _) = notice.subject else panic("the notice is about a finding")
     expect notice.number == @state.ledger.last_number + 1
     expect notice.event is :opened or opened.is_empty()

@@ -5,7 +5,7 @@ import ./audit { Audit, Check }
 import ./editions { Edition, Fault, Page }
 import ./findings { is_fixed }
 import ./ledger { Ledger }
-import ./notices { Event, Notice, tells }
+import ./notices { Event, Notice, tells_of_finding }
 import ./origins { Origin }
 import ./pieces { Piece, PieceId }
 import ./publication { Count }
@@ -62,10 +62,12 @@ pub fn State.changes_to_publish(self, take edition: Edition) -> List<Change>? {
   changes
 }
 
-pub fn State.due_notices(self) -> List<Notice> { @ledger.due(@audit, @catalog) }
+pub fn State.due_finding_notices(self) -> List<Notice> {
+  @ledger.due_finding_notices(@audit, @catalog)
+}
 
-pub fn State.due_by_source(self, edit traces: Traces) -> List<Notice> {
-  @ledger.due_by_source(@audit, @catalog, edit traces)
+pub fn State.due_source_notices(self, edit traces: Traces) -> List<Notice> {
+  @ledger.due_source_notices(@audit, @catalog, edit traces)
 }
 
 // Their results are kept, so a piece that comes back is still familiar.

@@ -6,7 +6,7 @@ fn State.publish(edit self, edition: Edition) {
 }
 
 fn State.tell_team(edit self) -> List<Notice> {
-  notices = @due_notices()
+  notices = @due_finding_notices()
   for notice in notices { @apply(:notice(notice)) }
   notices
 }

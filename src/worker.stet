@@ -12,7 +12,7 @@ import ./editions { Edition }
 import ./findings { is_fixed }
 import ./inbox { Inbox }
 import ./journal { Journal }
-import ./notices { tells, tells_of_source }
+import ./notices { tells_of_finding, tells_of_source }
 import ./origins { SourceId }
 import ./outbox
 import ./pieces { Piece, PieceId }
@@ -268,25 +268,26 @@ fn Worker.tell_team(edit self) {
   // The team gets what an earlier run didn't deliver, and then exactly what's due.
   claim before outbox.deliver(_, notices, _) {
     (old @options).by_source
-      or notices == (old @journal.state).ledger.unsent + (old @journal.state).due_notices()
+      or notices == (old @journal.state).ledger.unsent + (old @journal.state).due_finding_notices()
   }
 
   claim if succeeds
       and not (old @options).by_source
-      and (old @journal.state).ledger.unsent.size + (old @journal.state).due_notices().size > 0 {
+      and (old @journal.state).ledger.unsent.size + (old @journal.state).due_finding_notices().size
+        > 0 {
     outbox.deliver returned _
   }
 
   // By source too, it gets what an earlier run didn't deliver, and then exactly what's due.
   claim before outbox.deliver(_, notices, _) {
     not (old @options).by_source
-      or any State.due_by_source returned due {
+      or any State.due_source_notices returned due {
         notices == (old @journal.state).ledger.unsent + due
       }
   }
 
   claim if succeeds and (old @options).by_source {
-    any State.due_by_source returned due {
+    any State.due_source_notices returned due {
       (old @journal.state).ledger.unsent.size + due.size == 0 or outbox.deliver returned _
     }
   }
@@ -294,7 +295,7 @@ fn Worker.tell_team(edit self) {
   if @options.by_source {
     add_source_notices(edit @journal, edit @traces)
   } else {
-    add_due_notices(edit @journal)
+    add_finding_notices(edit @journal)
   }
 
   @journal.save()
@@ -311,28 +312,29 @@ fn Worker.tell_team(edit self) {
   @next_review = Clock.monotonic() + review_interval
 }
 
-fn add_due_notices(edit journal: Journal) {
+fn add_finding_notices(edit journal: Journal) {
   claim journal.state.ledger.unsent
-    == (old journal.state).ledger.unsent + (old journal.state).due_notices()
+    == (old journal.state).ledger.unsent + (old journal.state).due_finding_notices()
   claim journal.state.ledger.last_number
-    == (old journal.state).ledger.last_number + (old journal.state).due_notices().size
+    == (old journal.state).ledger.last_number + (old journal.state).due_finding_notices().size
   claim identical(journal.state.audit, old journal.state.audit)
 
   // Afterward every faulty piece has an open finding, and no fixed piece has one.
   claim every piece: PieceId {
-    journal.state.ledger.open.has(piece)
+    journal.state.ledger.open_findings.has(piece)
       == (journal.state.audit.is_faulty(piece)
-        or ((old journal.state).ledger.open.has(piece)
+        or ((old journal.state).ledger.open_findings.has(piece)
           and not is_fixed(journal.state.audit, piece)))
   }
 
   spec before = journal.state
-  notices = journal.state.due_notices()
+  notices = journal.state.due_finding_notices()
   for at, notice in notices {
     invariant every piece: PieceId {
-      journal.state.ledger.open.has(piece)
-        == (tells(notices[..at], :opened, piece)
-          or (before.ledger.open.has(piece) and not tells(notices[..at], :gone, piece)))
+      journal.state.ledger.open_findings.has(piece)
+        == (tells_of_finding(notices[..at], :opened, piece)
+          or (before.ledger.open_findings.has(piece)
+            and not tells_of_finding(notices[..at], :gone, piece)))
     }
 
     journal.apply(:notice(notice))
@@ -340,14 +342,15 @@ fn add_due_notices(edit journal: Journal) {
 }
 
 fn add_source_notices(edit journal: Journal, edit traces: Traces) {
-  claim any State.due_by_source returned due {
+  claim any State.due_source_notices returned due {
     journal.state.ledger.unsent == (old journal.state).ledger.unsent + due
   }
 
   // Sources play no part in what's checked or in a verdict, and they leave the findings alone.
   claim identical(journal.state.audit, old journal.state.audit)
   claim every piece: PieceId {
-    journal.state.ledger.open.get(piece) == (old journal.state).ledger.open.get(piece)
+    journal.state.ledger.open_findings.get(piece)
+      == (old journal.state).ledger.open_findings.get(piece)
   }
 
   // Afterward every known source is open, and no mended one is.
@@ -359,11 +362,11 @@ fn add_source_notices(edit journal: Journal, edit traces: Traces) {
   }
 
   spec before = journal.state
-  notices = journal.state.due_by_source(edit traces)
+  notices = journal.state.due_source_notices(edit traces)
   for at, notice in notices {
     invariant journal.state.ledger.unsent == before.ledger.unsent + notices[..at]
     invariant every piece: PieceId {
-      journal.state.ledger.open.get(piece) == before.ledger.open.get(piece)
+      journal.state.ledger.open_findings.get(piece) == before.ledger.open_findings.get(piece)
     }
 
     invariant every id: SourceId {

@@ -34,12 +34,13 @@ pub fn late_arrivals_send_no_notice(
 
   claim result
 
-  was_open = state.ledger.open.has(piece)
+  was_open = state.ledger.open_findings.has(piece)
   state.receive(late)
-  is_quiet = state.due_notices()
+  is_quiet = state.due_finding_notices()
     .all(notice => notice.subject is :finding(finding) and finding.piece != piece)
   proof_only(
-    is_fixed(state.audit, piece) and (was_open or (is_quiet and not state.ledger.open.has(piece)))
+    is_fixed(state.audit, piece)
+      and (was_open or (is_quiet and not state.ledger.open_findings.has(piece)))
   )
 }
 

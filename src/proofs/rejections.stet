@@ -11,10 +11,10 @@ pub fn rejections_change_no_finding(
 ) -> ProofOnly<Bool> {
   claim result
 
-  before = state.due_notices()
+  before = state.due_finding_notices()
   state.apply(:rejected(url, edition))
-  after = state.due_notices()
-  proof_only(tells(after, event, piece) == tells(before, event, piece))
+  after = state.due_finding_notices()
+  proof_only(tells_of_finding(after, event, piece) == tells_of_finding(before, event, piece))
 }
 
 // A rejected file never opens a source, or has one called gone.
