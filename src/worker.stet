@@ -12,14 +12,15 @@ import ./editions { Edition }
 import ./findings { is_fixed }
 import ./inbox { Inbox }
 import ./journal { Journal }
-import ./notices { tells_of_finding, tells_of_source }
+import ./ledger { Ledger }
+import ./notices { Notice, tells_of_finding, tells_of_source }
 import ./origins { SourceId }
 import ./outbox
 import ./pieces { Piece, PieceId }
 import ./publication { Identity, Publication }
 import ./schedule { Limits, Schedule }
 import ./sources { is_known, is_mended }
-import ./state { State }
+import ./state { Change, State }
 import ./traces { Traces }
 
 pub data Options {
@@ -142,15 +143,17 @@ fn Worker.serve(edit self) {
   }
 }
 
+spec fn every_change_is_saved() -> Bool {
+  after Journal.apply(_, _) returned _ { Journal.save returned _ }
+}
+
 // Returns false if the inbox was empty.
 fn Worker.take_in_pages(edit self) -> Bool {
   // Files are only removed after a save has succeeded.
   claim before Inbox.discard(_, _) { Journal.save returned _ }
 
   // That save comes after every change that the files made.
-  claim before Inbox.discard(_, _) {
-    after Journal.apply(_, _) returned _ { Journal.save returned _ }
-  }
+  claim before Inbox.discard(_, _) { every_change_is_saved() }
 
   names = @inbox.take_batch(@options.sizes.files_per_round)
   if names.is_empty() { return false }
@@ -187,9 +190,7 @@ fn Worker.reject(edit self, name: Str, reason: Str, identity: Identity?) {
     }
   }
 
-  claim before Inbox.reject(_, _) {
-    after Journal.apply(_, _) returned _ { Journal.save returned _ }
-  }
+  claim before Inbox.reject(_, _) { every_change_is_saved() }
 
   if identity is some(known) {
     @journal.apply(:rejected(known.url, known.edition))
@@ -242,54 +243,17 @@ fn Worker.is_review_due(self, now: MonotonicTime) -> Bool {
 }
 
 fn Worker.tell_team(edit self) {
+  // The team gets all that it's owed, and nothing else.
+  claim before outbox.deliver(_, notices, _) { is_owed(old self, notices) }
+  claim if succeeds { is_owed(old self, []) or outbox.deliver returned _ }
+
   // A notice is saved before it's delivered, so a crash can't give its number to another.
-  claim before outbox.deliver(_, _, _) { Journal.save returned _ }
-  claim before outbox.deliver(_, _, _) {
-    after Journal.apply(_, _) returned _ { Journal.save returned _ }
-  }
+  claim before outbox.deliver(_, _, _) { Journal.save returned _ and every_change_is_saved() }
 
-  // It only counts as sent once it has been delivered.
-  claim before Journal.apply(_, change) {
-    change is not :notices_sent
-      and if change is :first_notices_sent(count) { outbox.deliver returned count }
-  }
-
-  // Just those that weren't delivered still wait, and that's saved.
+  // Only those that were delivered count as sent. The rest still wait, and that's saved.
+  claim before Journal.apply(_, change) { marks_only_delivered(change) }
   claim if succeeds {
-    every outbox.deliver(_, notices, _) returned count {
-      count <= notices.size and @journal.state.ledger.unsent == notices[count..]
-    }
-  }
-
-  claim if succeeds {
-    after Journal.apply(_, _) returned _ { Journal.save returned _ }
-  }
-
-  // The team gets what an earlier run didn't deliver, and then exactly what's due.
-  claim before outbox.deliver(_, notices, _) {
-    (old @options).by_source
-      or notices == (old @journal.state).ledger.unsent + (old @journal.state).due_finding_notices()
-  }
-
-  claim if succeeds
-      and not (old @options).by_source
-      and (old @journal.state).ledger.unsent.size + (old @journal.state).due_finding_notices().size
-        > 0 {
-    outbox.deliver returned _
-  }
-
-  // By source too, it gets what an earlier run didn't deliver, and then exactly what's due.
-  claim before outbox.deliver(_, notices, _) {
-    not (old @options).by_source
-      or any State.due_source_notices returned due {
-        notices == (old @journal.state).ledger.unsent + due
-      }
-  }
-
-  claim if succeeds and (old @options).by_source {
-    any State.due_source_notices returned due {
-      (old @journal.state).ledger.unsent.size + due.size == 0 or outbox.deliver returned _
-    }
+    undelivered_still_wait(@journal.state.ledger) and every_change_is_saved()
   }
 
   if @options.by_source {
@@ -299,17 +263,39 @@ fn Worker.tell_team(edit self) {
   }
 
   @journal.save()
-
-  if not @journal.state.ledger.unsent.is_empty() {
-    count = outbox.deliver(@folder, @journal.state.ledger.unsent, @options.sizes.notices_per_batch)
-    @journal.apply(:first_notices_sent(count))
-
-    // A stop has to wait for this, or the next worker would deliver them again.
-    tasks.uncanceled(forever, () => @journal.save())
-  }
-
+  @deliver_unsent()
   @has_news = false
   @next_review = Clock.monotonic() + review_interval
+}
+
+fn Worker.deliver_unsent(edit self) {
+  if @journal.state.ledger.unsent.is_empty() { return }
+  count = outbox.deliver(@folder, @journal.state.ledger.unsent, @options.sizes.notices_per_batch)
+  @journal.apply(:first_notices_sent(count))
+
+  // A stop has to wait for this, or the next worker would deliver them again.
+  tasks.uncanceled(forever, () => @journal.save())
+}
+
+// The team is owed what an earlier run didn't deliver, and then exactly what's due of its own kind.
+spec fn is_owed(worker: Worker, notices: [Notice]) -> Bool {
+  state = worker.journal.state
+  if worker.options.by_source {
+    any State.due_source_notices returned due { notices == state.ledger.unsent + due }
+  } else {
+    notices == state.ledger.unsent + state.due_finding_notices()
+  }
+}
+
+spec fn marks_only_delivered(change: Change) -> Bool {
+  change is not :notices_sent
+    and if change is :first_notices_sent(count) { outbox.deliver returned count }
+}
+
+spec fn undelivered_still_wait(ledger: Ledger) -> Bool {
+  every outbox.deliver(_, notices, _) returned count {
+    count <= notices.size and ledger.unsent == notices[count..]
+  }
 }
 
 fn add_finding_notices(edit journal: Journal) {
