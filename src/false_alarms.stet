@@ -40,20 +40,20 @@ spec fn differ_only_in_faults(before: Audit, after: Audit) -> Bool {
 
 // Returns the audit as it would be if the accepted faults had never been found.
 pub fn leave_out(
-  state: Audit,
+  audit: Audit,
   catalog: Map<PieceId, Piece>,
   edit traces: Traces,
   accepted: Set<SourceId>,
 ) -> Audit {
   // Every known fault has a source, and is left out exactly when that's listed.
   claim every url: Text, piece: PieceId, fault: Fault {
-    if has_fault(state, url, piece, fault) { is_traced(traces, piece, fault) }
+    if has_fault(audit, url, piece, fault) { is_traced(traces, piece, fault) }
   }
 
-  claim lacks_just_accepted(state, result, traces, accepted)
+  claim lacks_just_accepted(audit, result, traces, accepted)
 
-  traces.trace_all(catalog, reports_in(state))
-  state.without_faults((piece, fault) => is_listed(traces, accepted, piece, fault))
+  traces.trace_all(catalog, reports_in(audit))
+  audit.without_faults((piece, fault) => is_listed(traces, accepted, piece, fault))
 }
 
 // A result for a piece that's on no page, or from a checker that isn't in use, hasn't been traced.

@@ -5,20 +5,20 @@ import ./pieces { PieceId }
 
 // The whole-page checks found the fault in the piece on that page, or a checker found it in the
 // piece.
-pub spec fn has_fault(state: Audit, url: Str, piece: Str, fault: Fault) -> Bool {
-  state.pages.get(url) is some(page)
+pub spec fn has_fault(audit: Audit, url: Str, piece: Str, fault: Fault) -> Bool {
+  audit.pages.get(url) is some(page)
     and page.pieces.get(piece) is some(own)
-    and (own.has(fault) or any checker in state.checkers {
-      state.results.get(Check { checker, piece }) is some(found) and found.has(fault)
+    and (own.has(fault) or any checker in audit.checkers {
+      audit.results.get(Check { checker, piece }) is some(found) and found.has(fault)
     })
 }
 
 // Faults that were found in a piece, and the pages that have them.
 pub data Report { piece: Str, faults: [Fault], pages: List<Str> }
 
-spec fn is_true(state: Audit, report: Report) -> Bool {
+spec fn is_true(audit: Audit, report: Report) -> Bool {
   report.pages.size > 0 and every url in report.pages {
-    every fault in report.faults { has_fault(state, url, report.piece, fault) }
+    every fault in report.faults { has_fault(audit, url, report.piece, fault) }
   }
 }
 
@@ -28,29 +28,29 @@ spec fn is_reported(reports: [Report], url: Str, piece: Str, fault: Fault) -> Bo
   }
 }
 
-pub spec fn are_all_reports(state: Audit, reports: [Report]) -> Bool {
-  (every report in reports { is_true(state, report) })
+pub spec fn are_all_reports(audit: Audit, reports: [Report]) -> Bool {
+  (every report in reports { is_true(audit, report) })
     and every url: Text, piece: PieceId, fault: Fault {
-      if has_fault(state, url, piece, fault) { is_reported(reports, url, piece, fault) }
+      if has_fault(audit, url, piece, fault) { is_reported(reports, url, piece, fault) }
     }
 }
 
-pub fn reports_in(state: Audit) -> List<Report> {
-  claim are_all_reports(state, result)
+pub fn reports_in(audit: Audit) -> List<Report> {
+  claim are_all_reports(audit, result)
 
-  whole_page_reports(state) + checker_reports(state)
+  whole_page_reports(audit) + checker_reports(audit)
 }
 
-fn whole_page_reports(state: Audit) -> List<Report> {
-  claim every report in result { is_true(state, report) }
-  claim every url, page in state.pages {
+fn whole_page_reports(audit: Audit) -> List<Report> {
+  claim every report in result { is_true(audit, report) }
+  claim every url, page in audit.pages {
     every piece, faults in page.pieces {
       every fault in faults { is_reported(result, url, piece, fault) }
     }
   }
 
   var reports = List<Report>()
-  for url, page in state.pages {
+  for url, page in audit.pages {
     for piece, faults in page.pieces {
       if not faults.is_empty() { reports.push(Report { piece, faults, pages: [url] }) }
     }
@@ -61,24 +61,24 @@ fn whole_page_reports(state: Audit) -> List<Report> {
 
 spec fn has_report(
   reports: [Report],
-  state: Audit,
+  audit: Audit,
   checker: Text,
   piece: Str,
   pages: [Str],
 ) -> Bool {
-  if state.results.get(Check { checker, piece }) is some(faults) and faults.size > 0 {
+  if audit.results.get(Check { checker, piece }) is some(faults) and faults.size > 0 {
     any report in reports {
       report.piece == piece and report.faults == faults and report.pages == pages
     }
   }
 }
 
-fn checker_reports(state: Audit) -> List<Report> {
-  claim every report in result { is_true(state, report) }
-  claim every url, page in state.pages {
+fn checker_reports(audit: Audit) -> List<Report> {
+  claim every report in result { is_true(audit, report) }
+  claim every url, page in audit.pages {
     every piece, _ in page.pieces {
-      every checker in state.checkers {
-        if state.results.get(Check { checker, piece }) is some(faults) {
+      every checker in audit.checkers {
+        if audit.results.get(Check { checker, piece }) is some(faults) {
           every fault in faults { is_reported(result, url, piece, fault) }
         }
       }
@@ -86,21 +86,21 @@ fn checker_reports(state: Audit) -> List<Report> {
   }
 
   var reports = List<Report>()
-  by_piece = pages_by_piece(state)
+  by_piece = pages_by_piece(audit)
   for piece, pages in by_piece {
     invariant every done, urls in by_piece {
       _rest.has(done)
-        or every checker in state.checkers { has_report(reports, state, checker, done, urls) }
+        or every checker in audit.checkers { has_report(reports, audit, checker, done, urls) }
     }
 
     spec before = reports
-    for at, checker in state.checkers {
+    for at, checker in audit.checkers {
       invariant every report in before { reports.has(report) }
-      invariant every done in state.checkers[..at] {
-        has_report(reports, state, done, piece, pages)
+      invariant every done in audit.checkers[..at] {
+        has_report(reports, audit, done, piece, pages)
       }
 
-      faults = state.results.get(Check { checker, piece }) else continue
+      faults = audit.results.get(Check { checker, piece }) else continue
       if not faults.is_empty() { reports.push(Report { piece, faults, pages }) }
     }
   }
@@ -108,19 +108,19 @@ fn checker_reports(state: Audit) -> List<Report> {
   reports
 }
 
-fn pages_by_piece(state: Audit) -> Map<Str, List<Str>> {
+fn pages_by_piece(audit: Audit) -> Map<Str, List<Str>> {
   claim every piece, urls in result {
     urls.size > 0 and every url in urls {
-      state.pages.get(url) is some(page) and page.pieces.has(piece)
+      audit.pages.get(url) is some(page) and page.pieces.has(piece)
     }
   }
 
-  claim every url, page in state.pages {
+  claim every url, page in audit.pages {
     every piece, _ in page.pieces { result.get(piece) is some(urls) and urls.has(url) }
   }
 
   var found = Map<Str, List<Str>>()
-  for url, page in state.pages {
+  for url, page in audit.pages {
     for piece, _ in page.pieces { found.get_or_insert(piece, []).push(url) }
   }
 

@@ -27,22 +27,22 @@ pub fn Ledger.new() -> Ledger { Ledger {} }
 // Returns the notices that would bring a team up to date, if it's told about findings.
 pub fn Ledger.due_finding_notices(
   self,
-  state: Audit,
+  audit: Audit,
   catalog: Map<PieceId, Piece>,
 ) -> List<Notice> {
   // The team hears once of each faulty piece that has no finding, and of each finding that's fixed.
   claim every piece: PieceId {
     tells_of_finding(result, :opened, piece)
-        == (state.is_faulty(piece) and not @open_findings.has(piece))
+        == (audit.is_faulty(piece) and not @open_findings.has(piece))
       and tells_of_finding(result, :gone, piece)
-        == (is_fixed(state, piece) and @open_findings.has(piece))
+        == (is_fixed(audit, piece) and @open_findings.has(piece))
   }
 
   claim result.all_distinct(notice => id_of(notice.subject))
 
   claim every notice in result {
     notice.subject is :finding(finding) and match notice.event {
-      :opened => is_accurate(state, finding)
+      :opened => is_accurate(audit, finding)
       :gone => @open_findings.get(finding.piece) == finding.name
     }
   }
@@ -50,10 +50,10 @@ pub fn Ledger.due_finding_notices(
   // The numbers go on from the last, so no notice's file replaces another's.
   claim every at, notice in result { notice.number == @last_number + at + 1 }
 
-  changes = findings.changes(state, Set.of(@open_findings.keys()))
+  changes = findings.changes(audit, Set.of(@open_findings.keys()))
   gone = changes.gone.map(piece => Subject.finding(Finding { piece, name: @open_findings[piece] }))
   opened =
-    findings.describe(state, catalog, changes.opened).map(finding => Subject.finding(finding))
+    findings.describe(audit, catalog, changes.opened).map(finding => Subject.finding(finding))
   first = announce(:gone, gone, @last_number)
   second = announce(:opened, opened, @last_number + gone.size)
   prove every piece: PieceId {
@@ -76,28 +76,28 @@ pub fn Ledger.due_finding_notices(
 // Returns the notices that would bring a team up to date, if it's told about sources.
 pub fn Ledger.due_source_notices(
   self,
-  state: Audit,
+  audit: Audit,
   catalog: Map<PieceId, Piece>,
   edit traces: Traces,
 ) -> List<Notice> {
   // The team hears once of each known source that isn't open, and of each open one that's mended.
   claim every id: SourceId {
     tells_of_source(result, :opened, id)
-        == (is_known(state, traces, id) and not @open_sources.has(id))
+        == (is_known(audit, traces, id) and not @open_sources.has(id))
       and tells_of_source(result, :gone, id)
-        == (@open_sources.get(id) is some(origin) and is_mended(state, traces, id, origin.element))
+        == (@open_sources.get(id) is some(origin) and is_mended(audit, traces, id, origin.element))
   }
 
   claim result.all_distinct(notice => id_of(notice.subject))
 
   claim every notice in result {
     notice.subject is :source(source, _)
-      and (notice.event is :gone or lists_its_pages(state, traces, source))
+      and (notice.event is :gone or lists_its_pages(audit, traces, source))
   }
 
   claim every at, notice in result { notice.number == @last_number + at + 1 }
 
-  changes = sources.changes(state, catalog, edit traces, @open_sources)
+  changes = sources.changes(audit, catalog, edit traces, @open_sources)
   gone = changes.gone.map(id => {
     origin = @open_sources[id]
     Subject.source(Source { id, rule: origin.rule, name: origin.name }, origin.element)

@@ -18,21 +18,21 @@ data PageStatus is Json {
   faulty: List<PieceId> = [],
 }
 
-fn status_of(state: Audit, url: Str) -> PageStatus {
-  standing = state.standing(url) else panic("a file has named the page")
+fn status_of(audit: Audit, url: Str) -> PageStatus {
+  standing = audit.standing(url) else panic("a file has named the page")
   var status = PageStatus { url, edition: standing.edition, verdict: standing.verdict }
-  if state.pages.get(url) is some(page) {
+  if audit.pages.get(url) is some(page) {
     pieces = page.pieces.keys()
-    status.unchecked = pieces.filter(piece => not state.is_checked(piece))
-    status.faulty = pieces.filter(piece => state.is_affected(page, piece))
+    status.unchecked = pieces.filter(piece => not audit.is_checked(piece))
+    status.faulty = pieces.filter(piece => audit.is_affected(page, piece))
   }
 
   status
 }
 
-fn print_pages(state: Audit) {
-  urls = Set.of(state.pages.keys() + state.rejected.keys())
-  for url in urls.keys().sorted() { Console.print(json.encode(status_of(state, url))) }
+fn print_pages(audit: Audit) {
+  urls = Set.of(audit.pages.keys() + audit.rejected.keys())
+  for url in urls.keys().sorted() { Console.print(json.encode(status_of(audit, url))) }
 }
 
 pub fn print_status(folder: Path, accept_file: Path?) {

@@ -9,15 +9,15 @@ import ./publication { Count }
 pub data Demand { piece: PieceId, visits: Count, page_count: Int }
 
 // A piece is as urgent as its busiest page, and in a tie, the one on more pages is more urgent.
-spec fn is_measured(state: Audit, demand: Demand) -> Bool {
-  (any _, page in state.pages {
+spec fn is_measured(audit: Audit, demand: Demand) -> Bool {
+  (any _, page in audit.pages {
     page.pieces.has(demand.piece) and page.visits == demand.visits
   })
-    and (every _, page in state.pages {
+    and (every _, page in audit.pages {
       if page.pieces.has(demand.piece) { page.visits <= demand.visits }
     })
     and demand.page_count
-      == state.pages.entry_list().count(one => one.value.pieces.has(demand.piece))
+      == audit.pages.entry_list().count(one => one.value.pieces.has(demand.piece))
 }
 
 spec fn is_no_more_urgent(a: Demand, b: Demand) -> Bool {
@@ -25,14 +25,14 @@ spec fn is_no_more_urgent(a: Demand, b: Demand) -> Bool {
 }
 
 // `wanted` has each published piece that still needs a result, once, with the most urgent last.
-spec fn lists_the_work(state: Audit, wanted: [Demand]) -> Bool {
-  (every _, page in state.pages {
+spec fn lists_the_work(audit: Audit, wanted: [Demand]) -> Bool {
+  (every _, page in audit.pages {
     every piece, _ in page.pieces {
-      state.is_checked(piece) or any demand in wanted { demand.piece == piece }
+      audit.is_checked(piece) or any demand in wanted { demand.piece == piece }
     }
   })
     and (every demand in wanted {
-      is_measured(state, demand) and not state.is_checked(demand.piece)
+      is_measured(audit, demand) and not audit.is_checked(demand.piece)
     })
     and every j in 0..wanted.size {
       every i in 0..j {
@@ -41,31 +41,31 @@ spec fn lists_the_work(state: Audit, wanted: [Demand]) -> Bool {
     }
 }
 
-pub fn demands(state: Audit) -> List<Demand> {
-  claim lists_the_work(state, result)
+pub fn demands(audit: Audit) -> List<Demand> {
+  claim lists_the_work(audit, result)
 
-  by_piece = measure(state)
+  by_piece = measure(audit)
   var unchecked = by_piece.values()
-  unchecked.retain(demand => not state.is_checked(demand.piece))
+  unchecked.retain(demand => not audit.is_checked(demand.piece))
   unchecked.sort_by(demand => (demand.visits, demand.page_count))
 
   prove every piece, _ in by_piece {
-    state.is_checked(piece) or any demand in unchecked { demand.piece == piece }
+    audit.is_checked(piece) or any demand in unchecked { demand.piece == piece }
   }
 
   unchecked
 }
 
-fn measure(state: Audit) -> Map<PieceId, Demand> {
-  claim every _, page in state.pages {
+fn measure(audit: Audit) -> Map<PieceId, Demand> {
+  claim every _, page in audit.pages {
     every piece, _ in page.pieces { result.has(piece) }
   }
 
-  claim every piece, demand in result { demand.piece == piece and is_measured(state, demand) }
+  claim every piece, demand in result { demand.piece == piece and is_measured(audit, demand) }
 
   var by_piece = Map<PieceId, Demand>()
-  for _, page in state.pages {
-    invariant every url, done in state.pages {
+  for _, page in audit.pages {
+    invariant every url, done in audit.pages {
       _rest.has(url) or every piece, _ in done.pieces {
         by_piece.get(piece) is some(demand) and demand.visits >= done.visits
       }
@@ -73,13 +73,13 @@ fn measure(state: Audit) -> Map<PieceId, Demand> {
 
     invariant every piece, demand in by_piece {
       demand.piece == piece
-        and any _, one in state.pages { one.pieces.has(piece) and one.visits == demand.visits }
+        and any _, one in audit.pages { one.pieces.has(piece) and one.visits == demand.visits }
     }
 
     invariant every piece: PieceId {
       (by_piece.get(piece)?.page_count else 0)
           + _rest.entry_list().count(one => one.value.pieces.has(piece))
-        == state.pages.entry_list().count(one => one.value.pieces.has(piece))
+        == audit.pages.entry_list().count(one => one.value.pieces.has(piece))
     }
 
     add_demands(edit by_piece, page)
@@ -150,25 +150,25 @@ spec fn Schedule.is_out_of_tries(self, piece: PieceId) -> Bool {
     and retry.failures >= most
 }
 
-spec fn Schedule.is_owed(self, state: Audit, piece: PieceId) -> Bool {
-  not state.results.has(Check { checker: @checker, piece }) and not @running.has(piece)
+spec fn Schedule.is_owed(self, audit: Audit, piece: PieceId) -> Bool {
+  not audit.results.has(Check { checker: @checker, piece }) and not @running.has(piece)
 }
 
 // Replaces what's waiting. Call it when a page has changed or a retry is due.
-pub fn Schedule.plan(edit self, state: Audit, wanted: [Demand], now: MonotonicTime) {
-  proved require lists_the_work(state, wanted)
+pub fn Schedule.plan(edit self, audit: Audit, wanted: [Demand], now: MonotonicTime) {
+  proved require lists_the_work(audit, wanted)
 
   // Nothing waits that this checker has answered or is working on.
   claim every piece in @waiting {
-    not state.results.has(Check { checker: @checker, piece }) and not @running.has(piece)
+    not audit.results.has(Check { checker: @checker, piece }) and not @running.has(piece)
   }
 
   // No other piece of a published page is forgotten. It's in line, or has a time for another plan,
   // unless it has used up its tries.
-  claim if state.checkers.has(@checker) {
-    every _, page in state.pages {
+  claim if audit.checkers.has(@checker) {
+    every _, page in audit.pages {
       every piece, _ in page.pieces {
-        if @is_owed(state, piece) and not @is_out_of_tries(piece) {
+        if @is_owed(audit, piece) and not @is_out_of_tries(piece) {
           if @is_resting(piece, now) {
             @next_retry is some(time) and time <= max(@retries[piece].due, now + 1s)
           } else {
@@ -181,14 +181,14 @@ pub fn Schedule.plan(edit self, state: Audit, wanted: [Demand], now: MonotonicTi
 
   // What's in line is still published, and isn't resting.
   claim every piece in @waiting {
-    not @is_resting(piece, now) and any _, page in state.pages { page.pieces.has(piece) }
+    not @is_resting(piece, now) and any _, page in audit.pages { page.pieces.has(piece) }
   }
 
   // The busiest pages go first, among pieces that have failed equally often or at most twice.
   claim every j in 0..@waiting.size {
     every i in 0..j {
       if max(@failures(@waiting[i]), 2) == max(@failures(@waiting[j]), 2) {
-        may_follow(state, @waiting[i], @waiting[j])
+        may_follow(audit, @waiting[i], @waiting[j])
       }
     }
   }
@@ -209,16 +209,16 @@ pub fn Schedule.plan(edit self, state: Audit, wanted: [Demand], now: MonotonicTi
       any k in 0..at { line[k].piece == piece }
     }
 
-    invariant every piece in waiting { @is_owed(state, piece) and not @is_resting(piece, now) }
+    invariant every piece in waiting { @is_owed(audit, piece) and not @is_resting(piece, now) }
     invariant every j in 0..waiting.size {
       every i in 0..j {
-        waiting[i] != waiting[j] and @is_in_order(state, waiting[i], waiting[j])
+        waiting[i] != waiting[j] and @is_in_order(audit, waiting[i], waiting[j])
       }
     }
 
     invariant every k in 0..at {
       id = line[k].piece
-      if @is_owed(state, id) and not @is_out_of_tries(id) {
+      if @is_owed(audit, id) and not @is_out_of_tries(id) {
         if @is_resting(id, now) {
           @next_retry is some(time) and time <= max(@retries[id].due, now + 1s)
         } else {
@@ -228,8 +228,8 @@ pub fn Schedule.plan(edit self, state: Audit, wanted: [Demand], now: MonotonicTi
     }
 
     piece = demand.piece
-    prove every earlier in waiting { earlier != piece and @is_in_order(state, earlier, piece) }
-    if state.results.has(Check { checker: @checker, piece }) or @running.has(piece) { continue }
+    prove every earlier in waiting { earlier != piece and @is_in_order(audit, earlier, piece) }
+    if audit.results.has(Check { checker: @checker, piece }) or @running.has(piece) { continue }
     match @retries.get(piece) {
       some(retry) if @has_given_up(retry) => {}
       // A plan looks at every piece, so retries that are due within a second share one.
@@ -241,15 +241,15 @@ pub fn Schedule.plan(edit self, state: Audit, wanted: [Demand], now: MonotonicTi
   @waiting = waiting
 }
 
-spec fn Schedule.is_in_order(self, state: Audit, later: PieceId, sooner: PieceId) -> Bool {
+spec fn Schedule.is_in_order(self, audit: Audit, later: PieceId, sooner: PieceId) -> Bool {
   @setbacks(later) > @setbacks(sooner)
-    or (@setbacks(later) == @setbacks(sooner) and may_follow(state, later, sooner))
+    or (@setbacks(later) == @setbacks(sooner) and may_follow(audit, later, sooner))
 }
 
 // No page with the `later` piece is busier than all those with the `sooner` one.
-spec fn may_follow(state: Audit, later: PieceId, sooner: PieceId) -> Bool {
-  any _, busy in state.pages {
-    busy.pieces.has(sooner) and every _, page in state.pages {
+spec fn may_follow(audit: Audit, later: PieceId, sooner: PieceId) -> Bool {
+  any _, busy in audit.pages {
+    busy.pieces.has(sooner) and every _, page in audit.pages {
       if page.pieces.has(later) { page.visits <= busy.visits }
     }
   }

@@ -1,26 +1,26 @@
 import ./samples { audit_by, page_with }
 
 fn portal() -> Audit {
-  var state = audit_by("axe wave")
-  state.publish("/quiet", page_with(1, "quiet menu archive", visits: 6))
-  state.publish("/busy", page_with(1, "menu busy", visits: 9))
-  state.publish("/old", page_with(1, "archive", visits: 5))
-  state
+  var audit = audit_by("axe wave")
+  audit.publish("/quiet", page_with(1, "quiet menu archive", visits: 6))
+  audit.publish("/busy", page_with(1, "menu busy", visits: 9))
+  audit.publish("/old", page_with(1, "archive", visits: 5))
+  audit
 }
 
 fn planned(
-  state: Audit,
+  audit: Audit,
   runs: Positive = 9,
   batch: Positive = 1,
   tries: Positive? = none,
 ) -> Schedule {
   var schedule = Schedule.new("axe", Limits { runs, batch, tries })
-  schedule.plan_after(0s, state)
+  schedule.plan_after(0s, audit)
   schedule
 }
 
-fn Schedule.plan_after(edit self, delay: Duration, state: Audit) {
-  @plan(state, demands(state), Clock.monotonic() + delay)
+fn Schedule.plan_after(edit self, delay: Duration, audit: Audit) {
+  @plan(audit, demands(audit), Clock.monotonic() + delay)
 }
 
 fn Schedule.start_all(edit self) -> List<Text> {
@@ -44,12 +44,12 @@ test "runs are limited in number and in size" {
 }
 
 test "a new plan leaves out what's answered, running or no longer published" {
-  var state = portal(), schedule = planned(state)
+  var audit = portal(), schedule = planned(audit)
   expect schedule.start_run() == ["menu"]
-  state.record(Check { checker: "axe", piece: "busy" }, [])
-  state.record(Check { checker: "wave", piece: "archive" }, [])
-  state.publish("/quiet", page_with(2, ""))
-  schedule.plan_after(0s, state)
+  audit.record(Check { checker: "axe", piece: "busy" }, [])
+  audit.record(Check { checker: "wave", piece: "archive" }, [])
+  audit.publish("/quiet", page_with(2, ""))
+  schedule.plan_after(0s, audit)
   expect schedule.start_all() == ["archive"]
 }
 
@@ -74,11 +74,11 @@ fn Schedule.run_next(edit self, is_answered: Bool) -> Size {
 fn numbered(count: Size) -> Text { List.filled_by(count, number => "{number}").join(" ") }
 
 test "retries double as they're answered, and start again from one after a failure" {
-  var state = audit_by("axe")
-  state.publish("/", page_with(1, numbered(30)))
-  var schedule = planned(state, batch: 6)
+  var audit = audit_by("axe")
+  audit.publish("/", page_with(1, numbered(30)))
+  var schedule = planned(audit, batch: 6)
   for _ in 0..5 { expect schedule.run_next(is_answered: false) == 6 }
-  schedule.plan_after(1h, state)
+  schedule.plan_after(1h, audit)
   expect [true, true, true, true, false, true, true].map(
     is_answered => schedule.run_next(is_answered)
   ) == [1, 2, 4, 6, 6, 1, 2]
@@ -86,17 +86,17 @@ test "retries double as they're answered, and start again from one after a failu
 
 test "a retry shares a run with new pieces, until it has failed three times" {
   failures = each(1..=4)
-  var state = audit_by("axe")
-  state.publish("/", page_with(1, "bad"))
-  var schedule = planned(state, batch: 4)
+  var audit = audit_by("axe")
+  audit.publish("/", page_with(1, "bad"))
+  var schedule = planned(audit, batch: 4)
   for _ in 0..failures {
     _ = schedule.run_next(is_answered: false)
-    schedule.plan_after(1h, state)
+    schedule.plan_after(1h, audit)
   }
 
   schedule.retry_batch = 4
-  state.publish("/new", page_with(1, "a b", visits: 9))
-  schedule.plan_after(1h, state)
+  audit.publish("/new", page_with(1, "a b", visits: 9))
+  schedule.plan_after(1h, audit)
   expect schedule.start_all() == if failures < 3 { ["b a bad"] } else { ["b a", "bad"] }
 }
 
@@ -111,27 +111,27 @@ test "a schedule with a limit on tries gives up, on each piece that has failed a
 }
 
 test "a piece that keeps failing rests for longer each time, up to ten minutes" {
-  var state = audit_by("axe")
-  state.publish("/", page_with(1, "menu"))
-  var schedule = planned(state), now = Clock.monotonic()
+  var audit = audit_by("axe")
+  audit.publish("/", page_with(1, "menu"))
+  var schedule = planned(audit), now = Clock.monotonic()
   for rest in [1s, 5s, 30s, 2m, 10m, 10m] {
     schedule.fail_run(schedule.start_run() else panic("the piece is due"), now)
     now += rest
     expect not schedule.is_retry_due(now - 1ms) and schedule.is_retry_due(now)
-    schedule.plan(state, demands(state), now)
+    schedule.plan(audit, demands(audit), now)
   }
 }
 
 test "a piece keeps its place after two failures, and then goes behind those that failed less" {
-  var state = audit_by("axe")
-  state.publish("/busy", page_with(1, "busy", visits: 9))
-  state.publish("/quiet", page_with(1, "quiet"))
-  var schedule = planned(state), order = List<Text>()
+  var audit = audit_by("axe")
+  audit.publish("/busy", page_with(1, "busy", visits: 9))
+  audit.publish("/quiet", page_with(1, "quiet"))
+  var schedule = planned(audit), order = List<Text>()
   for _ in 0..9 {
     batch = schedule.start_run() else panic("both pieces are due")
     order.extend(batch)
     schedule.fail_run(batch, Clock.monotonic())
-    schedule.plan_after(1h, state)
+    schedule.plan_after(1h, audit)
   }
 
   expect order.join(" ") == "busy busy busy quiet quiet quiet busy quiet busy"
@@ -151,13 +151,13 @@ fn Trial.run(
   poison: [Text] = [],
   tries: Positive? = none,
 ) -> List<List<PieceId>> {
-  var state = audit_by("axe")
-  state.publish("/", page_with(1, numbered(@pieces)))
-  var schedule = planned(state, @jobs, @batch, tries), answered = List<List<PieceId>>()
+  var audit = audit_by("axe")
+  audit.publish("/", page_with(1, numbered(@pieces)))
+  var schedule = planned(audit, @jobs, @batch, tries), answered = List<List<PieceId>>()
   start = Clock.monotonic()
   for second in 0..3600 {
     now = start + 1s * second
-    if schedule.is_retry_due(now) { schedule.plan(state, demands(state), now) }
+    if schedule.is_retry_due(now) { schedule.plan(audit, demands(audit), now) }
 
     var running = Deque<List<PieceId>>()
     loop {
@@ -167,7 +167,7 @@ fn Trial.run(
         schedule.fail_run(ended, now)
       } else {
         schedule.finish_run(ended)
-        for piece in ended { state.record(Check { checker: "axe", piece }, []) }
+        for piece in ended { audit.record(Check { checker: "axe", piece }, []) }
         answered.push(ended)
       }
     }

@@ -24,46 +24,46 @@ pub data Source is Json {
 // Names are saved as short hashes, and `pieces` has the same one as `name`.
 pub Source is Bytes { pieces as "piece_ids" }
 
-spec fn all_are_traced(state: Audit, traces: Traces) -> Bool {
+spec fn all_are_traced(audit: Audit, traces: Traces) -> Bool {
   every url: Text, piece: PieceId, fault: Fault {
-    if has_fault(state, url, piece, fault) { is_traced(traces, piece, fault) }
+    if has_fault(audit, url, piece, fault) { is_traced(traces, piece, fault) }
   }
 }
 
-pub spec fn shows_on(state: Audit, traces: Traces, id: Str, url: Str) -> Bool {
+pub spec fn shows_on(audit: Audit, traces: Traces, id: Str, url: Str) -> Bool {
   any piece: PieceId, fault: Fault {
-    has_fault(state, url, piece, fault) and leads_to(traces, piece, fault, id)
+    has_fault(audit, url, piece, fault) and leads_to(traces, piece, fault, id)
   }
 }
 
-pub spec fn is_known(state: Audit, traces: Traces, id: Str) -> Bool {
-  any url: Text { shows_on(state, traces, id, url) }
+pub spec fn is_known(audit: Audit, traces: Traces, id: Str) -> Bool {
+  any url: Text { shows_on(audit, traces, id, url) }
 }
 
 // Returns every source that's known, with the most visited first.
-pub fn list(state: Audit, catalog: Map<PieceId, Piece>, edit traces: Traces) -> List<Source> {
+pub fn list(audit: Audit, catalog: Map<PieceId, Piece>, edit traces: Traces) -> List<Source> {
   // Every known fault belongs to exactly one source, which lists exactly the pages that have it.
   claim every url: Text, piece: PieceId, fault: Fault {
-    if has_fault(state, url, piece, fault) {
+    if has_fault(audit, url, piece, fault) {
       any source in result {
         leads_to(traces, piece, fault, source.id) and source.pages.has(url)
       }
     }
   } by {
-    if has_fault(state, url, piece, fault) and traces.origin(piece, fault) is some(origin) {
-      prove shows_on(state, traces, origin.id, url)
-      prove is_known(state, traces, origin.id)
+    if has_fault(audit, url, piece, fault) and traces.origin(piece, fault) is some(origin) {
+      prove shows_on(audit, traces, origin.id, url)
+      prove is_known(audit, traces, origin.id)
       prove any source in result { source.id == origin.id }
     }
   }
 
   claim result.all_distinct(source => source.id)
   claim every source in result {
-    is_known(state, traces, source.id) and lists_its_pages(state, traces, source)
+    is_known(audit, traces, source.id) and lists_its_pages(audit, traces, source)
   }
 
-  known = find(state, catalog, edit traces)
-  describe(state, traces, Set.of(known.keys()))
+  known = find(audit, catalog, edit traces)
+  describe(audit, traces, Set.of(known.keys()))
 }
 
 spec fn mentions(traces: Traces, report: Report, id: Str) -> Bool {
@@ -75,14 +75,14 @@ spec fn reaches_page(reports: [Report], traces: Traces, id: Str, url: Str) -> Bo
 }
 
 // Returns the sources of all the known faults, each with its element.
-fn find(state: Audit, catalog: Map<PieceId, Piece>, edit traces: Traces) -> Map<SourceId, Digest> {
+fn find(audit: Audit, catalog: Map<PieceId, Piece>, edit traces: Traces) -> Map<SourceId, Digest> {
   // Every known fault has a source.
-  claim all_are_traced(state, traces)
-  claim every id: SourceId { result.has(id) == is_known(state, traces, id) } by {
-    reports_stand_for_faults(state, reports_in(state), traces, id)
+  claim all_are_traced(audit, traces)
+  claim every id: SourceId { result.has(id) == is_known(audit, traces, id) } by {
+    reports_stand_for_faults(audit, reports_in(audit), traces, id)
   }
 
-  reports = reports_in(state)
+  reports = reports_in(audit)
   traces.trace_all(catalog, reports)
 
   var found = Map<SourceId, Digest>()
@@ -118,19 +118,19 @@ fn origin_of(traces: Traces, report: Report, fault: Fault) -> read Origin {
 }
 
 // A published piece that still awaits a checker holds the element.
-pub spec fn is_awaited(state: Audit, traces: Traces, element: Digest) -> Bool {
+pub spec fn is_awaited(audit: Audit, traces: Traces, element: Digest) -> Bool {
   any piece: PieceId {
-    awaits_checker(state, piece) and may_hold(traces, piece, element)
+    awaits_checker(audit, piece) and may_hold(traces, piece, element)
   }
 }
 
-spec fn awaits_checker(state: Audit, piece: PieceId) -> Bool {
-  state.is_published(piece)
-    and any checker in state.checkers { not state.results.has(Check { checker, piece }) }
+spec fn awaits_checker(audit: Audit, piece: PieceId) -> Bool {
+  audit.is_published(piece)
+    and any checker in audit.checkers { not audit.results.has(Check { checker, piece }) }
 }
 
-pub spec fn is_mended(state: Audit, traces: Traces, id: Str, element: Digest) -> Bool {
-  not is_known(state, traces, id) and not is_awaited(state, traces, element)
+pub spec fn is_mended(audit: Audit, traces: Traces, id: Str, element: Digest) -> Bool {
+  not is_known(audit, traces, id) and not is_awaited(audit, traces, element)
 }
 
 // The sources to open, with the most visited first, and those to call gone, in order of id.
@@ -138,63 +138,63 @@ pub data Changes { opened: List<(Source, Digest)>, gone: List<SourceId> }
 
 // `open` has the sources that are open.
 pub fn changes(
-  state: Audit,
+  audit: Audit,
   catalog: Map<PieceId, Piece>,
   edit traces: Traces,
   open: Map<SourceId, Origin>,
 ) -> Changes {
   // Each known fault has a source, which is opened unless it's open.
-  claim all_are_traced(state, traces)
+  claim all_are_traced(audit, traces)
   claim every id: SourceId {
     result.opened.any(((source, _)) => source.id == id)
-      == (is_known(state, traces, id) and not open.has(id))
+      == (is_known(audit, traces, id) and not open.has(id))
   }
 
-  claim every opened in result.opened { lists_its_pages(state, traces, opened.0) }
+  claim every opened in result.opened { lists_its_pages(audit, traces, opened.0) }
 
   // If one went any sooner, a result that was still on its way could reopen it.
   claim every id: SourceId {
     result.gone.has(id)
-      == (open.get(id) is some(origin) and is_mended(state, traces, id, origin.element))
+      == (open.get(id) is some(origin) and is_mended(audit, traces, id, origin.element))
   }
 
   claim result.opened.all_distinct(opened => opened.0.id) and result.gone.all_distinct(id => id)
 
-  traces.forget_unneeded(state, catalog)
-  known = find(state, catalog, edit traces)
-  gone = unawaited(state, catalog, edit traces, open.filter((id, _) => not known.has(id)))
+  traces.forget_unneeded(audit, catalog)
+  known = find(audit, catalog, edit traces)
+  gone = unawaited(audit, catalog, edit traces, open.filter((id, _) => not known.has(id)))
   untold = Set.of(known.filter((id, _) => not open.has(id)).keys())
-  opened = describe(state, traces, untold).map(source => (source, known[source.id]))
+  opened = describe(audit, traces, untold).map(source => (source, known[source.id]))
   Changes { opened, gone }
 }
 
 fn unawaited(
-  state: Audit,
+  audit: Audit,
   catalog: Map<PieceId, Piece>,
   edit traces: Traces,
   absent: Map<SourceId, Origin>,
 ) -> List<SourceId> {
   claim every id: SourceId {
     result.has(id)
-      == (absent.get(id) is some(origin) and not is_awaited(state, traces, origin.element))
+      == (absent.get(id) is some(origin) and not is_awaited(audit, traces, origin.element))
   }
 
   claim result.all_distinct(id => id)
-  claim all_are_traced(state, traces) == all_are_traced(state, old traces)
+  claim all_are_traced(audit, traces) == all_are_traced(audit, old traces)
   claim every id: SourceId {
-    is_known(state, traces, id) == is_known(state, old traces, id)
+    is_known(audit, traces, id) == is_known(audit, old traces, id)
   }
 
   // Most reviews end here, so the unchecked pieces aren't read.
   if absent.is_empty() { return [] }
 
-  var awaiting = state.published_pieces()
-  awaiting.retain(piece => not state.is_checked(piece))
+  var awaiting = audit.published_pieces()
+  awaiting.retain(piece => not audit.is_checked(piece))
   held = traces.held_by(catalog, awaiting, Set.of(absent.map((_, origin) => origin.element)))
-  prove every piece: PieceId { awaiting.has(piece) == awaits_checker(state, piece) }
+  prove every piece: PieceId { awaiting.has(piece) == awaits_checker(audit, piece) }
 
   prove every _, origin in absent {
-    held.has(origin.element) == is_awaited(state, traces, origin.element)
+    held.has(origin.element) == is_awaited(audit, traces, origin.element)
   }
 
   absent.filter((_, origin) => not held.has(origin.element)).keys().sorted()
@@ -209,29 +209,29 @@ data Reach {
 }
 
 // The source lists exactly the pages that have one of its faults, each once.
-pub spec fn lists_its_pages(state: Audit, traces: Traces, source: Source) -> Bool {
+pub spec fn lists_its_pages(audit: Audit, traces: Traces, source: Source) -> Bool {
   source.pages.all_distinct(url => url) and every url: Text {
-    source.pages.has(url) == shows_on(state, traces, source.id, url)
+    source.pages.has(url) == shows_on(audit, traces, source.id, url)
   }
 }
 
 // Describes some of the sources that `find` returned, with the most visited first.
-fn describe(state: Audit, traces: Traces, wanted: Set<SourceId>) -> List<Source> {
+fn describe(audit: Audit, traces: Traces, wanted: Set<SourceId>) -> List<Source> {
   claim every id in wanted {
-    if is_known(state, traces, id) {
+    if is_known(audit, traces, id) {
       any source in result { source.id == id }
     }
   }
 
   claim every source in result {
-    wanted.has(source.id) and lists_its_pages(state, traces, source)
+    wanted.has(source.id) and lists_its_pages(audit, traces, source)
   }
 
   claim result.all_distinct(source => source.id)
 
   if wanted.is_empty() { return [] }
 
-  reports = reports_in(state)
+  reports = reports_in(audit)
   var reaches = Map<SourceId, Reach>()
   for at, report in reports {
     invariant every id, reach in reaches { wanted.has(id) and reach.origin.id == id }
@@ -246,13 +246,13 @@ fn describe(state: Audit, traces: Traces, wanted: Set<SourceId>) -> List<Source>
 
   prove every id in wanted {
     every url: Text {
-      lists_page(reaches, id, url) == shows_on(state, traces, id, url)
+      lists_page(reaches, id, url) == shows_on(audit, traces, id, url)
     }
   } by {
-    reports_stand_for_faults(state, reports, traces, id)
+    reports_stand_for_faults(audit, reports, traces, id)
   }
 
-  var found = reaches.map((_, reach) => reach.source(state))
+  var found = reaches.map((_, reach) => reach.source(audit))
   found.sort_by(source => (-source.visits, -source.pages.size, source.id[..]))
   found
 }
@@ -300,11 +300,11 @@ fn add_report(
   }
 }
 
-fn Reach.source(self, state: Audit) -> Source {
+fn Reach.source(self, audit: Audit) -> Source {
   claim result.id == @origin.id and result.pages.all_distinct(url => url)
   claim every url: Text { result.pages.has(url) == @pages.has(url) }
 
-  ranked = @pages.map(url => (-state.pages[url].visits, url)).sorted()
+  ranked = @pages.map(url => (-audit.pages[url].visits, url)).sorted()
   var visits = 0
   for (negated, _) in ranked { visits = visits.saturating_add(-negated) }
 

@@ -94,7 +94,7 @@ pub fn Traces.held_by(
 }
 
 // A piece's elements only matter until it has been checked.
-pub fn Traces.forget_unneeded(edit self, state: Audit, catalog: Map<PieceId, Piece>) {
+pub fn Traces.forget_unneeded(edit self, audit: Audit, catalog: Map<PieceId, Piece>) {
   @by_piece.retain((piece, _) => catalog.has(piece))
-  @elements.retain((piece, _) => catalog.has(piece) and not state.is_checked(piece))
+  @elements.retain((piece, _) => catalog.has(piece) and not audit.is_checked(piece))
 }

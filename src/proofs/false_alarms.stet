@@ -1,17 +1,17 @@
 // What leaving out the accepted faults means for a page's status. Only the prover uses this.
 part of false_alarms
 
-proof fn affected_means_a_fault(state: Audit, url: Text, piece: PieceId) {
-  require state.pages.has(url)
+proof fn affected_means_a_fault(audit: Audit, url: Text, piece: PieceId) {
+  require audit.pages.has(url)
 
-  claim state.is_affected(state.pages[url], piece)
-    == any fault: Fault { has_fault(state, url, piece, fault) }
+  claim audit.is_affected(audit.pages[url], piece)
+    == any fault: Fault { has_fault(audit, url, piece, fault) }
 
-  prove every checker in state.checkers {
-    if state.pages[url].pieces.has(piece)
-        and state.results.get(Check { checker, piece }) is some(found)
+  prove every checker in audit.checkers {
+    if audit.pages[url].pieces.has(piece)
+        and audit.results.get(Check { checker, piece }) is some(found)
         and found.size > 0 {
-      has_fault(state, url, piece, found[0])
+      has_fault(audit, url, piece, found[0])
     }
   }
 }

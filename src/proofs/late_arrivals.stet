@@ -16,11 +16,11 @@ fn State.receive(edit self, late: LateArrival) {
 
 // Whatever results have come in, and whenever they came, a piece that only old editions had never
 // gets a finding, and doesn't keep one.
-pub proof fn old_editions_open_nothing(state: Audit, open: Set<PieceId>, piece: PieceId) {
-  require every _, page in state.pages { not page.pieces.has(piece) }
+pub proof fn old_editions_open_nothing(audit: Audit, open: Set<PieceId>, piece: PieceId) {
+  require every _, page in audit.pages { not page.pieces.has(piece) }
 
-  claim not findings.changes(state, open).opened.has(piece)
-  claim if open.has(piece) { findings.changes(state, open).gone.has(piece) }
+  claim not findings.changes(audit, open).opened.has(piece)
+  claim if open.has(piece) { findings.changes(audit, open).gone.has(piece) }
 }
 
 // A fixed piece stays fixed after any result or any copy of an old edition, so the same holds for

@@ -19,7 +19,7 @@ pub fn rejections_change_no_finding(
 
 // A rejected file never opens a source, or has one called gone.
 pub fn rejections_change_no_source(
-  take state: Audit,
+  take audit: Audit,
   traces: Traces,
   url: Text,
   edition: Count,
@@ -27,10 +27,10 @@ pub fn rejections_change_no_source(
 ) -> ProofOnly<Bool> {
   claim result
 
-  spec before = state
-  state.reject(url, edition)
+  spec before = audit
+  audit.reject(url, edition)
   proof_only(
-    is_known(state, traces, origin.id) == is_known(before, traces, origin.id)
-      and is_awaited(state, traces, origin.element) == is_awaited(before, traces, origin.element)
+    is_known(audit, traces, origin.id) == is_known(before, traces, origin.id)
+      and is_awaited(audit, traces, origin.element) == is_awaited(before, traces, origin.element)
   )
 }
