@@ -57,7 +57,7 @@ pub fn run(program: cli.Setting, batch: [Piece], timeout: Duration) -> Outcome {
     return :failed("its answer can't be read: {e}")
   }
 
-  accept(batch.map(piece => piece.id), answers)
+  match_up(batch.map(piece => piece.id), answers)
 }
 
 fn describe_exit(ended: exec.RunResult) -> Text {
@@ -81,12 +81,12 @@ fn read_answers(output: [u8]) -> List<Answer> {
   answers
 }
 
-fn accept(asked: [PieceId], take answers: List<Answer>) -> Outcome {
+fn match_up(asked: [PieceId], take answers: List<Answer>) -> Outcome {
   // A run only counts if it answers for every piece that it was given, and for no other.
-  claim if result is :answered(accepted) {
+  claim if result is :answered(matched) {
     (every id in asked {
-      any answer in accepted { answer.id == id }
-    }) and every answer in accepted { asked.has(answer.id) }
+      any answer in matched { answer.id == id }
+    }) and every answer in matched { asked.has(answer.id) }
   }
 
   is_exact = answers.size == asked.size

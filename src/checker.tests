@@ -1,4 +1,4 @@
-fn outcome_of(output: Str) -> Outcome { accept(["a", "b"], read_answers(output)) }
+fn outcome_of(output: Str) -> Outcome { match_up(["a", "b"], read_answers(output)) }
 
 const clean_a = `{"id":"a","faults":[]}` + "\n"
 const faulty_b = `{"id":"b","faults":[{"rule":"contrast","impact":"high"}]}` + "\r\n"

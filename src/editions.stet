@@ -18,7 +18,7 @@ pub data Page {
 
 pub data Edition { url: Text, page: Page, pieces: List<Piece> }
 
-spec fn has_fault(page: Page, rule: Text) -> Bool {
+spec fn breaks_rule(page: Page, rule: Text) -> Bool {
   any _, faults in page.pieces {
     any fault in faults { fault.rule == rule }
   }
@@ -48,7 +48,7 @@ pub fn Edition.of(publication: Publication) -> Edition {
 
   // No fault that the whole-page checks find is dropped.
   claim if succeeds and publication.tree is some(tree) {
-    every violation in page_checks.violations(tree) { has_fault(result.page, violation.rule) }
+    every violation in page_checks.violations(tree) { breaks_rule(result.page, violation.rule) }
   }
 
   var page = Page { edition: publication.edition, visits: publication.visits, pieces: Map() }

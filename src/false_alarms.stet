@@ -3,7 +3,7 @@ part proofs/false_alarms
 
 import ./audit { Audit, Check }
 import ./editions { Fault }
-import ./known_faults { has_fault, reports_in }
+import ./known_faults { has_fault, sightings_in }
 import ./origins { SourceId }
 import ./pieces { Piece, PieceId }
 import ./traces { Traces, is_traced, leads_to }
@@ -52,7 +52,7 @@ pub fn leave_out(
 
   claim lacks_just_accepted(audit, result, traces, accepted)
 
-  traces.trace_all(catalog, reports_in(audit))
+  traces.trace_all(catalog, sightings_in(audit))
   audit.without_faults((piece, fault) => is_listed(traces, accepted, piece, fault))
 }
 

@@ -13,99 +13,99 @@ pub spec fn has_fault(audit: Audit, url: Str, piece: Str, fault: Fault) -> Bool 
     })
 }
 
-// Faults that were found in a piece, and the pages that have them.
-pub data Report { piece: Str, faults: [Fault], pages: List<Str> }
+// Faults that one checker or the whole-page checks found in a piece, and the pages that have them.
+pub data Sighting { piece: Str, faults: [Fault], pages: List<Str> }
 
-spec fn is_true(audit: Audit, report: Report) -> Bool {
-  report.pages.size > 0 and every url in report.pages {
-    every fault in report.faults { has_fault(audit, url, report.piece, fault) }
+spec fn is_true(audit: Audit, sighting: Sighting) -> Bool {
+  sighting.pages.size > 0 and every url in sighting.pages {
+    every fault in sighting.faults { has_fault(audit, url, sighting.piece, fault) }
   }
 }
 
-spec fn is_reported(reports: [Report], url: Str, piece: Str, fault: Fault) -> Bool {
-  any report in reports {
-    report.piece == piece and report.faults.has(fault) and report.pages.has(url)
+spec fn is_sighted(sightings: [Sighting], url: Str, piece: Str, fault: Fault) -> Bool {
+  any sighting in sightings {
+    sighting.piece == piece and sighting.faults.has(fault) and sighting.pages.has(url)
   }
 }
 
-pub spec fn are_all_reports(audit: Audit, reports: [Report]) -> Bool {
-  (every report in reports { is_true(audit, report) })
+pub spec fn are_all_sightings(audit: Audit, sightings: [Sighting]) -> Bool {
+  (every sighting in sightings { is_true(audit, sighting) })
     and every url: Text, piece: PieceId, fault: Fault {
-      if has_fault(audit, url, piece, fault) { is_reported(reports, url, piece, fault) }
+      if has_fault(audit, url, piece, fault) { is_sighted(sightings, url, piece, fault) }
     }
 }
 
-pub fn reports_in(audit: Audit) -> List<Report> {
-  claim are_all_reports(audit, result)
+pub fn sightings_in(audit: Audit) -> List<Sighting> {
+  claim are_all_sightings(audit, result)
 
-  whole_page_reports(audit) + checker_reports(audit)
+  whole_page_sightings(audit) + checker_sightings(audit)
 }
 
-fn whole_page_reports(audit: Audit) -> List<Report> {
-  claim every report in result { is_true(audit, report) }
+fn whole_page_sightings(audit: Audit) -> List<Sighting> {
+  claim every sighting in result { is_true(audit, sighting) }
   claim every url, page in audit.pages {
     every piece, faults in page.pieces {
-      every fault in faults { is_reported(result, url, piece, fault) }
+      every fault in faults { is_sighted(result, url, piece, fault) }
     }
   }
 
-  var reports = List<Report>()
+  var sightings = List<Sighting>()
   for url, page in audit.pages {
     for piece, faults in page.pieces {
-      if not faults.is_empty() { reports.push(Report { piece, faults, pages: [url] }) }
+      if not faults.is_empty() { sightings.push(Sighting { piece, faults, pages: [url] }) }
     }
   }
 
-  reports
+  sightings
 }
 
-spec fn has_report(
-  reports: [Report],
+spec fn has_sighting(
+  sightings: [Sighting],
   audit: Audit,
   checker: Text,
   piece: Str,
   pages: [Str],
 ) -> Bool {
   if audit.results.get(Check { checker, piece }) is some(faults) and faults.size > 0 {
-    any report in reports {
-      report.piece == piece and report.faults == faults and report.pages == pages
+    any sighting in sightings {
+      sighting.piece == piece and sighting.faults == faults and sighting.pages == pages
     }
   }
 }
 
-fn checker_reports(audit: Audit) -> List<Report> {
-  claim every report in result { is_true(audit, report) }
+fn checker_sightings(audit: Audit) -> List<Sighting> {
+  claim every sighting in result { is_true(audit, sighting) }
   claim every url, page in audit.pages {
     every piece, _ in page.pieces {
       every checker in audit.checkers {
         if audit.results.get(Check { checker, piece }) is some(faults) {
-          every fault in faults { is_reported(result, url, piece, fault) }
+          every fault in faults { is_sighted(result, url, piece, fault) }
         }
       }
     }
   }
 
-  var reports = List<Report>()
+  var sightings = List<Sighting>()
   by_piece = pages_by_piece(audit)
   for piece, pages in by_piece {
     invariant every done, urls in by_piece {
       _rest.has(done)
-        or every checker in audit.checkers { has_report(reports, audit, checker, done, urls) }
+        or every checker in audit.checkers { has_sighting(sightings, audit, checker, done, urls) }
     }
 
-    spec before = reports
+    spec before = sightings
     for at, checker in audit.checkers {
-      invariant every report in before { reports.has(report) }
+      invariant every sighting in before { sightings.has(sighting) }
       invariant every done in audit.checkers[..at] {
-        has_report(reports, audit, done, piece, pages)
+        has_sighting(sightings, audit, done, piece, pages)
       }
 
       faults = audit.results.get(Check { checker, piece }) else continue
-      if not faults.is_empty() { reports.push(Report { piece, faults, pages }) }
+      if not faults.is_empty() { sightings.push(Sighting { piece, faults, pages }) }
     }
   }
 
-  reports
+  sightings
 }
 
 fn pages_by_piece(audit: Audit) -> Map<Str, List<Str>> {

@@ -13,7 +13,8 @@ pub type SourceId = Text
 // so the way that it's made mustn't change.
 pub type Digest = [u8; 32]
 
-// One rule that's broken by one element, wherever that element stands.
+// Which source a fault belongs to: one rule that's broken by one element, wherever that element
+// stands. It never changes, whereas a `Source` also has the pages, pieces and messages known now.
 pub data Origin { id: SourceId, rule: Text, name: Text, element: Digest }
 
 const address_chars_in_name = 60

@@ -23,13 +23,13 @@ fn Facts.of(page: Tree) -> Facts {
   var by_id = Map<Text, List<ElementId>>()
   var is_hidden = SideTable<ElementId, Bool>.filled(page.elements, false)
   var in_template = SideTable<ElementId, Bool>.filled(page.elements, false)
-  var in_answer = SideTable<ElementId, Bool>.filled(page.elements, false)
+  var in_value = SideTable<ElementId, Bool>.filled(page.elements, false)
   for id: ElementId, element in page.elements {
     is_hidden[id] = hides_itself(element) or (element.parent is some(parent) and is_hidden[parent])
     in_template[id] = element.parent is some(parent)
       and (in_template[parent] or page.elements[parent].tag == "template")
-    in_answer[id] =
-      element.parent is some(parent) and (in_answer[parent] or holds_answers(page.elements[parent]))
+    in_value[id] =
+      element.parent is some(parent) and (in_value[parent] or holds_values(page.elements[parent]))
     if element.attrs.get("id") is some(name) and not name.is_empty() and not in_template[id] {
       by_id.get_or_insert(name, []).push(id)
     }
@@ -37,8 +37,8 @@ fn Facts.of(page: Tree) -> Facts {
 
   var has_text = SideTable<ElementId, Bool>.filled(page.elements, false)
   for id: ElementId, element in reverse page.elements {
-    if in_answer[id] { continue }
-    has_readable_content = element.tag != "template" and not holds_answers(element)
+    if in_value[id] { continue }
+    has_readable_content = element.tag != "template" and not holds_values(element)
     has_text[id] = says(element, "aria-label")
       or has_native_text(element)
       or (has_readable_content and element.children.any(child => match child {
@@ -54,7 +54,7 @@ fn Facts.of(page: Tree) -> Facts {
 }
 
 // What's inside these is a field's value or its options, and never says what the field is for.
-fn holds_answers(element: Element) -> Bool { element.tag is "select" | "textarea" | "datalist" }
+fn holds_values(element: Element) -> Bool { element.tag is "select" | "textarea" | "datalist" }
 
 fn is_blank(text: Str) -> Bool { unicode.trim(text).is_empty() }
 

@@ -242,7 +242,7 @@ fn Model.with_id(self, id: Str) -> Spot? {
 }
 
 // Whether any of these elements holds what a visitor may enter or choose.
-fn Model.any_holds_answers(self, numbers: [Int]) -> Bool {
+fn Model.any_holds_values(self, numbers: [Int]) -> Bool {
   numbers.any(at => @spots[at].node.tag is "select" | "textarea" | "datalist")
 }
 
@@ -252,9 +252,9 @@ fn Model.has_words(self, top: Spot) -> Bool {
     start = path.find(top.number) else return false
     is_heard = path[start + 1..].all(at => not @spots[at].hides() and not @spots[at].needs_label())
     has_own_text = spot.node.tag != "template"
-      and not @any_holds_answers(path)
+      and not @any_holds_values(path)
       and spot.node.children.any(child => child is :text(text) and is_audible(text))
-    has_name = not @any_holds_answers(spot.above) and is_audible(spot.name_by_attributes())
+    has_name = not @any_holds_values(spot.above) and is_audible(spot.name_by_attributes())
     is_heard and (has_own_text or has_name)
   })
 }
@@ -475,12 +475,12 @@ test "the checks agree with the model on which attributes give an element words"
         ("x", "Go"),
       ] {
         attrs = Map<Text, Text>.of_pairs([("id", "a"), ("type", kind), (name, value)])
-        source = Node { tag, attrs, children: [] }
+        namer = Node { tag, attrs, children: [] }
         field = Node { tag: "input", attrs: Map.of_pairs([("aria-labelledby", "a")]), children: [] }
         expect_same_as_model(Node {
           tag: "form",
           attrs: Map(),
-          children: [:node(source), :node(field)],
+          children: [:node(namer), :node(field)],
         })
       }
     }

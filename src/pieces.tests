@@ -341,8 +341,8 @@ test "an attribute is inherited if it's data with theme or color anywhere in its
 // Returns the size of the `settings`, `inherited` and `nesting` that `split` prints, or none if the
 // page is refused for its size.
 fn printed_context(settings: Str, root: Str) -> Int? {
-  source = "\{\"url\":\"/\",\"edition\":1,\"settings\":{settings},\"root\":{root}}"
-  made = split_source(source) catch e {
+  contents = "\{\"url\":\"/\",\"edition\":1,\"settings\":{settings},\"root\":{root}}"
+  made = split_file(contents) catch e {
     expect "{e}".contains("16 MiB")
     return none
   }
@@ -356,8 +356,8 @@ fn printed_context(settings: Str, root: Str) -> Int? {
   })
 }
 
-fn split_source(source: Str) -> List<Piece> {
-  page = Publication.parse(source)
+fn split_file(contents: Str) -> List<Piece> {
+  page = Publication.parse(contents)
   split(page.tree else panic("the page isn't withdrawn"), page.settings).pieces
 }
 

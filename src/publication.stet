@@ -19,8 +19,8 @@ const max_element_depth = 1000
 // Each element is an object with a list in it, and the publication is one more object.
 const max_depth = 2 * max_element_depth + 1
 
-pub fn Publication.parse(source: [u8]) -> Publication {
-  document = json.parse_with(source, json.Options { max_depth })
+pub fn Publication.parse(contents: [u8]) -> Publication {
+  document = json.parse_with(contents, json.Options { max_depth })
   document.deny_unknown_names(["url", "edition", "visits", "settings", "root", "withdrawn"])
   root = document.at("root")
   is_withdrawn = document.at("withdrawn").opt_bool() else false
@@ -44,9 +44,9 @@ fn read_identity(document: json.Doc) -> Identity {
 }
 
 // Returns what a rejected file was meant to be, if it says so plainly.
-pub fn identify(source: [u8]) -> Identity? {
+pub fn identify(contents: [u8]) -> Identity? {
   // A file that repeats a name is still JSON, but it mustn't give two URLs or two editions.
-  document = json.parse_with(source, json.Options { max_depth, allow_duplicates: true }) catch _ {
+  document = json.parse_with(contents, json.Options { max_depth, allow_duplicates: true }) catch _ {
     return none
   }
 

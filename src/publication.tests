@@ -17,8 +17,8 @@ test "the order and the case of names make no difference" {
   expect tree_of("<A HREF=x id=y/>") == tree_of("<a id=y href=x/>")
 }
 
-fn refusal(source: Str) -> Text {
-  _ = Publication.parse(source) catch e { return e.path }
+fn refusal(contents: Str) -> Text {
+  _ = Publication.parse(contents) catch e { return e.path }
   "accepted"
 }
 
@@ -43,7 +43,7 @@ test "a tree may be 1,000 elements deep" {
 }
 
 test "a file that repeats its URL many times is identified quickly" {
-  source = "\{" + `"url":"/a",`.repeat(100_000) + `"edition":1}`
-  expect tasks.isolated(tasks.Limits { cpu: :total(3s) }, f: () => identify(source))
+  contents = "\{" + `"url":"/a",`.repeat(100_000) + `"edition":1}`
+  expect tasks.isolated(tasks.Limits { cpu: :total(3s) }, f: () => identify(contents))
     == Identity { url: "/a", edition: 1 }
 }

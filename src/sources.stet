@@ -5,12 +5,13 @@ import bytes { Bytes }
 import json { Json }
 import ./audit { Audit, Check }
 import ./editions { Fault }
-import ./known_faults { Report, are_all_reports, has_fault, reports_in }
+import ./known_faults { Sighting, are_all_sightings, has_fault, sightings_in }
 import ./origins { Digest, Origin, SourceId }
 import ./pieces { Piece, PieceId }
 import ./traces { Traces, is_traced, leads_to, may_hold }
 
-// `pages` has the affected pages' URLs, with the busiest first.
+// What the team is shown of an `Origin`, with all that's known of its faults now. `pages` has the
+// affected pages' URLs, with the busiest first.
 pub data Source is Json {
   id: SourceId,
   rule: Text,
@@ -66,12 +67,12 @@ pub fn list(audit: Audit, catalog: Map<PieceId, Piece>, edit traces: Traces) -> 
   describe(audit, traces, Set.of(known.keys()))
 }
 
-spec fn mentions(traces: Traces, report: Report, id: Str) -> Bool {
-  any fault in report.faults { leads_to(traces, report.piece, fault, id) }
+spec fn mentions(traces: Traces, sighting: Sighting, id: Str) -> Bool {
+  any fault in sighting.faults { leads_to(traces, sighting.piece, fault, id) }
 }
 
-spec fn reaches_page(reports: [Report], traces: Traces, id: Str, url: Str) -> Bool {
-  any report in reports { mentions(traces, report, id) and report.pages.has(url) }
+spec fn reaches_page(sightings: [Sighting], traces: Traces, id: Str, url: Str) -> Bool {
+  any sighting in sightings { mentions(traces, sighting, id) and sighting.pages.has(url) }
 }
 
 // Returns the sources of all the known faults, each with its element.
@@ -79,27 +80,27 @@ fn find(audit: Audit, catalog: Map<PieceId, Piece>, edit traces: Traces) -> Map<
   // Every known fault has a source.
   claim all_are_traced(audit, traces)
   claim every id: SourceId { result.has(id) == is_known(audit, traces, id) } by {
-    reports_stand_for_faults(audit, reports_in(audit), traces, id)
+    sightings_stand_for_faults(audit, sightings_in(audit), traces, id)
   }
 
-  reports = reports_in(audit)
-  traces.trace_all(catalog, reports)
+  sightings = sightings_in(audit)
+  traces.trace_all(catalog, sightings)
 
   var found = Map<SourceId, Digest>()
-  for at, report in reports {
+  for at, sighting in sightings {
     invariant every id: SourceId {
-      found.has(id) == any done in reports[..at] { mentions(traces, done, id) }
+      found.has(id) == any done in sightings[..at] { mentions(traces, done, id) }
     }
 
     spec before = found
-    for index, fault in report.faults {
+    for index, fault in sighting.faults {
       invariant every id: SourceId {
         found.has(id)
           == (before.has(id)
-            or any done in report.faults[..index] { leads_to(traces, report.piece, done, id) })
+            or any done in sighting.faults[..index] { leads_to(traces, sighting.piece, done, id) })
       }
 
-      origin = origin_of(traces, report, fault)
+      origin = origin_of(traces, sighting, fault)
       found[origin.id] = origin.element
     }
   }
@@ -107,14 +108,14 @@ fn find(audit: Audit, catalog: Map<PieceId, Piece>, edit traces: Traces) -> Map<
   found
 }
 
-fn origin_of(traces: Traces, report: Report, fault: Fault) -> read Origin {
+fn origin_of(traces: Traces, sighting: Sighting, fault: Fault) -> read Origin {
   from traces
 
   claim every id: SourceId {
-    leads_to(traces, report.piece, fault, id) == (id == result.id)
+    leads_to(traces, sighting.piece, fault, id) == (id == result.id)
   }
 
-  traces.origin(report.piece, fault) else panic("every known fault has been traced")
+  traces.origin(sighting.piece, fault) else panic("every known fault has been traced")
 }
 
 // A published piece that still awaits a checker holds the element.
@@ -231,17 +232,17 @@ fn describe(audit: Audit, traces: Traces, wanted: Set<SourceId>) -> List<Source>
 
   if wanted.is_empty() { return [] }
 
-  reports = reports_in(audit)
+  sightings = sightings_in(audit)
   var reaches = Map<SourceId, Reach>()
-  for at, report in reports {
+  for at, sighting in sightings {
     invariant every id, reach in reaches { wanted.has(id) and reach.origin.id == id }
     invariant every id in wanted {
       every url: Text {
-        lists_page(reaches, id, url) == reaches_page(reports[..at], traces, id, url)
+        lists_page(reaches, id, url) == reaches_page(sightings[..at], traces, id, url)
       }
     }
 
-    add_report(edit reaches, traces, wanted, report)
+    add_sighting(edit reaches, traces, wanted, sighting)
   }
 
   prove every id in wanted {
@@ -249,7 +250,7 @@ fn describe(audit: Audit, traces: Traces, wanted: Set<SourceId>) -> List<Source>
       lists_page(reaches, id, url) == shows_on(audit, traces, id, url)
     }
   } by {
-    reports_stand_for_faults(audit, reports, traces, id)
+    sightings_stand_for_faults(audit, sightings, traces, id)
   }
 
   var found = reaches.map((_, reach) => reach.source(audit))
@@ -261,13 +262,13 @@ spec fn lists_page(reaches: Map<SourceId, Reach>, id: Str, url: Str) -> Bool {
   reaches.get(id) is some(reach) and reach.pages.has(url)
 }
 
-fn add_report(
+fn add_sighting(
   edit reaches: Map<SourceId, Reach>,
   traces: Traces,
   wanted: Set<SourceId>,
-  report: Report,
+  sighting: Sighting,
 ) {
-  from traces, report
+  from traces, sighting
 
   proved require every id, reach in reaches { wanted.has(id) and reach.origin.id == id }
 
@@ -276,27 +277,27 @@ fn add_report(
     every url: Text {
       lists_page(reaches, id, url)
         == (lists_page(old reaches, id, url)
-          or (mentions(traces, report, id) and report.pages.has(url)))
+          or (mentions(traces, sighting, id) and sighting.pages.has(url)))
     }
   }
 
-  for at, fault in report.faults {
+  for at, fault in sighting.faults {
     invariant every id, reach in reaches { wanted.has(id) and reach.origin.id == id }
     invariant every id in wanted {
       every url: Text {
         lists_page(reaches, id, url)
           == (lists_page(old reaches, id, url)
-            or (report.pages.has(url)
-              and any done in report.faults[..at] { leads_to(traces, report.piece, done, id) }))
+            or (sighting.pages.has(url)
+              and any done in sighting.faults[..at] { leads_to(traces, sighting.piece, done, id) }))
       }
     }
 
-    origin = origin_of(traces, report, fault)
+    origin = origin_of(traces, sighting, fault)
     if not wanted.has(origin.id) { continue }
     edit reach = reaches.get_or_insert(origin.id, Reach { origin })
     if not fault.message.is_empty() { reach.messages.add(fault.message) }
-    reach.pieces.add(report.piece)
-    reach.pages.extend(report.pages)
+    reach.pieces.add(sighting.piece)
+    reach.pages.extend(sighting.pages)
   }
 }
 

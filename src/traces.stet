@@ -3,7 +3,7 @@
 // so nothing here goes out of date.
 import ./audit { Audit }
 import ./editions { Fault }
-import ./known_faults { Report }
+import ./known_faults { Sighting }
 import ./origins { Digest, Origin }
 import ./pieces { Piece, PieceId }
 
@@ -31,12 +31,12 @@ pub spec fn leads_to(traces: Traces, piece: Str, fault: Fault, id: Str) -> Bool 
     and origin.id == id
 }
 
-pub fn Traces.trace_all(edit self, catalog: Map<PieceId, Piece>, reports: [Report]) {
-  claim every report in reports {
-    every fault in report.faults { is_traced(self, report.piece, fault) }
+pub fn Traces.trace_all(edit self, catalog: Map<PieceId, Piece>, sightings: [Sighting]) {
+  claim every sighting in sightings {
+    every fault in sighting.faults { is_traced(self, sighting.piece, fault) }
   }
 
-  for report in reports { @trace(catalog, report.piece, report.faults) }
+  for sighting in sightings { @trace(catalog, sighting.piece, sighting.faults) }
 }
 
 fn Traces.trace(edit self, catalog: Map<PieceId, Piece>, piece: Str, faults: [Fault]) {

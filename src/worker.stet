@@ -40,13 +40,15 @@ pub data Sizes {
 }
 
 // `checker` is a position among the options' checkers, and among the worker's schedules.
-data Run { checker: Size, batch: List<Piece> }
+data PlannedRun { checker: Size, batch: List<Piece> }
 data EndedRun { checker: Size, batch: List<PieceId>, outcome: Outcome }
 
-shared port Runs = queue.Queue<Run> { handle }
+shared port PlannedRuns = queue.Queue<PlannedRun> { handle }
 shared port EndedRuns = queue.Queue<EndedRun> { handle }
 
-fn runs(take request: queue.Request<Run>) -> queue.Response<Run> { Runs.handle(request) }
+fn planned_runs(take request: queue.Request<PlannedRun>) -> queue.Response<PlannedRun> {
+  PlannedRuns.handle(request)
+}
 
 fn ended_runs(take request: queue.Request<EndedRun>) -> queue.Response<EndedRun> {
   EndedRuns.handle(request)
@@ -89,7 +91,7 @@ pub fn run(folder: Path, options: Options) -> Leftovers {
   worker.journal.compact_after(options.sizes.compact_after_bytes)
 
   // The schedules limit how many runs there are, so the queues don't have to.
-  with Runs = queue.Queue<Run>.new(system.no_limit),
+  with PlannedRuns = queue.Queue<PlannedRun>.new(system.no_limit),
       EndedRuns = queue.Queue<EndedRun>.new(system.no_limit) {
     tasks.cancel_when(() => worker.serve(), () => run_checkers(options))
   }
@@ -103,7 +105,7 @@ pub fn run(folder: Path, options: Options) -> Leftovers {
 fn run_checkers(options: Options) {
   tasks.workers(
     max_tasks: tasks.unlimited,
-    () => queue.pop(runs),
+    () => queue.pop(planned_runs),
     next => {
       outcome = checker.run(options.checkers[next.checker], next.batch, options.timeout)
 
@@ -166,12 +168,12 @@ fn Worker.take_in_pages(edit self) -> Bool {
 }
 
 fn Worker.publish(edit self, name: Str) {
-  source = @inbox.read(name, json.max_size) catch inbox.Unreadable(problem) {
+  contents = @inbox.read(name, json.max_size) catch inbox.Unreadable(problem) {
     return @reject(name, problem.reason, none)
   }
 
-  edition = Edition.of(Publication.parse(source)) catch e {
-    return @reject(name, "{e}", publication.identify(source))
+  edition = Edition.of(Publication.parse(contents)) catch e {
+    return @reject(name, "{e}", publication.identify(contents))
   }
 
   changes = @journal.state.changes_to_publish(edition) else {
@@ -211,7 +213,9 @@ fn Worker.start_runs(edit self) {
   for at, edit lane in @schedules {
     while lane.start_run() is some(ids) {
       batch = ids.map(id => @journal.state.catalog[id])
-      if not queue.try_put(runs, Run { checker: at, batch }) { panic("the queue has no limit") }
+      if not queue.try_put(planned_runs, PlannedRun { checker: at, batch }) {
+        panic("the queue has no limit")
+      }
     }
   }
 }

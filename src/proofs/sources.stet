@@ -1,12 +1,12 @@
 // Why sources can be gathered from the list of known faults. Only the prover uses this.
 part of sources
 
-proof fn reports_stand_for_faults(audit: Audit, reports: [Report], traces: Traces, id: Str) {
-  require are_all_reports(audit, reports)
+proof fn sightings_stand_for_faults(audit: Audit, sightings: [Sighting], traces: Traces, id: Str) {
+  require are_all_sightings(audit, sightings)
 
   claim every url: Text {
-    shows_on(audit, traces, id, url) == reaches_page(reports, traces, id, url)
+    shows_on(audit, traces, id, url) == reaches_page(sightings, traces, id, url)
   }
 
-  claim is_known(audit, traces, id) == any report in reports { mentions(traces, report, id) }
+  claim is_known(audit, traces, id) == any sighting in sightings { mentions(traces, sighting, id) }
 }
