@@ -35,6 +35,8 @@ table with_role(by_tag: Kind, role: Str) -> Kind {
   _      | _                                  => by_tag
 }
 
+// This takes the whole of `role` on purpose, where `heading_level` takes its first known word. That
+// has to agree with a browser, but a cut needn't, and moving a cut would change pieces' ids.
 fn kind_of(element: Element) -> Kind {
   is_custom = element.tag.contains("-")
   with_role(if is_custom { :block } else { tag_kind(element.tag) }, element.keyword("role"))
