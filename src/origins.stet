@@ -3,7 +3,8 @@ import codec
 import json
 import sha256
 import ./editions { Fault, path_step }
-import ./pieces { Caption, Piece }
+import ./element_names
+import ./pieces { Piece }
 import ./printed { Printed, unquote }
 
 // The SHA-256 of a rule and an element, in hex.
@@ -16,8 +17,6 @@ pub type Digest = [u8; 32]
 // Which source a fault belongs to: one rule that's broken by one element, wherever that element
 // stands. It never changes, whereas a `Source` also has the pages, pieces and messages known now.
 pub data Origin { id: SourceId, rule: Text, name: Text, element: Digest }
-
-const address_chars_in_name = 60
 
 // Returns the origin of each of the faults, in their order.
 pub fn trace(piece: Piece, faults: [Fault]) -> List<Frozen<Origin>> {
@@ -72,8 +71,9 @@ fn find(element: Printed, paths: [Str], matched: Size, edit found: Map<Str, read
 
 fn origin(rule: Str, element: Printed) -> Origin {
   id = codec.hex(sha256.sha256("\{\"rule\":{json.quote(rule)},\"element\":{element.whole}}"))
+  name = element_names.for_source(unquote(element.tag), element.attributes(), element.caption())
   var inside = List<Digest>()
-  Origin { id, rule, name: name_of(element), element: digest(element, edit inside) }
+  Origin { id, rule, name, element: digest(element, edit inside) }
 }
 
 // Also adds it to `found`, after those of the elements inside. They stand in for their content, so
@@ -95,25 +95,4 @@ fn digest(element: Printed, edit found: List<Digest>) -> Digest {
   whole = hash.digest()
   found.push(whole)
   whole
-}
-
-fn name_of(element: Printed) -> Text {
-  var caption = Caption {}
-  add_words(edit caption, element)
-
-  bare = element.without_children()
-  name = caption.name_for(bare)
-  address = bare.attrs.get("src") else bare.attrs.get("href") else return name
-  "{name} {address.first_chars(address_chars_in_name)}"
-}
-
-fn add_words(edit caption: Caption, element: Printed) {
-  for child in element.children {
-    if caption.is_full() { break }
-    match child {
-      :text(string) => caption.add(unquote(string))
-      :hole(_) => {}
-      :element(inner) => add_words(edit caption, inner)
-    }
-  }
 }

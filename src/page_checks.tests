@@ -1,9 +1,13 @@
 import ./drawings { Node, Palette }
+import ./element_names { selector }
 import ./samples { tree_of }
 
 fn found(html: Str) -> List<Text> {
   page = tree_of("<body>{html}</body>")
-  violations(page).map(one => "{one.rule} {page.elements[one.element].selector()}")
+  violations(page).map(one => {
+    element = page.elements[one.element]
+    "{one.rule} {selector(element.tag, element.attrs)}"
+  })
 }
 
 test "a heading may go down one level, and up any number" {

@@ -4,6 +4,7 @@ import bytes { Bytes }
 import codec
 import json
 import sha256
+import ./element_names { Caption }
 import ./inherited { Inherited }
 import ./outlines { Outline }
 import ./tree { Element, ElementId, Tree }
@@ -96,26 +97,9 @@ fn write_piece(page: Tree, context: Context, outline: Outline) -> Piece {
 
   content = "\{{context.fields_for(outline.root)},\"root\":{draft.out.text}}"
 
-  name = draft.caption.name_for(page.elements[outline.root])
+  root = page.elements[outline.root]
+  name = element_names.for_piece(root.tag, root.attrs, draft.caption)
   Piece { id: codec.hex(sha256.sha256(content)), name, content }
-}
-
-// The first words in an element, which go into its name.
-pub data Caption { words: List<Text> = [] }
-
-const words_in_name = 6
-
-pub fn Caption.is_full(self) -> Bool { @words.size == words_in_name }
-
-pub fn Caption.add(edit self, text: Str) {
-  for word in text.words() {
-    if @is_full() { break }
-    @words.push(word)
-  }
-}
-
-pub fn Caption.name_for(self, element: Element) -> Text {
-  if @words.is_empty() { element.selector() } else { "{element.selector()} ({@words.join(" ")})" }
 }
 
 // A piece that's being written.

@@ -2,8 +2,8 @@
 // parser won't do, since it stops at 1 GiB, and a piece may be larger than the file that it came
 // in. So this relies on the exact form that pieces.stet writes.
 import json
+import ./element_names { Caption }
 import ./pieces { Piece }
-import ./tree { Element }
 
 // An element as `split` prints it. Each Str here is JSON, so a string has its quotes and escapes.
 pub data Printed { whole: Str, tag: Str, attrs: Str, children: List<Child> }
@@ -21,10 +21,27 @@ pub fn root_of(piece: Piece) -> Printed {
 
 pub fn unquote(string: Str) -> Text { json.unquote(string) else panic("it was read as a string") }
 
-pub fn Printed.without_children(self) -> Element {
+pub fn Printed.attributes(self) -> Map<Text, Text> {
   var reader = Reader { rest: @attrs }, attrs = Map<Text, Text>()
   reader.each_attribute((name, value) => attrs[unquote(name)] = unquote(value))
-  Element { tag: unquote(@tag), attrs, parent: none, position: 1 }
+  attrs
+}
+
+pub fn Printed.caption(self) -> Caption {
+  var caption = Caption {}
+  @add_words(edit caption)
+  caption
+}
+
+fn Printed.add_words(self, edit caption: Caption) {
+  for child in @children {
+    if caption.is_full() { break }
+    match child {
+      :text(string) => caption.add(unquote(string))
+      :hole(_) => {}
+      :element(inner) => inner.add_words(edit caption)
+    }
+  }
 }
 
 type Reader { rest: Str }

@@ -18,8 +18,8 @@ const lookalikes = Palette {
 
 fn expect_same(element: Printed, parsed: json.Node) {
   expect element.whole == parsed.as_written() and element.attrs == parsed.at("attrs").as_written()
-  expect element.without_children().tag == parsed.at("tag").text()
-  expect element.without_children().attrs == parsed.at("attrs").decode<Map<Text, Text>>()
+  expect unquote(element.tag) == parsed.at("tag").text()
+  expect element.attributes() == parsed.at("attrs").decode<Map<Text, Text>>()
   expect element.children.size == parsed.at("children").items().count()
   for at, child in element.children {
     other = parsed.at("children").item(at)

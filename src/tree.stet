@@ -46,14 +46,6 @@ pub fn Tree.root(self) -> ElementId { ElementId.at(@elements, 0) }
 // attribute is missing.
 pub fn Element.keyword(self, name: Str) -> Text { (@attrs.get(name) else "").trim().lower_ascii() }
 
-// Describes the element for people, as in `nav#menu` or `div.banner`.
-pub fn Element.selector(self) -> Text {
-  if @attrs.get("id") is some(id) { return "{@tag}#{id}" }
-  if @attrs.get("name") is some(name) { return "{@tag}[name={name}]" }
-  if @attrs.get("class")?.words().first() is some(class) { return "{@tag}.{class}" }
-  @tag
-}
-
 pub fn Tree.read(root: json.Node) -> Tree {
   var tree = Tree { elements: [read_element(root, none, 1)] }
   tree.read_children(tree.root(), root)
