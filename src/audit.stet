@@ -2,7 +2,8 @@
 //
 // A result belongs to a piece, and never to a page or an edition. Verdicts are worked out from the
 // newest editions when they're asked for, so the order in which things arrived can't affect them.
-import ./editions { Fault, Page }
+import ./editions { Page }
+import ./faults { Fault }
 import ./pieces { PieceId }
 import ./publication { Count }
 

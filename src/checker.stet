@@ -2,7 +2,7 @@
 import cli
 import exec
 import json { Json }
-import ./editions { Fault }
+import ./faults { Fault }
 import ./pieces { Piece, PieceId }
 
 pub data Answer { id: PieceId, faults: List<Fault> }

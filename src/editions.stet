@@ -1,12 +1,9 @@
 // Turns a publication into its pieces, and traces each whole-page fault to the piece that has it.
-import json { Json }
+import ./faults { Fault, path_step }
 import ./page_checks
 import ./pieces { Piece, PieceId, Split }
 import ./publication { Count, Publication }
 import ./tree { ElementId, Tree }
-
-// `at` says where in the piece it is.
-pub data Fault is Json { rule: Text, message: Text = "", at: Text = "" }
 
 // What's kept of one edition of a page.
 pub data Page {
@@ -74,5 +71,3 @@ fn path_in_piece(page: Tree, split: Split, id: ElementId) -> Text {
     element.tag
   }
 }
-
-pub fn path_step(tag: Str, position: Int) -> Text { " > {tag}:nth-child({position})" }

@@ -2,7 +2,7 @@
 part proofs/false_alarms
 
 import ./audit { Audit, Check }
-import ./editions { Fault }
+import ./faults { Fault }
 import ./known_faults { has_fault, sightings_in }
 import ./origins { SourceId }
 import ./pieces { Piece, PieceId }

@@ -1,7 +1,7 @@
 // Gathers the known faults by their piece. sources.stet does the same by their element.
 import json { Json }
 import ./audit { Audit, Check }
-import ./editions { Fault }
+import ./faults { Fault }
 import ./pieces { Piece, PieceId }
 
 // `pages` has the affected pages' URLs, with the busiest first.

@@ -1,6 +1,6 @@
 // Lists the faults that are known now, with the pages that have each.
 import ./audit { Audit, Check }
-import ./editions { Fault }
+import ./faults { Fault }
 import ./pieces { PieceId }
 
 // The whole-page checks found the fault in the piece on that page, or a checker found it in the

@@ -2,8 +2,8 @@
 import codec
 import json
 import sha256
-import ./editions { Fault, path_step }
 import ./element_names
+import ./faults { Fault, path_step }
 import ./pieces { Piece }
 import ./printed { Printed, unquote }
 

@@ -1,4 +1,5 @@
 import ./drawings { Node, Palette }
+import ./editions
 import ./publication { Publication }
 import ./samples { edition_of }
 

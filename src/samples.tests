@@ -2,7 +2,8 @@
 // quotes, and a + in one stands for a space.
 import json
 import ./audit { Audit }
-import ./editions { Edition, Fault, Page }
+import ./editions { Edition, Page }
+import ./faults { Fault }
 import ./publication { Publication }
 import ./tree { Tree }
 

@@ -4,7 +4,7 @@ part proofs/sources
 import bytes { Bytes }
 import json { Json }
 import ./audit { Audit, Check }
-import ./editions { Fault }
+import ./faults { Fault }
 import ./known_faults { Sighting, are_all_sightings, has_fault, sightings_in }
 import ./origins { Digest, Origin, SourceId }
 import ./pieces { Piece, PieceId }

@@ -2,6 +2,7 @@
 // elements by name and reads no markup.
 import random
 import ./audit { Verdict }
+import ./editions
 import ./false_alarms
 import ./samples { edition_of, page_with }
 import ./state { State }

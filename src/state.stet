@@ -2,7 +2,8 @@
 part proofs/late_arrivals, proofs/rejections
 
 import ./audit { Audit, Check }
-import ./editions { Edition, Fault, Page }
+import ./editions { Edition, Page }
+import ./faults { Fault }
 import ./findings { is_fixed }
 import ./ledger { Ledger }
 import ./notices { Event, Notice, tells_of_finding }

@@ -2,7 +2,7 @@
 // and reading thousands of pieces takes longer than that. A piece's id is the hash of its content,
 // so nothing here goes out of date.
 import ./audit { Audit }
-import ./editions { Fault }
+import ./faults { Fault }
 import ./known_faults { Sighting }
 import ./origins { Digest, Origin }
 import ./pieces { Piece, PieceId }
