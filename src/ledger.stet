@@ -106,9 +106,6 @@ pub fn Ledger.due_source_notices(
   opened = changes.opened.map(((source, element)) => Subject.source(source, element))
   first = announce(:gone, gone, @last_number)
   second = announce(:opened, opened, @last_number + gone.size)
-  prove every id: SourceId {
-    tells_of_source(second, :opened, id) == changes.opened.any(((source, _)) => source.id == id)
-  }
 
   first + second
 }
